@@ -1,0 +1,87 @@
+// Handles one connection: it sends what's in the client's outbox, and obeys each line it reads.
+import net
+import shared_state
+import tasks
+import server/listener
+import ./command
+import ./lobby { Shared }
+import ./outbox { ClientId }
+
+const max_line_size = 256
+const greeting = "One Hamster, Many Cars. Type `join NAME` to play."
+
+pub const options: listener.Options = listener.Options {
+  shutdown_timeout: 4s,
+  idle_timeout: 15m,  // A newcomer may be reading the rules.
+  files_per_connection: 0,
+  memory_per_connection: 2 * outbox.max_size,
+  limits: tasks.Limits { cpu: :per_slice(10s), memory: 4 << 20 },
+}
+
+// However the connection ends, even in a panic, its Session is dropped and the cleanup runs.
+unique type Session { client: ClientId } cleanup disconnect(client)
+
+fn disconnect(client: ClientId) {
+  shared_state.change(Shared, (state, tx) => state.disconnect(edit tx, client))
+}
+
+pub fn handle_connection(edit connection: listener.Connection) {
+  session = Session { client: shared_state.change(Shared, (state, _) => state.outboxes.open()) }
+  tell(session.client, greeting)
+
+  loop {
+    waiting = shared_state.change(Shared, (state, _) => state.outboxes.collect(session.client))
+    connection.send(waiting.text)
+    if waiting.is_last { return }
+
+    connection.mark_idle()
+    line = connection.read_line_or(
+      max_line_size,
+      outbox.wakeup(session.client),
+      () => shared_state.read(Shared, state => state.outboxes.has_text(session.client)),
+    ) else continue
+
+    // People make typos, so a bad line doesn't close the connection. The listener itself turns
+    // away a browser that a web page has pointed here.
+    after = obey(session.client, line) catch refusal {
+      tell(session.client, "No: {refusal.message()}")
+      continue
+    }
+
+    match after {
+      :carry_on => {}
+      :seated => connection.idle_timeout = forever  // A player may have a long wait for the others.
+      :hang_up => return connection.send("Bye.\n")
+    }
+  }
+}
+
+type AfterLine = carry_on | seated | hang_up
+
+fn obey(client: ClientId, line: [u8]) -> AfterLine {
+  parsed = command.parse(line) else return :carry_on
+  match parsed {
+    :join(name, room) => {
+      shared_state.change(Shared, (state, tx) => state.join(edit tx, client, name, room))
+      return :seated
+    }
+    :quit => return :hang_up
+  }
+}
+
+fn tell(client: ClientId, lines: Str) {
+  shared_state.change(Shared, (state, tx) => state.outboxes.tell(edit tx, client, lines))
+}
+
+// The listener calls this whenever a connection ends, unless handle_connection returned normally.
+pub fn send_goodbye(socket: net.Conn, reason: listener.EndReason) {
+  goodbye = match reason {
+    :full => "The server is full.\n"
+    :draining => "The server is stopping.\n"
+    :idle => "You were silent for too long.\n"
+    :too_long => "That line was too long.\n"
+    :stopped(_) | :closed | :aborted => return
+  }
+
+  _ = Net.write(socket, goodbye)
+}
