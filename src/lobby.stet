@@ -1,11 +1,10 @@
 // The state that all connections share: who is in which room, and what each has yet to be sent.
 // A change runs on a draft, so one that's refused leaves the state as it was.
 import shared_state { SharedState, Table, Tx, Visitor }
+import ./board { max_players }
 import ./command { Name }
 import ./outbox { ClientId, Outboxes }
 import ./refusal { Refusal }
-
-const max_players = 4
 
 pub shared port Shared = SharedState<Lobby>
 

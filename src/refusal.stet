@@ -1,6 +1,16 @@
 // Every reason for which a player's command can be refused. A refused command changes nothing.
 
-pub type Refusal = unknown_command | bad_name | already_in_a_room | name_taken | room_full
+pub type Refusal =
+  | unknown_command
+  | bad_name
+  | already_in_a_room
+  | name_taken
+  | room_full
+  | hamsters_peg
+  | spot_taken
+  | belt_length
+  | belt_needs_gears
+  | already_belted
 
 pub fn Refusal.message(self) -> Text {
   match self {
@@ -9,5 +19,10 @@ pub fn Refusal.message(self) -> Text {
     :already_in_a_room => "you're already in a room."
     :name_taken => "someone in that room has that name."
     :room_full => "that room is full."
+    :hamsters_peg => "the hamster's wheel takes up all of d4."
+    :spot_taken => "there's already a gear there."
+    :belt_length => "a belt joins pegs that are 2 or 3 steps apart, along rows and columns."
+    :belt_needs_gears => "a belt needs a gear at each end, at its own level."
+    :already_belted => "those gears already share a belt."
   }
 }

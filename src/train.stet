@@ -68,7 +68,16 @@ fn Route.extended(self, link: Link) -> Route {
 // The axles that the hamster drives, and a shortest route to each. The others are idle.
 pub data Drive { routes: Map<Peg, Route> }
 
-pub fn Drive.speed(self, axle: Peg) -> Fraction? { @routes.get(axle).map(route => route.speed()) }
+pub fn Drive.speed(self, axle: Peg) -> Fraction? {
+  claim (result is not none) == @routes.has(axle)
+  claim if result is some(speed) { speed.value() == @speed_or_zero(axle) }
+
+  @routes.get(axle).map(route => route.speed())
+}
+
+pub spec fn Drive.speed_or_zero(self, axle: Peg) -> Int {
+  if @routes.get(axle) is some(route) { speed_of(route.steps) } else { 0 }
+}
 
 // Two routes that demand different motions of one axle.
 pub data Jam { first: Route, second: Route }
@@ -149,4 +158,13 @@ pub proof fn every_route_agrees(drive: Drive, links: [Link], steps: [Step]) {
   claim drive.routes.get(end_of(steps)) is some(route) and speed_of(route.steps) == speed_of(steps)
 
   if steps.size > 0 { every_route_agrees(drive, links, steps[..steps.size - 1]) }
+}
+
+// With a link each way, either both axles are idle or they turn as the link says.
+pub proof fn both_ends_agree(drive: Drive, links: [Link], out: Link, back: Link) {
+  require drive.is_right_for(links), links.has(out), links.has(back)
+  require back.from == out.to, back.to == out.from
+  claim out.allows(drive.speed_or_zero(out.from), drive.speed_or_zero(out.to))
+
+  prove is_obeyed(out, drive.routes) and is_obeyed(back, drive.routes)
 }

@@ -1,4 +1,4 @@
-fn at(name: Str) -> Peg { peg.parse(name) else panic("{name} isn't a peg") }
+import ./helpers { at }
 
 fn pair(a: Str, a_teeth: Teeth, coupling: Coupling, b: Str, b_teeth: Teeth) -> List<Link> {
   [

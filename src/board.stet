@@ -1,0 +1,122 @@
+// The gears and belts on the pegboard: where they may go, and which of them drive each other.
+part board_laws
+
+import ./peg { Peg, hub }
+import ./refusal { Refusal }
+import ./train { Coupling, Drive, Link, Motion, Teeth }
+
+pub const max_players = 4
+pub const hamster_teeth = 16
+pub const longest_belt = 3
+
+// A player's place in the order of joining.
+pub type Seat = Int where 0 <= it < max_players
+
+// An axle has room for two gears, which turn together.
+pub type Level = low | high
+pub data Spot { peg: Peg, level: Level }
+
+// Only the hamster's gear has no owner.
+pub data Gear { spot: Spot, teeth: Teeth, owner: Seat? }
+pub data Belt { from: Peg, to: Peg, level: Level }
+
+pub type Board {
+  pub readonly gears: List<Gear>,  // oldest first
+  pub readonly belts: List<Belt>,
+}
+
+pub fn Board.new() -> Board {
+  hamster = Gear { spot: Spot { peg: hub, level: :low }, teeth: hamster_teeth, owner: none }
+  Board { gears: [hamster], belts: [] }
+}
+
+pub fn Board.gear_at(self, spot: Spot) -> Gear? { @gears.first_where(gear => gear.spot == spot) }
+
+pub fn Board.add_gear(edit self, spot: Spot, teeth: Teeth, owner: Seat) {
+  if spot.peg == hub { fail Refusal.hamsters_peg }
+  if @gear_at(spot) is not none { fail Refusal.spot_taken }
+  @gears.push(Gear { spot, teeth, owner })
+}
+
+pub fn Board.add_belt(edit self, belt: Belt) {
+  if not (2 <= belt.from.distance(belt.to) <= longest_belt) { fail Refusal.belt_length }
+
+  from = Spot { peg: belt.from, level: belt.level }
+  to = Spot { peg: belt.to, level: belt.level }
+  if @gear_at(from) is none or @gear_at(to) is none { fail Refusal.belt_needs_gears }
+  if @belts.any(other => other.joins(from, to)) { fail Refusal.already_belted }
+  @belts.push(belt)
+}
+
+// The belts around a gear are lost with it.
+pub fn Board.remove_gear(edit self, spot: Spot) {
+  @gears.retain(gear => gear.spot != spot)
+  @belts.retain(belt => not belt.goes_around(spot))
+}
+
+fn Belt.goes_around(self, spot: Spot) -> Bool {
+  spot.level == @level and (spot.peg == @from or spot.peg == @to)
+}
+
+fn Belt.joins(self, a: Spot, b: Spot) -> Bool { a != b and @goes_around(a) and @goes_around(b) }
+
+fn Board.couples(self, a: Spot, b: Spot, coupling: Coupling) -> Bool {
+  match coupling {
+    :mesh => a.level == b.level and a.peg.distance(b.peg) == 1
+    :belt => @belts.any(belt => belt.joins(a, b))
+  }
+}
+
+fn link_between(a: Gear, b: Gear, coupling: Coupling) -> Link {
+  Link { from: a.spot.peg, from_teeth: a.teeth, to: b.spot.peg, to_teeth: b.teeth, coupling }
+}
+
+fn Board.links_by(self, coupling: Coupling) -> List<Link> {
+  @gears.flat_map(a => {
+    @gears.filter(b => @couples(a.spot, b.spot, coupling)).map(b => link_between(a, b, coupling))
+  })
+}
+
+fn Board.links(self) -> List<Link> {
+  // No link is left out, and none is made up.
+  claim every a in @gears {
+    every b in @gears {
+      every coupling: Coupling {
+        if @are_coupled(a, b, coupling) { result.has(link_between(a, b, coupling)) }
+      }
+    }
+  }
+
+  claim every link in result {
+    any a in @gears {
+      any b in @gears {
+        @are_coupled(a, b, link.coupling) and link == link_between(a, b, link.coupling)
+      }
+    }
+  }
+
+  @links_by(:mesh) + @links_by(:belt)
+}
+
+pub fn Board.motion(self) -> Motion {
+  claim if result is :turning(drive) { drive.is_right_for(@links()) }
+  claim if result is :jammed(jam) { jam.is_real_for(@links()) }
+
+  train.solve(@links())
+}
+
+// Strips the smallest gear whose loss frees a jammed hamster, or the oldest of several, and returns
+// it. Call this after the move that jammed the board. There's then always such a gear, since losing
+// the new gear, or one that the new belt goes around, leaves no link that wasn't there before.
+pub fn Board.clear_jam(edit self) -> Gear {
+  for gear in @gears.filter(gear => gear.owner is not none).sorted_by(gear => gear.teeth) {
+    var freed = copy self
+    freed.remove_gear(gear.spot)
+    if freed.motion() is :turning(_) {
+      self = freed
+      return gear
+    }
+  }
+
+  panic("losing one gear undoes the move that jammed the board")
+}
