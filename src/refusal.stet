@@ -11,6 +11,15 @@ pub type Refusal =
   | belt_length
   | belt_needs_gears
   | already_belted
+  | no_game
+  | not_your_turn
+  | still_drafting
+  | draft_over
+  | not_in_tray
+  | not_in_hand
+  | not_your_gear
+  | winch_taken
+  | already_on_shelf
 
 pub fn Refusal.message(self) -> Text {
   match self {
@@ -24,5 +33,14 @@ pub fn Refusal.message(self) -> Text {
     :belt_length => "a belt joins pegs that are 2 or 3 steps apart, along rows and columns."
     :belt_needs_gears => "a belt needs a gear at each end, at its own level."
     :already_belted => "those gears already share a belt."
+    :no_game => "there's no game on. Type `start` when everyone is here."
+    :not_your_turn => "it isn't your turn."
+    :still_drafting => "the draft isn't over. Use `take`."
+    :draft_over => "the draft is over. It's time to build."
+    :not_in_tray => "that isn't in the tray."
+    :not_in_hand => "that isn't in your hand."
+    :not_your_gear => "you have no gear there."
+    :winch_taken => "a car already hangs there."
+    :already_on_shelf => "that car is already on the shelf."
   }
 }

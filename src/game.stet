@@ -1,0 +1,145 @@
+// One game, from the first draft to the final score.
+import random
+import ./board { Belt, Board, Gear, Seat, Spot }
+import ./car { Car, Model, Report }
+import ./exact { Fraction }
+import ./peg { Peg }
+import ./refusal { Refusal }
+import ./schedule { PlayerCount, Turn }
+import ./train { Jam, Teeth }
+import ./tray { Part }
+
+pub type Move =
+  | draft(Part)
+  | place_gear(Teeth, Spot)
+  | place_belt(Belt)
+  | pull_gear(Spot)
+  | hang(Model, Peg)
+  | pass
+
+pub data Breakdown { jam: Jam, stripped: Gear }
+
+// What the hamster's run after a building turn did.
+pub data Run { reports: List<Report>, breakdown: Breakdown? }
+
+pub type Game {
+  pub readonly players: PlayerCount,
+  pub readonly hands: List<List<Part>>,
+  pub readonly tray: List<Part>,
+  pub readonly board: Board,
+  pub readonly cars: List<Car>,
+  turns_taken: Size,
+  rng: random.Rng,
+}
+
+pub fn Game.new(players: PlayerCount, seed: Int) -> Game {
+  var rng = random.new(seed), cars = List<Car>()
+  for seat in 0..players { cars.append(Model.all.map(model => Car(seat, model))) }
+  first_tray = tray.deal(edit rng, players)
+  hands = List.filled(players, List<Part>())
+  Game { players, hands, tray: first_tray, board: Board(), cars, turns_taken: 0, rng }
+}
+
+// Returns none once the game is over, which is early if anyone has every car on the shelf.
+pub fn Game.turn(self) -> Turn? {
+  if @cars.any(car => @cars_of(car.owner).all(each => each.is_on_shelf())) { return none }
+  schedule.turn_after(@turns_taken, @players)
+}
+
+pub fn Game.cars_of(self, seat: Seat) -> List<Car> { @cars.filter(car => car.owner == seat) }
+
+pub fn Game.score(self, seat: Seat) -> Fraction {
+  var total = exact.whole(0)
+  for each in @cars_of(seat) { total = total.plus(each.points()) }
+  total
+}
+
+// The seats that nobody outscores.
+pub fn Game.leaders(self) -> List<Seat> {
+  seats = List.filled_by(@players, seat => Seat(seat))
+  seats.filter(seat => not seats.any(other => @score(seat).is_less_than(@score(other))))
+}
+
+// Takes a turn. The hamster runs after each building turn, even a pass.
+pub fn Game.play(edit self, seat: Seat, move: Move) -> Run? {
+  // Nobody moves out of turn, and a refused move costs nothing.
+  claim if succeeds { (old self).turn() is some(turn) and turn.seat == seat }
+  claim if fails { identical(self, old self) }
+
+  // Nobody plays a part that isn't in their hand, or changes another's hand.
+  claim if succeeds and move is :place_gear(teeth, _) { (old @hands)[seat].has(:gear(teeth)) }
+  claim if succeeds and move is :place_belt(_) { (old @hands)[seat].has(:belt) }
+  claim @hands.size == (old @hands).size
+    and every other in 0..@hands.size { other == seat or @hands[other] == (old @hands)[other] }
+
+  // The player whose turn it is can always pass, and each move brings the end one turn nearer.
+  claim if move is :pass and (old self).turn() is some(turn) and turn.seat == seat { succeeds }
+  claim if succeeds {
+    @turns_taken == old @turns_taken + 1 and @players == old @players
+  }
+
+  turn = @turn() else fail Refusal.no_game
+  if turn.seat != seat { fail Refusal.not_your_turn }
+
+  match turn.phase {
+    :draft => @draft(seat, move)
+    :build => @build(seat, move)
+  }
+
+  run: Run? = if turn.phase is :build { @run_hamster() } else { none }
+  @turns_taken += 1
+  if @turn() is some(next) and next.round != turn.round { @tray = tray.deal(edit @rng, @players) }
+  run
+}
+
+fn Game.draft(edit self, seat: Seat, move: Move) {
+  if move is :pass { return }
+  :draft(part) = move else fail Refusal.still_drafting
+  at = @tray.find(part) else fail Refusal.not_in_tray
+  @hands[seat].push(@tray.remove(at))
+}
+
+fn Game.build(edit self, seat: Seat, move: Move) {
+  match move {
+    :draft(_) => fail Refusal.draft_over
+    :place_gear(teeth, spot) => {
+      at = @hands[seat].find(:gear(teeth)) else fail Refusal.not_in_hand
+      @board.add_gear(spot, teeth, seat)
+      _ = @hands[seat].remove(at)
+    }
+    :place_belt(belt) => {
+      at = @hands[seat].find(:belt) else fail Refusal.not_in_hand
+      @board.add_belt(belt)
+      _ = @hands[seat].remove(at)
+    }
+    :pull_gear(spot) => {
+      gear = @board.gear_at(spot) else fail Refusal.not_your_gear
+      if gear.owner != seat { fail Refusal.not_your_gear }
+      @board.remove_gear(spot)
+      @hands[seat].push(:gear(gear.teeth))
+    }
+    :hang(model, axle) => @hang(seat, model, axle)
+    :pass => {}
+  }
+}
+
+fn Game.hang(edit self, seat: Seat, model: Model, axle: Peg) {
+  if not @board.gears.any(gear => gear.spot.peg == axle and gear.owner == seat) {
+    fail Refusal.not_your_gear
+  }
+
+  if @cars.any(car => car.winch == axle) { fail Refusal.winch_taken }
+  edit chosen = @cars.first_where(car => car.owner == seat and car.model == model)
+    else panic("a player has one car of each model")
+  if chosen.is_on_shelf() { fail Refusal.already_on_shelf }
+  chosen.hang(axle)
+}
+
+fn Game.run_hamster(edit self) -> Run {
+  motion = @board.motion()
+  reports = car.run_all(@cars, motion)
+  @cars = reports.map(report => report.after)
+
+  :jammed(jam) = motion else return Run { reports, breakdown: none }
+  Run { reports, breakdown: Breakdown { jam, stripped: @board.clear_jam() } }
+}
