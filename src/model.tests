@@ -1,0 +1,133 @@
+// Plays random moves, and checks the board against a slow model that shares none of its code.
+import random
+import ./board { Belt, Board, Gear, Level, Spot }
+import ./exact
+import ./game { Game, Move }
+import ./car { Model }
+import ./peg { Peg }
+
+// A speed is sign * 2^twos * 3^threes * 5^fives, since no tooth count has another factor.
+data Speed { sign: Int, twos: Int = 0, threes: Int = 0, fives: Int = 0 }
+
+fn factors(n: Int, prime: Int) -> Int {
+  if n % prime == 0 { 1 + factors(n / prime, prime) } else { 0 }
+}
+
+fn Speed.through(self, sign: Int, driver: Int, driven: Int) -> Speed {
+  Speed {
+    sign: @sign * sign,
+    twos: @twos + factors(driver, 2) - factors(driven, 2),
+    threes: @threes + factors(driver, 3) - factors(driven, 3),
+    fives: @fives + factors(driver, 5) - factors(driven, 5),
+  }
+}
+
+fn Speed.text(self) -> Text {
+  top = @sign * Int(2).pow(max(@twos, 0)) * Int(3).pow(max(@threes, 0)) * Int(5).pow(max(@fives, 0))
+  bottom = Int(2).pow(max(-@twos, 0)) * Int(3).pow(max(-@threes, 0)) * Int(5).pow(max(-@fives, 0))
+  if bottom == 1 { "{top}" } else { "{top}/{bottom}" }
+}
+
+// Each driven axle's speed, or none for a jam.
+fn model_speeds(gears: [Gear], belts: [Belt]) -> Map<Peg, Speed>? {
+  var speeds = Map.of_pairs([(Peg { column: 3, row: 3 }, Speed { sign: 1 })])
+  for _ in gears {
+    for a in gears {
+      for b in gears {
+        (from, to) = (a.spot.peg, b.spot.peg)
+        if a.spot.level != b.spot.level { continue }
+        is_meshed = (from.column - to.column).pow(2) + (from.row - to.row).pow(2) == 1
+        is_belted = belts.has(Belt { from, to, level: a.spot.level })
+          or belts.has(Belt { from: to, to: from, level: a.spot.level })
+        if not is_meshed and not is_belted { continue }
+
+        driver = speeds.get(from) else continue
+        demand = driver.through(if is_meshed { -1 } else { 1 }, a.teeth, b.teeth)
+        if speeds.get_or_insert(to, demand) != demand { return none }
+      }
+    }
+  }
+
+  speeds
+}
+
+fn expect_agreement(board: Board) {
+  expected = model_speeds(board.gears, board.belts)
+  :turning(drive) = board.motion() else {
+    expect expected is none
+    return
+  }
+
+  speeds = expected else panic("a jam was missed")
+  expect drive.routes.size == speeds.size
+  for axle, speed in speeds { expect drive.speed(axle)?.text() == speed.text() }
+}
+
+// Near the hamster, so that gears meet and loops close.
+fn random_spot(edit rng: random.Rng) -> Spot {
+  peg = Peg { column: 2 + rng.below(4), row: 2 + rng.below(3) }
+  Spot { peg, level: if rng.below(3) == 0 { :high } else { :low } }
+}
+
+fn random_move(edit rng: random.Rng, game: Game) -> Move {
+  spot = random_spot(edit rng)
+  match rng.below(40) {
+    0 => :pass
+    1 => :pull_gear(spot)
+    2..=9 => :draft(rng.choice(game.tray) else panic("a tray has spare parts"))
+    10..=19 =>
+      :place_belt(Belt { from: spot.peg, to: random_spot(edit rng).peg, level: spot.level })
+    20..=29 => :hang(Model.all[rng.below(3)], spot.peg)
+    else => :place_gear([8, 12, 16, 24, 40][rng.below(5)], spot)
+  }
+}
+
+test "speeds, jams and stripped gears match the model" (seed: Int) {
+  var rng = random.new(seed), board = Board()
+  for _ in 0..24 {
+    spot = random_spot(edit rng)
+    board.add_gear(spot, [8, 12, 16, 24, 40][rng.below(5)], 0) catch _ {
+      other = random_spot(edit rng).peg
+      board.add_belt(Belt { from: spot.peg, to: other, level: spot.level }) catch _ { continue }
+    }
+
+    expect_agreement(board)
+    if board.motion() is :turning(_) { continue }
+
+    freeing = board.gears[1..].filter(gear => {
+      model_speeds(board.gears.filter(other => other != gear), board.belts) is not none
+    })
+
+    expected = copy freeing.min_by(gear => gear.teeth)
+    expect board.clear_jam() == expected
+    expect board.motion() is :turning(_)
+    expect_agreement(board)
+  }
+}
+
+fn total_score(game: Game) -> exact.Fraction {
+  var total = exact.whole(0)
+  for seat in 0..game.players { total = total.plus(game.score(seat)) }
+  total
+}
+
+fn parts_owned(game: Game, seat: Int) -> Int {
+  game.hands[seat].size + game.board.gears.count(gear => gear.owner == seat)
+}
+
+test "a random game ends, and makes up neither parts nor points" (seed: Int) {
+  players = 1 + seed.floor_mod(4)
+  var rng = random.new(seed), game = Game(players, seed), drafted = List.filled(players, 0)
+  var turns = 0
+  while game.turn() is some(turn) {
+    move = random_move(edit rng, game)
+    most = total_score(game).plus(exact.whole(12))
+    _ = game.play(turn.seat, move) catch _ { continue }
+
+    turns += 1
+    if move is :draft(_) { drafted[turn.seat] += 1 }
+    expect parts_owned(game, turn.seat) <= drafted[turn.seat]
+    expect not most.is_less_than(total_score(game))
+    expect turns <= 21 * players
+  }
+}
