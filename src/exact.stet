@@ -71,3 +71,10 @@ pub fn Fraction.text(self) -> Text {
 fn Fraction.divided_by_factor(self, factor: Nat) -> Integer {
   (@grains.div_rem_truncated(factor.to_integer()) else panic("a factor isn't zero")).quotient
 }
+
+// Writes the whole part separately, as in "5 1/3", which is easier to compare.
+pub fn Fraction.mixed_text(self) -> Text {
+  division = @grains.div_rem_truncated(whole(1).grains) else panic("1 isn't zero")
+  if division.quotient.is_zero() or division.remainder.is_zero() { return @text() }
+  "{division.quotient} {Fraction { grains: division.remainder.abs() }.text()}"
+}

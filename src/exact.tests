@@ -18,3 +18,9 @@ test "nothing is lost in 49 divisions by any tooth count" {
   for _ in 0..49 { fraction = fraction.times(teeth) }
   expect fraction.text() == "1"
 }
+
+test "a mixed number has only the parts that it needs" {
+  thirds: List<Int> = [0, 2, 6, 16, -16]
+  expect thirds.map(n => whole(n).divided_by(3).mixed_text())
+    == ["0", "2/3", "2", "5 1/3", "-5 1/3"]
+}
