@@ -1,0 +1,116 @@
+// Tells the players what a turn did, and what comes next. `names` has a name for each seat.
+import ./board { Seat }
+import ./car { Report }
+import ./exact
+import ./game { Breakdown, Game, Move, Run }
+import ./schedule { Turn }
+import ./train { Route }
+import ./view
+
+pub fn move_text(name: Str, move: Move) -> Text {
+  match move {
+    :draft(:belt) => "{name} takes a belt."
+    :draft(:gear(teeth)) => "{name} takes gear {teeth}."
+    :place_gear(teeth, spot) => "{name} puts gear {teeth} on {spot.peg.name()} {spot.level.name}."
+    :place_belt(belt) => "{name} belts {belt.from.name()} to {belt.to.name()} {belt.level.name}."
+    :pull_gear(spot) => "{name} pulls the gear off {spot.peg.name()} {spot.level.name}."
+    :hang(model, axle) => "{name} hangs the {model.name} on {axle.name()}."
+    :pass => "{name} passes."
+  }
+}
+
+// What came of a building turn, given the game before and after it.
+pub fn run_lines(before: Game, after: Game, run: Run, names: [Text]) -> List<Text> {
+  cars = run.reports.filter_map(report => report_line(report, names))
+  axles = changed_axles(before, after)
+  if run.breakdown is some(breakdown) {
+    return jam_lines(breakdown) + cars + [stripped_line(breakdown, names)] + axles
+  }
+
+  if cars.is_empty() { axles } else { axles + [work_line(run.reports)] + cars }
+}
+
+fn changed_axles(before: Game, after: Game) -> List<Text> {
+  (was, now) = (view.drive_of(before), view.drive_of(after))
+  view.all_pegs()
+    .filter(axle => was.speed(axle) != now.speed(axle))
+    .map(axle => "  {axle.name()} is now {view.motion_text(now.speed(axle))}.")
+}
+
+fn work_line(reports: [Report]) -> Text {
+  var work = exact.whole(0)
+  for report in reports {
+    gain = report.after.points().plus(report.before.points().times(-1))
+    if not gain.is_negative() { work = work.plus(gain) }
+  }
+
+  "The hamster runs. The cars get {work.mixed_text()} of its {car.hamster_work} work."
+}
+
+fn report_line(report: Report, names: [Text]) -> Text? {
+  height = report.after.height.mixed_text()
+  news: Text = match report.outcome {
+    :not_hung => return none
+    :rose => "rose to {height}"
+    :reached_shelf => "rose onto the shelf"
+    :unwound => "fell to {height}: its axle turns the wrong way"
+    :slipped => "fell to {height}: its axle is idle"
+    :left_on_floor => "stalled on the floor: its axle doesn't turn clockwise"
+    :short_of_work(asked) =>
+      "stalled at {height}: it asks {asked.mixed_text()} work, which is too much"
+    :jammed => "stalled at {height}"
+  }
+
+  "  {names[report.after.owner]}'s {report.after.model.name} {news}."
+}
+
+fn jam_lines(breakdown: Breakdown) -> List<Text> {
+  jam = breakdown.jam
+  [
+    "JAM! Two routes disagree about {jam.first.end().name()}:",
+    route_line(jam.first),
+    route_line(jam.second),
+  ]
+}
+
+// As in "d4-c4=a4", where - is a mesh and = is a belt.
+fn route_line(route: Route) -> Text {
+  steps = route.steps.map(step => {
+    "{if step.link.coupling is :mesh { "-" } else { "=" }}{step.link.to.name()}"
+  })
+
+  "  d4{steps.join("")} demands {view.motion_text(route.speed())}."
+}
+
+fn stripped_line(breakdown: Breakdown, names: [Text]) -> Text {
+  gear = breakdown.stripped
+  spot = "{gear.spot.peg.name()} {gear.spot.level.name}"
+  "Crunch! {view.owner_name(gear, names)}'s gear {gear.teeth} on {spot} is stripped."
+}
+
+// What one player is told as a turn begins. Whoever has to move is shown what they need.
+pub fn prompt(game: Game, turn: Turn, reader: Seat, names: [Text]) -> Text {
+  if reader != turn.seat { return "{stage(turn)}: waiting for {names[turn.seat]}." }
+
+  match turn.phase {
+    :draft => {
+      hand = view.parts_text(game.hands[reader])
+      "Tray: {view.parts_text(game.tray)}. Hand: {hand}.\n{stage(turn)}: your turn. Use take or pass."
+    }
+    :build => {
+      "{view.picture(game, names)}\n{stage(turn)}: your turn. Use gear, belt, hang, pull or pass."
+    }
+  }
+}
+
+pub fn stage(turn: Turn) -> Text {
+  laps = if turn.phase is :draft { schedule.draft_laps } else { schedule.build_laps }
+  "Round {turn.round + 1}/{schedule.rounds}, {turn.phase.name} {turn.lap + 1}/{laps}"
+}
+
+pub fn final_score(game: Game, names: [Text]) -> Text {
+  scores = List.filled_by(game.players, seat => "{names[seat]} {view.score_text(game, seat)}")
+  leaders = game.leaders().map(seat => names[seat])
+  verdict = if leaders.size == 1 { "wins" } else { "tie" }
+  "Game over. Scores: {scores.join(", ")}.\n{leaders.join(" and ")} {verdict}!"
+}

@@ -1,0 +1,53 @@
+import ./board { Belt }
+import ./helpers { at, drafted_game, low }
+
+const names: List<Text> = ["ann", "bob"]
+
+fn narrate(edit game: Game, seat: Seat, move: Move) -> Text {
+  before = game
+  run = game.play(seat, move) else panic("the hamster runs after a building turn")
+  ([move_text(names[seat], move)] + run_lines(before, game, run, names)).join("\n")
+}
+
+test "a turn's new speeds, its jam, and the cars that rose, fell or stalled are all told" {
+  var game = drafted_game()
+  expect narrate(edit game, 0, :place_gear(24, low("c4")))
+    == "ann puts gear 24 on c4 low.\n  c4 is now 2/3 ccw."
+  _ = game.play(1, :place_gear(8, low("c5")))
+  _ = game.play(0, :place_gear(12, low("b4")))
+  _ = game.play(1, :hang(:truck, at("c5")))
+
+  expect narrate(edit game, 0, :hang(:van, at("b4"))) == """
+    ann hangs the van on b4.
+    The hamster runs. The cars get 5 1/3 of its 12 work.
+      ann's van rose to 1 1/3.
+      bob's truck stalled at 0: it asks 16 work, which is too much.
+    """
+
+  expect narrate(edit game, 1, :place_gear(24, low("a4"))).contains("a4 is now 2/3 ccw.")
+  _ = game.play(0, :pass)
+  expect narrate(edit game, 1, :place_belt(Belt { from: at("d4"), to: at("a4"), level: :low }))
+    == """
+      bob belts d4 to a4 low.
+      JAM! Two routes disagree about b4:
+        d4-c4-b4 demands 4/3 cw.
+        d4=a4-b4 demands 4/3 ccw.
+        ann's van stalled at 4.
+        bob's truck stalled at 0.
+      Crunch! ann's gear 12 on b4 low is stripped.
+        a4 is now 2/3 cw.
+        b4 is now idle.
+      """
+
+  for seat in [0, 1, 1, 0, 0, 1] { _ = game.play(seat, :pass) }
+  expect narrate(edit game, 1, :pull_gear(low("c5"))) == """
+    bob pulls the gear off c5 low.
+      c5 is now idle.
+    The hamster runs. The cars get 0 of its 12 work.
+      ann's van fell to 3: its axle is idle.
+      bob's truck stalled on the floor: its axle doesn't turn clockwise.
+    """
+  expect final_score(game, names) == "Game over. Scores: ann 12, bob 0.\nann wins!"
+}
+
+expect final_score(drafted_game(), names) == "Game over. Scores: ann 0, bob 0.\nann and bob tie!"
