@@ -1,5 +1,10 @@
 // Reads the lines that players type.
+import ./board { Belt, Level, Spot }
+import ./car { Model }
+import ./game { Move }
+import ./peg
 import ./refusal { Refusal }
+import ./train { Teeth }
 
 const default_room = "garage"
 
@@ -7,18 +12,71 @@ const default_room = "garage"
 pub type Name = Text
   where 1 <= it.size <= 12 and it.bytes.all(byte => byte is 'a'..='z' | '0'..='9')
 
-pub type Command = join(name: Name, room: Name) | quit
+pub type Command = join(name: Name, room: Name) | in_room(Request) | quit
+
+// A command that needs a room.
+pub type Request = start | look | play(Move)
+
+// How to write each command.
+table Verb | form: Str {
+  join     | "join NAME [ROOM]"
+  start    | "start"
+  look     | "look"
+  pick     | "pick TEETH|belt"
+  gear     | "gear TEETH PEG [high]"
+  belt     | "belt PEG PEG [high]"
+  hang     | "hang kart|van|truck PEG"
+  pull     | "pull PEG [high]"
+  pass     | "pass"
+  quit     | "quit"
+}
 
 // Returns none for a blank line. Upper and lower case mean the same.
 pub fn parse(line: [u8]) -> Command? {
   text = line.utf8_lossy().lower_ascii()
-  match text.words().list() {
+  words = text.words().list()
+  match words {
     [] => none
     ["join", name] => :join(parse_name(name), default_room)
     ["join", name, room] => :join(parse_name(name), parse_name(room))
     ["quit"] => :quit
-    else => fail Refusal.unknown_command
+    ["start"] => :in_room(:start)
+    ["look"] => :in_room(:look)
+    else => :in_room(:play(parse_move(words) else fail misuse(words[0])))
   }
 }
 
 fn parse_name(word: Str) -> Name { Name.of(word) else fail Refusal.bad_name }
+
+fn misuse(first_word: Str) -> Refusal {
+  if Verb.from_name(first_word) is some(verb) { :usage(verb.form) } else { :unknown_command }
+}
+
+fn parse_move(words: [Str]) -> Move? {
+  match words {
+    ["pick", "belt"] => :draft(:belt)
+    ["pick", teeth] => :draft(:gear(try parse_teeth(teeth)))
+    ["gear", teeth, axle, ..] =>
+      :place_gear(try parse_teeth(teeth), try parse_spot(axle, words[3..]))
+    ["belt", from, to, ..] => {
+      end = try parse_spot(to, words[3..])
+      :place_belt(Belt { from: try peg.parse(from), to: end.peg, level: end.level })
+    }
+    ["hang", model, axle] => :hang(try Model.from_name(model), try peg.parse(axle))
+    ["pull", axle, ..] => :pull_gear(try parse_spot(axle, words[2..]))
+    ["pass"] => :pass
+    else => none
+  }
+}
+
+fn parse_teeth(word: Str) -> Teeth? { Teeth.of(try word.to_int()) }
+
+fn parse_spot(axle: Str, rest: [Str]) -> Spot? {
+  level: Level = match rest {
+    [] => :low
+    [word] => try Level.from_name(word)
+    else => return none
+  }
+
+  Spot { peg: try peg.parse(axle), level }
+}

@@ -7,10 +7,23 @@ import ./schedule { Turn }
 import ./train { Route }
 import ./view
 
-pub fn move_text(name: Str, move: Move) -> Text {
+// Tells of a move and what came of it, given the game before and after.
+pub fn turn_text(
+  before: Game,
+  after: Game,
+  seat: Seat,
+  move: Move,
+  run: Run?,
+  names: [Text],
+) -> Text {
+  results = run.map(each => run_lines(before, after, each, names)) else []
+  ([move_text(names[seat], move)] + results).join("\n")
+}
+
+fn move_text(name: Str, move: Move) -> Text {
   match move {
-    :draft(:belt) => "{name} takes a belt."
-    :draft(:gear(teeth)) => "{name} takes gear {teeth}."
+    :draft(:belt) => "{name} picks a belt."
+    :draft(:gear(teeth)) => "{name} picks gear {teeth}."
     :place_gear(teeth, spot) => "{name} puts gear {teeth} on {spot.peg.name()} {spot.level.name}."
     :place_belt(belt) => "{name} belts {belt.from.name()} to {belt.to.name()} {belt.level.name}."
     :pull_gear(spot) => "{name} pulls the gear off {spot.peg.name()} {spot.level.name}."
@@ -19,8 +32,7 @@ pub fn move_text(name: Str, move: Move) -> Text {
   }
 }
 
-// What came of a building turn, given the game before and after it.
-pub fn run_lines(before: Game, after: Game, run: Run, names: [Text]) -> List<Text> {
+fn run_lines(before: Game, after: Game, run: Run, names: [Text]) -> List<Text> {
   cars = run.reports.filter_map(report => report_line(report, names))
   axles = changed_axles(before, after)
   if run.breakdown is some(breakdown) {
@@ -95,7 +107,7 @@ pub fn prompt(game: Game, turn: Turn, reader: Seat, names: [Text]) -> Text {
   match turn.phase {
     :draft => {
       hand = view.parts_text(game.hands[reader])
-      "Tray: {view.parts_text(game.tray)}. Hand: {hand}.\n{stage(turn)}: your turn. Use take or pass."
+      "Tray: {view.parts_text(game.tray)}. Hand: {hand}.\n{stage(turn)}: your turn. Use pick or pass."
     }
     :build => {
       "{view.picture(game, names)}\n{stage(turn)}: your turn. Use gear, belt, hang, pull or pass."

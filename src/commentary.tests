@@ -5,8 +5,8 @@ const names: List<Text> = ["ann", "bob"]
 
 fn narrate(edit game: Game, seat: Seat, move: Move) -> Text {
   before = game
-  run = game.play(seat, move) else panic("the hamster runs after a building turn")
-  ([move_text(names[seat], move)] + run_lines(before, game, run, names)).join("\n")
+  run = game.play(seat, move)
+  turn_text(before, game, seat, move, run, names)
 }
 
 test "a turn's new speeds, its jam, and the cars that rose, fell or stalled are all told" {

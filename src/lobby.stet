@@ -1,15 +1,12 @@
 // The state that all connections share: who is in which room, and what each has yet to be sent.
 // A change runs on a draft, so one that's refused leaves the state as it was.
 import shared_state { SharedState, Table, Tx, Visitor }
-import ./board { max_players }
-import ./command { Name }
+import ./command { Name, Request }
 import ./outbox { ClientId, Outboxes }
 import ./refusal { Refusal }
+import ./room { Notice, Room }
 
 pub shared port Shared = SharedState<Lobby>
-
-data Member { name: Name, client: ClientId }
-data Room { members: List<Member> = [] }
 
 // A room lasts only while someone is connected to it, so the listener's limit on connections also
 // limits the rooms.
@@ -29,14 +26,22 @@ pub fn new() -> SharedState<Lobby> { shared_state.new(Lobby {}, Lobby.visit_tabl
 
 pub fn Lobby.join(edit self, edit tx: Tx, client: ClientId, name: Name, room_name: Name) {
   if @room_names.has(client) { fail Refusal.already_in_a_room }
-  edit room = @rooms.get_or_insert(room_name, Room {})
-  if room.members.any(member => member.name == name) { fail Refusal.name_taken }
-  if room.members.size >= max_players { fail Refusal.room_full }
-
-  room.members.push(Member { name, client })
+  notices = @rooms.get_or_insert(room_name, Room(room_name)).join(client, name)
   @room_names.put(client, room_name)
-  names = room.members.map(member => member.name).join(", ")
-  @announce(edit tx, room_name, "{name} joins {room_name}. Here: {names}.")
+  @deliver(edit tx, notices)
+}
+
+// `seed` is for the game that the request may start.
+pub fn Lobby.request(edit self, edit tx: Tx, client: ClientId, request: Request, seed: Int) {
+  room_name = @room_names.get(client) else fail Refusal.not_in_a_room
+  edit room = @rooms.at_to_edit(room_name)
+  notices: List<Notice> = match request {
+    :start => room.start(seed)
+    :look => [Notice { client, lines: room.look() }]
+    :play(move) => room.play(client, move)
+  }
+
+  @deliver(edit tx, notices)
 }
 
 // This is a cleanup, so it has to be safe to repeat.
@@ -46,13 +51,11 @@ pub fn Lobby.disconnect(edit self, edit tx: Tx, client: ClientId) {
   @room_names.remove(client)
 
   edit room = @rooms.at_to_edit(room_name)
-  seat =
-    room.members.find_where(member => member.client == client) else panic("a client is in its room")
-  member = room.members.remove(seat)
-  if room.members.is_empty() { return @rooms.remove(room_name) }
-  @announce(edit tx, room_name, "{member.name} leaves.")
+  notices = room.leave(client)
+  if room.is_deserted() { @rooms.remove(room_name) }
+  @deliver(edit tx, notices)
 }
 
-fn Lobby.announce(edit self, edit tx: Tx, room_name: Str, lines: Str) {
-  for member in @rooms.at(room_name).members { @outboxes.tell(edit tx, member.client, lines) }
+fn Lobby.deliver(edit self, edit tx: Tx, notices: [Notice]) {
+  for notice in notices { @outboxes.tell(edit tx, notice.client, notice.lines) }
 }

@@ -8,18 +8,19 @@ import ./talk
 
 data Options is cli.Cli {
   listen: net.Address,  // where players connect
+  seed: Int?,           // deals the same trays in every game
 }
 
 // The exit code is 2 for a bad option, and 1 for any other failure.
 fn main() {
-  Options { listen: address } = cli.read<Options>("hamster")
+  Options { listen: address, seed } = cli.read<Options>("hamster")
   with Shared = lobby.new() {
     has_listened = listener.serve(
       address.host,
       address.port,
       talk.options,
       port => Console.line("listening on {address.line_with_port(port)}"),
-      connection => talk.handle_connection(edit connection),
+      connection => talk.handle_connection(edit connection, seed),
       talk.send_goodbye,
     )
     if not has_listened { tasks.quit(1) }

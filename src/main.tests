@@ -2,8 +2,10 @@
 import tasks
 import server/scenarios { checkpoint, close, send_sigterm, wait, write_bytes }
 
+const hint = "Type `start` when everyone is in."
+
 fn with_server(scenario: fn()) {
-  scenarios.run(main, settings: ["--listen", "127.0.0.1:8090"], scenario)
+  scenarios.run(main, settings: ["--listen", "127.0.0.1:8090", "--seed", "4"], scenario)
 }
 
 // Returns what has arrived on the named connection, opening it if need be.
@@ -18,17 +20,17 @@ fn send(connection: Str, line: Str) -> Text {
 test "a room hears who comes and goes, and other rooms don't" with scenarios {
   with_server(() => {
     expect receive("ann").starts_with("One Hamster, Many Cars.")
-    expect send("ann", "join ann") == "ann joins garage. Here: ann.\n"
-    expect send("cy", "join ann shed") == "ann joins shed. Here: ann.\n"
+    expect send("ann", "join ann") == "ann joins garage. Here: ann. {hint}\n"
+    expect send("cy", "join ann shed") == "ann joins shed. Here: ann. {hint}\n"
     expect send("bob", "join ann") == "No: someone in that room has that name.\n"
-    expect send("bob", "join bob\r") == "bob joins garage. Here: ann, bob.\n"
+    expect send("bob", "join bob\r") == "bob joins garage. Here: ann, bob. {hint}\n"
     expect send("bob", "join bob shed") == "No: you're already in a room.\n"
     expect send("bob", "quit") == "Bye.\n"
-    expect receive("ann") == "bob joins garage. Here: ann, bob.\nbob leaves.\n"
+    expect receive("ann") == "bob joins garage. Here: ann, bob. {hint}\nbob leaves.\n"
     expect receive("cy") == ""
 
     close("ann")
-    expect send("di", "join ann") == "ann joins garage. Here: ann.\n"
+    expect send("di", "join ann") == "ann joins garage. Here: ann. {hint}\n"
   })
 }
 
@@ -65,5 +67,68 @@ test "a shutdown doesn't wait for an idle player" with scenarios {
     send_sigterm()
     expect since.exit_codes() == [0]
     expect checkpoint().at - since.at < 1000
+  })
+}
+
+// Seats ann and bob, and starts their game. It's then bob's pick.
+fn start_game() {
+  _ = send("ann", "join ann")
+  _ = send("bob", "join bob")
+  _ = send("ann", "start")
+}
+
+// Sends each line for its player, and expects none to be refused.
+fn play(moves: [(Str, Str)]) {
+  for (player, line) in moves { expect not send(player, line).starts_with("No:") }
+}
+
+fn draft() {
+  play([("bob", "pick 24"), ("ann", "pick 24"), ("ann", "pick 12")])
+  play([("bob", "pick 8"), ("bob", "pick belt"), ("ann", "pick belt")])
+}
+
+test "two players draft, build and play to the end" with scenarios {
+  with_server(() => {
+    expect send("ann", "pass") == "No: you aren't in a room. Type `join NAME` first.\n"
+    start_game()
+    expect receive("bob").ends_with(
+      "Tray: 8 12 24 24 24 40 belt belt. Hand: empty.\nRound 1/3, draft 1/3: your turn. Use pick or pass.\n"
+    )
+    expect send("ann", "pick 8") == "No: it isn't your turn.\n"
+    expect send("ann", "start") == "No: a game is already on in that room.\n"
+    expect send("cy", "join cy") == "No: a game is already on in that room.\n"
+
+    draft()
+    play([("ann", "gear 24 c4"), ("bob", "pass"), ("ann", "gear 12 b4"), ("bob", "pass")])
+    expect send("ann", "hang van b4").contains("ann's van rose to 1 1/3.\n")
+    expect receive("bob").contains("ann's van rose to 1 1/3.\n")
+    expect send("ann", "look").ends_with("Round 1/3, build 3/4: bob to move.\n")
+
+    _ = send("bob", "quit")
+    for _ in 0..14 { play([("ann", "pass")]) }
+    expect send("ann", "pass")
+      .ends_with("Game over. Scores: ann 40, bob 0.\nann wins! Type `start` for another game.\n")
+    expect send("ann", "start").starts_with("The hamster is off! Playing: ann.\n")
+  })
+}
+
+test "players who all pick at once only ever pick in turn" with scenarios {
+  with_server(() => {
+    start_game()
+    _ = simulate(only: [], () => tasks.map(["ann", "bob"], player => send(player, "pick 40")))
+
+    // There's one 40, and bob is first whichever line arrives first.
+    seen = send("ann", "look")
+    expect seen.contains("ann: score 0, hand empty\n") and seen.contains("bob: score 0, hand 40\n")
+    expect seen.ends_with("Tray: 8 12 24 24 24 belt belt.\nRound 1/3, draft 1/3: ann to move.\n")
+  })
+}
+
+test "a room that everyone has left starts afresh" with scenarios {
+  with_server(() => {
+    start_game()
+    close("ann")
+    close("bob")
+    expect send("cy", "join cy") == "cy joins garage. Here: cy. {hint}\n"
   })
 }

@@ -2,10 +2,13 @@
 
 pub type Refusal =
   | unknown_command
+  | usage(Text)
   | bad_name
+  | not_in_a_room
   | already_in_a_room
   | name_taken
   | room_full
+  | game_in_progress
   | hamsters_peg
   | spot_taken
   | belt_length
@@ -24,6 +27,9 @@ pub type Refusal =
 pub fn Refusal.message(self) -> Text {
   match self {
     :unknown_command => "that isn't a command."
+    :usage(form) => "write that as `{form}`."
+    :not_in_a_room => "you aren't in a room. Type `join NAME` first."
+    :game_in_progress => "a game is already on in that room."
     :bad_name => "a name is 1 to 12 letters or digits."
     :already_in_a_room => "you're already in a room."
     :name_taken => "someone in that room has that name."
@@ -35,7 +41,7 @@ pub fn Refusal.message(self) -> Text {
     :already_belted => "those gears already share a belt."
     :no_game => "there's no game on. Type `start` when everyone is here."
     :not_your_turn => "it isn't your turn."
-    :still_drafting => "the draft isn't over. Use `take`."
+    :still_drafting => "the draft isn't over. Use `pick`."
     :draft_over => "the draft is over. It's time to build."
     :not_in_tray => "that isn't in the tray."
     :not_in_hand => "that isn't in your hand."

@@ -25,7 +25,7 @@ fn disconnect(client: ClientId) {
   shared_state.change(Shared, (state, tx) => state.disconnect(edit tx, client))
 }
 
-pub fn handle_connection(edit connection: listener.Connection) {
+pub fn handle_connection(edit connection: listener.Connection, fixed_seed: Int?) {
   session = Session { client: shared_state.change(Shared, (state, _) => state.outboxes.open()) }
   tell(session.client, greeting)
 
@@ -43,7 +43,7 @@ pub fn handle_connection(edit connection: listener.Connection) {
 
     // People make typos, so a bad line doesn't close the connection. The listener itself turns
     // away a browser that a web page has pointed here.
-    after = obey(session.client, line) catch refusal {
+    after = obey(session.client, line, fixed_seed) catch refusal {
       tell(session.client, "No: {refusal.message()}")
       continue
     }
@@ -58,12 +58,17 @@ pub fn handle_connection(edit connection: listener.Connection) {
 
 type AfterLine = carry_on | seated | hang_up
 
-fn obey(client: ClientId, line: [u8]) -> AfterLine {
+fn obey(client: ClientId, line: [u8], fixed_seed: Int?) -> AfterLine {
   parsed = command.parse(line) else return :carry_on
   match parsed {
     :join(name, room) => {
       shared_state.change(Shared, (state, tx) => state.join(edit tx, client, name, room))
       return :seated
+    }
+    :in_room(request) => {
+      seed = fixed_seed else Random.below(Int.max_value())
+      shared_state.change(Shared, (state, tx) => state.request(edit tx, client, request, seed))
+      return :carry_on
     }
     :quit => return :hang_up
   }

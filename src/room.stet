@@ -1,0 +1,105 @@
+// The players who share one hamster, and their game. Each change returns what they should be told.
+import ./board { Seat, max_players }
+import ./command { Name }
+import ./commentary
+import ./game { Game, Move }
+import ./outbox { ClientId }
+import ./refusal { Refusal }
+import ./view
+
+// A member's position is their seat. One who leaves a game keeps it, with no client, until the end.
+data Member { name: Name, client: ClientId? }
+
+pub data Notice { client: ClientId, lines: Text }
+
+pub type Room { name: Name, members: List<Member> = [], game: Game? = none }
+
+pub fn Room.new(take name: Name) -> Room { Room { name } }
+
+pub fn Room.is_deserted(self) -> Bool { @members.all(member => member.client is none) }
+
+pub fn Room.join(edit self, client: ClientId, name: Name) -> List<Notice> {
+  if @members.any(member => member.name == name) { fail Refusal.name_taken }
+  if @game is not none { fail Refusal.game_in_progress }
+  if @members.size >= max_players { fail Refusal.room_full }
+
+  @members.push(Member { name, client })
+  @to_all("{name} joins {@name}. {@roll_call()}")
+}
+
+pub fn Room.leave(edit self, client: ClientId) -> List<Notice> {
+  seat = @seat_of(client)
+  if @game is none {
+    member = @members.remove(seat)
+    return @to_all("{member.name} leaves.")
+  }
+
+  @members[seat].client = none
+  notices = @to_all("{@members[seat].name} leaves, and will pass each turn.")
+  if @is_deserted() or @seat_to_move() != seat { notices } else { notices + @begin_turn() }
+}
+
+pub fn Room.start(edit self, seed: Int) -> List<Notice> {
+  if @game is not none { fail Refusal.game_in_progress }
+  @game = Game(@members.size, seed)
+  @to_all("The hamster is off! Playing: {@names().join(", ")}.") + @begin_turn()
+}
+
+pub fn Room.play(edit self, client: ClientId, move: Move) -> List<Notice> {
+  notices = @take_turn(@seat_of(client), move)
+  notices + @begin_turn()
+}
+
+pub fn Room.look(self) -> Text {
+  current = @game else return @roll_call()
+  turn = current.turn() else panic("a room drops its game when it ends")
+  tray = if turn.phase is :draft { "Tray: {view.parts_text(current.tray)}.\n" } else { "" }
+  "{view.picture(current, @names())}\n{tray}{commentary.stage(turn)}: {@members[turn.seat].name} to move."
+}
+
+fn Room.take_turn(edit self, seat: Seat, move: Move) -> List<Notice> {
+  names = @names()
+  edit current = @game else fail Refusal.no_game
+  before = copy current
+  run = current.play(seat, move)
+  @to_all(commentary.turn_text(before, current, seat, move, run, names))
+}
+
+// Passes for absent players until it's the turn of one who's here, or the game is over.
+fn Room.begin_turn(edit self) -> List<Notice> {
+  var notices = List<Notice>()
+  while @seat_to_move() is some(seat) and @members[seat].client is none {
+    notices.append(@take_turn(seat, :pass) catch _ { panic("whoever is to move can pass") })
+  }
+
+  current = @game else panic("a turn is part of a game")
+  turn = current.turn() else return notices + @finish(commentary.final_score(current, @names()))
+  for seat, member in @members {
+    client = member.client else continue
+    notices.push(Notice { client, lines: commentary.prompt(current, turn, seat, @names()) })
+  }
+
+  notices
+}
+
+fn Room.finish(edit self, result: Str) -> List<Notice> {
+  @game = none
+  @members.retain(member => member.client is not none)
+  @to_all("{result} Type `start` for another game.")
+}
+
+fn Room.seat_to_move(self) -> Seat? { @game?.turn()?.seat }
+
+fn Room.seat_of(self, client: ClientId) -> Seat {
+  @members.find_where(member => member.client == client) else panic("a client is in its room")
+}
+
+fn Room.names(self) -> List<Text> { @members.map(member => member.name) }
+
+fn Room.roll_call(self) -> Text {
+  "Here: {@names().join(", ")}. Type `start` when everyone is in."
+}
+
+fn Room.to_all(self, lines: Str) -> List<Notice> {
+  @members.filter_map(member => member.client).map(client => Notice { client, lines })
+}
