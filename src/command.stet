@@ -15,7 +15,7 @@ pub type Name = Text
 pub type Command = join(name: Name, room: Name) | in_room(Request) | quit
 
 // A command that needs a room.
-pub type Request = start | look | play(Move)
+pub type Request = start | look | play(Move) | skip
 
 // How to write each command.
 table Verb | form: Str {
@@ -28,6 +28,7 @@ table Verb | form: Str {
   hang     | "hang kart|van|truck PEG"
   pull     | "pull PEG [high]"
   pass     | "pass"
+  skip     | "skip"
   quit     | "quit"
 }
 
@@ -41,6 +42,7 @@ pub fn parse(line: [u8]) -> Command? {
     ["join", name, room] => :join(parse_name(name), parse_name(room))
     ["quit"] => :quit
     ["start"] => :in_room(:start)
+    ["skip"] => :in_room(:skip)
     ["look"] => :in_room(:look)
     else => :in_room(:play(parse_move(words) else fail misuse(words[0])))
   }

@@ -26,7 +26,7 @@ pub fn new() -> SharedState<Lobby> { shared_state.new(Lobby {}, Lobby.visit_tabl
 
 pub fn Lobby.join(edit self, edit tx: Tx, client: ClientId, name: Name, room_name: Name) {
   if @room_names.has(client) { fail Refusal.already_in_a_room }
-  notices = @rooms.get_or_insert(room_name, Room(room_name)).join(client, name)
+  notices = @rooms.get_or_insert(room_name, Room(room_name, Clock.monotonic())).join(client, name)
   @room_names.put(client, room_name)
   @deliver(edit tx, notices)
 }
@@ -35,10 +35,12 @@ pub fn Lobby.join(edit self, edit tx: Tx, client: ClientId, name: Name, room_nam
 pub fn Lobby.request(edit self, edit tx: Tx, client: ClientId, request: Request, seed: Int) {
   room_name = @room_names.get(client) else fail Refusal.not_in_a_room
   edit room = @rooms.at_to_edit(room_name)
+  now = Clock.monotonic()
   notices: List<Notice> = match request {
-    :start => room.start(seed)
+    :start => room.start(seed, now)
     :look => [Notice { client, lines: room.look() }]
-    :play(move) => room.play(client, move)
+    :play(move) => room.play(client, move, now)
+    :skip => room.skip(client, now)
   }
 
   @deliver(edit tx, notices)
@@ -51,7 +53,7 @@ pub fn Lobby.disconnect(edit self, edit tx: Tx, client: ClientId) {
   @room_names.remove(client)
 
   edit room = @rooms.at_to_edit(room_name)
-  notices = room.leave(client)
+  notices = room.leave(client, Clock.monotonic())
   if room.is_deserted() { @rooms.remove(room_name) }
   @deliver(edit tx, notices)
 }

@@ -132,3 +132,44 @@ test "a room that everyone has left starts afresh" with scenarios {
     expect send("cy", "join cy") == "cy joins garage. Here: cy. {hint}\n"
   })
 }
+
+test "a player who drops out passes, and can come back to their seat" with scenarios {
+  with_server(() => {
+    start_game()
+    play([("bob", "pick 40"), ("ann", "pick 24"), ("ann", "pick 12")])
+    close("bob")
+    expect receive("ann").contains(
+      "bob leaves, and will pass each turn until they join again.\nbob passes.\nbob passes.\n"
+    )
+
+    expect send("bob", "join ann") == "No: someone in that room has that name.\n"
+    seen = send("bob", "join bob")
+    expect seen.starts_with("bob is back.\n") and seen.contains("bob: score 0, hand 40\n")
+    play([("ann", "pick 8"), ("ann", "pass"), ("bob", "gear 40 c4")])
+  })
+}
+
+test "a sleeper can be skipped after two minutes, and then at once until they move" with scenarios {
+  with_server(() => {
+    start_game()
+    wait(110s)
+    expect send("ann", "skip").ends_with(" seconds left to think.\n")
+    expect send("bob", "skip") == "No: it's your own turn. Use `pass`.\n"
+    wait(10s)
+    expect send("ann", "skip").starts_with("ann tires of waiting for bob.\nbob passes.\n")
+    expect send("bob", "skip").ends_with(" seconds left to think.\n")
+
+    play([("ann", "pass"), ("ann", "pass"), ("ann", "skip"), ("bob", "pick 8")])
+    play([("ann", "pass"), ("ann", "pass")])
+    expect send("ann", "skip").ends_with(" seconds left to think.\n")
+  })
+}
+
+test "two who skip at once cost the sleeper one turn, and the next player none" with scenarios {
+  with_server(() => {
+    play([("ann", "join ann"), ("bob", "join bob"), ("cy", "join cy"), ("ann", "start")])
+    wait(2m)
+    _ = simulate(only: [], () => tasks.map(["ann", "bob"], player => send(player, "skip")))
+    expect send("ann", "look").ends_with("Round 1/3, draft 1/3: bob to move.\n")
+  })
+}

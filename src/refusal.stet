@@ -16,6 +16,8 @@ pub type Refusal =
   | already_belted
   | no_game
   | not_your_turn
+  | own_turn
+  | still_thinking(seconds_left: Int)
   | still_drafting
   | draft_over
   | not_in_tray
@@ -41,6 +43,8 @@ pub fn Refusal.message(self) -> Text {
     :already_belted => "those gears already share a belt."
     :no_game => "there's no game on. Type `start` when everyone is here."
     :not_your_turn => "it isn't your turn."
+    :own_turn => "it's your own turn. Use `pass`."
+    :still_thinking(seconds) => "they have {seconds.with_noun("second", "seconds")} left to think."
     :still_drafting => "the draft isn't over. Use `pick`."
     :draft_over => "the draft is over. It's time to build."
     :not_in_tray => "that isn't in the tray."

@@ -7,19 +7,33 @@ import ./outbox { ClientId }
 import ./refusal { Refusal }
 import ./view
 
+// How long a player has to move before the others may skip their turn.
+const patience = 2m
+
 // A member's position is their seat. One who leaves a game keeps it, with no client, until the end.
-data Member { name: Name, client: ClientId? }
+// One who was skipped can be skipped again at once, until they next move.
+data Member { name: Name, client: ClientId?, was_skipped: Bool = false }
 
 pub data Notice { client: ClientId, lines: Text }
 
-pub type Room { name: Name, members: List<Member> = [], game: Game? = none }
+pub type Room {
+  name: Name,
+  members: List<Member> = [],
+  game: Game? = none,
+  turn_began: MonotonicTime,
+}
 
-pub fn Room.new(take name: Name) -> Room { Room { name } }
+pub fn Room.new(take name: Name, now: MonotonicTime) -> Room { Room { name, turn_began: now } }
 
 pub fn Room.is_deserted(self) -> Bool { @members.all(member => member.client is none) }
 
 pub fn Room.join(edit self, client: ClientId, name: Name) -> List<Notice> {
-  if @members.any(member => member.name == name) { fail Refusal.name_taken }
+  if edit @members.first_where(member => member.name == name) is some(member) {
+    if member.client is not none { fail Refusal.name_taken }
+    member.client = client
+    return @to_all("{name} is back.") + [Notice { client, lines: @look() }]
+  }
+
   if @game is not none { fail Refusal.game_in_progress }
   if @members.size >= max_players { fail Refusal.room_full }
 
@@ -27,7 +41,7 @@ pub fn Room.join(edit self, client: ClientId, name: Name) -> List<Notice> {
   @to_all("{name} joins {@name}. {@roll_call()}")
 }
 
-pub fn Room.leave(edit self, client: ClientId) -> List<Notice> {
+pub fn Room.leave(edit self, client: ClientId, now: MonotonicTime) -> List<Notice> {
   seat = @seat_of(client)
   if @game is none {
     member = @members.remove(seat)
@@ -35,19 +49,36 @@ pub fn Room.leave(edit self, client: ClientId) -> List<Notice> {
   }
 
   @members[seat].client = none
-  notices = @to_all("{@members[seat].name} leaves, and will pass each turn.")
-  if @is_deserted() or @seat_to_move() != seat { notices } else { notices + @begin_turn() }
+  notices = @to_all("{@members[seat].name} leaves, and will pass each turn until they join again.")
+  if @is_deserted() or @seat_to_move() != seat { notices } else { notices + @begin_turn(now) }
 }
 
-pub fn Room.start(edit self, seed: Int) -> List<Notice> {
+pub fn Room.start(edit self, seed: Int, now: MonotonicTime) -> List<Notice> {
   if @game is not none { fail Refusal.game_in_progress }
   @game = Game(@members.size, seed)
-  @to_all("The hamster is off! Playing: {@names().join(", ")}.") + @begin_turn()
+  @to_all("The hamster is off! Playing: {@names().join(", ")}.") + @begin_turn(now)
 }
 
-pub fn Room.play(edit self, client: ClientId, move: Move) -> List<Notice> {
-  notices = @take_turn(@seat_of(client), move)
-  notices + @begin_turn()
+pub fn Room.play(edit self, client: ClientId, move: Move, now: MonotonicTime) -> List<Notice> {
+  seat = @seat_of(client)
+  notices = @take_turn(seat, move)
+  @members[seat].was_skipped = false
+  notices + @begin_turn(now)
+}
+
+// Passes for a player who is keeping the others waiting.
+pub fn Room.skip(edit self, client: ClientId, now: MonotonicTime) -> List<Notice> {
+  (asker, sleeper) = (@seat_of(client), @seat_to_move() else fail Refusal.no_game)
+  if asker == sleeper { fail Refusal.own_turn }
+  left = patience - (now - @turn_began)
+  if left > 0s and not @members[sleeper].was_skipped {
+    fail Refusal.still_thinking(left.ms().ceil_div(1000))
+  }
+
+  @members[sleeper].was_skipped = true
+  var notices = @to_all("{@members[asker].name} tires of waiting for {@members[sleeper].name}.")
+  notices.append(@take_turn(sleeper, :pass))
+  notices + @begin_turn(now)
 }
 
 pub fn Room.look(self) -> Text {
@@ -66,7 +97,8 @@ fn Room.take_turn(edit self, seat: Seat, move: Move) -> List<Notice> {
 }
 
 // Passes for absent players until it's the turn of one who's here, or the game is over.
-fn Room.begin_turn(edit self) -> List<Notice> {
+fn Room.begin_turn(edit self, now: MonotonicTime) -> List<Notice> {
+  @turn_began = now
   var notices = List<Notice>()
   while @seat_to_move() is some(seat) and @members[seat].client is none {
     notices.append(@take_turn(seat, :pass) catch _ { panic("whoever is to move can pass") })
