@@ -12,24 +12,29 @@ const default_room = "garage"
 pub type Name = Text
   where 1 <= it.size <= 12 and it.bytes.all(byte => byte is 'a'..='z' | '0'..='9')
 
-pub type Command = join(name: Name, room: Name) | in_room(Request) | quit
+pub type Command = join(name: Name, room: Name) | in_room(Request) | help | rules | quit
 
 // A command that needs a room.
 pub type Request = start | look | play(Move) | skip
 
-// How to write each command.
-table Verb | form: Str {
-  join     | "join NAME [ROOM]"
-  start    | "start"
-  look     | "look"
-  pick     | "pick TEETH|belt"
-  gear     | "gear TEETH PEG [high]"
-  belt     | "belt PEG PEG [high]"
-  hang     | "hang kart|van|truck PEG"
-  pull     | "pull PEG [high]"
-  pass     | "pass"
-  skip     | "skip"
-  quit     | "quit"
+table Verb | form: Str                 | purpose: Str {
+  join     | "join NAME [ROOM]"        | "sit down, or come back to your seat"
+  start    | "start"                   | "begin a game for the 1 to 4 players in the room"
+  pick     | "pick TEETH|belt"         | "draft a part from the tray"
+  gear     | "gear TEETH PEG [high]"   | "place a gear, as in `gear 24 c4`"
+  belt     | "belt PEG PEG [high]"     | "join two gears, as in `belt d4 e5`"
+  hang     | "hang kart|van|truck PEG" | "hang or move a car"
+  pull     | "pull PEG [high]"         | "take back one of your gears"
+  pass     | "pass"                    | "do nothing this turn"
+  look     | "look"                    | "show the board"
+  skip     | "skip"                    | "pass for someone who is keeping you waiting"
+  rules    | "rules"                   | "explain the game"
+  help     | "help"                    | "show this list"
+  quit     | "quit"                    | "leave"
+}
+
+pub fn summary() -> Text {
+  Verb.all.map(verb => "{verb.form.pad_end(25)}{verb.purpose}").join("\n")
 }
 
 // Returns none for a blank line. Upper and lower case mean the same.
@@ -40,6 +45,8 @@ pub fn parse(line: [u8]) -> Command? {
     [] => none
     ["join", name] => :join(parse_name(name), default_room)
     ["join", name, room] => :join(parse_name(name), parse_name(room))
+    ["help"] => :help
+    ["rules"] => :rules
     ["quit"] => :quit
     ["start"] => :in_room(:start)
     ["skip"] => :in_room(:skip)

@@ -173,3 +173,10 @@ test "two who skip at once cost the sleeper one turn, and the next player none" 
     expect send("ann", "look").ends_with("Round 1/3, draft 1/3: bob to move.\n")
   })
 }
+
+test "a newcomer can read the commands and the rules" with scenarios {
+  with_server(() => {
+    expect send("ann", "help").contains("\nlook                     show the board\n")
+    expect send("ann", "rules").contains("(kart 2, van 4, truck 8)")
+  })
+}

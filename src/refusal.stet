@@ -28,7 +28,7 @@ pub type Refusal =
 
 pub fn Refusal.message(self) -> Text {
   match self {
-    :unknown_command => "that isn't a command."
+    :unknown_command => "that isn't a command. Type `help` for the list."
     :usage(form) => "write that as `{form}`."
     :not_in_a_room => "you aren't in a room. Type `join NAME` first."
     :game_in_progress => "a game is already on in that room."

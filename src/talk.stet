@@ -4,11 +4,11 @@ import shared_state
 import tasks
 import server/listener
 import ./command
+import ./help
 import ./lobby { Shared }
 import ./outbox { ClientId }
 
 const max_line_size = 256
-const greeting = "One Hamster, Many Cars. Type `join NAME` to play."
 
 pub const options: listener.Options = listener.Options {
   shutdown_timeout: 4s,
@@ -27,7 +27,7 @@ fn disconnect(client: ClientId) {
 
 pub fn handle_connection(edit connection: listener.Connection, fixed_seed: Int?) {
   session = Session { client: shared_state.change(Shared, (state, _) => state.outboxes.open()) }
-  tell(session.client, greeting)
+  tell(session.client, help.greeting)
 
   loop {
     waiting = shared_state.change(Shared, (state, _) => state.outboxes.collect(session.client))
@@ -68,10 +68,13 @@ fn obey(client: ClientId, line: [u8], fixed_seed: Int?) -> AfterLine {
     :in_room(request) => {
       seed = fixed_seed else Random.below(Int.max_value())
       shared_state.change(Shared, (state, tx) => state.request(edit tx, client, request, seed))
-      return :carry_on
     }
+    :help => tell(client, command.summary())
+    :rules => tell(client, help.rules())
     :quit => return :hang_up
   }
+
+  :carry_on
 }
 
 fn tell(client: ClientId, lines: Str) {
