@@ -15,7 +15,7 @@ pub type Name = Text
 pub type Command = join(name: Name, room: Name) | in_room(Request) | help | rules | quit
 
 // A command that needs a room.
-pub type Request = start | look | play(Move) | skip
+pub type Request = start | look | play(Move) | preview(Move) | skip
 
 table Verb | form: Str                 | purpose: Str {
   join     | "join NAME [ROOM]"        | "sit down, or come back to your seat"
@@ -26,6 +26,7 @@ table Verb | form: Str                 | purpose: Str {
   hang     | "hang kart|van|truck PEG" | "hang or move a car"
   pull     | "pull PEG [high]"         | "take back one of your gears"
   pass     | "pass"                    | "do nothing this turn"
+  preview  | "try MOVE"                | "see what a move would do, without making it"
   look     | "look"                    | "show the board"
   skip     | "skip"                    | "pass for someone who is keeping you waiting"
   rules    | "rules"                   | "explain the game"
@@ -49,6 +50,8 @@ pub fn parse(line: [u8]) -> Command? {
     ["rules"] => :rules
     ["quit"] => :quit
     ["start"] => :in_room(:start)
+    ["try"] => fail misuse("try")
+    ["try", ..] => :in_room(:preview(parse_move(words[1..]) else fail misuse(words[1])))
     ["skip"] => :in_room(:skip)
     ["look"] => :in_room(:look)
     else => :in_room(:play(parse_move(words) else fail misuse(words[0])))
@@ -58,7 +61,9 @@ pub fn parse(line: [u8]) -> Command? {
 fn parse_name(word: Str) -> Name { Name.of(word) else fail Refusal.bad_name }
 
 fn misuse(first_word: Str) -> Refusal {
-  if Verb.from_name(first_word) is some(verb) { :usage(verb.form) } else { :unknown_command }
+  verb =
+    Verb.all.first_where(each => each.form.cut(' ').0 == first_word) else return :unknown_command
+  :usage(verb.form)
 }
 
 fn parse_move(words: [Str]) -> Move? {

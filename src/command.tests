@@ -28,3 +28,7 @@ test "a command that's written wrongly is answered with its form" {
 test "no line makes the parser panic" (line: List<u8>) {
   _ = parse(line) catch _ { none }
 }
+
+expect parse("try pass") == :in_room(:preview(:pass))
+expect parse("try") fails :usage("try MOVE")
+expect parse("try pull") fails :usage("pull PEG [high]")

@@ -110,7 +110,7 @@ pub fn prompt(game: Game, turn: Turn, reader: Seat, names: [Text]) -> Text {
       "Tray: {view.parts_text(game.tray)}. Hand: {hand}.\n{stage(turn)}: your turn. Use pick or pass."
     }
     :build => {
-      "{view.picture(game, names)}\n{stage(turn)}: your turn. Use gear, belt, hang, pull or pass."
+      "{view.picture(game, names)}\n{stage(turn)}: your turn. Use gear, belt, hang, pull, pass or try."
     }
   }
 }

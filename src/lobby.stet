@@ -40,6 +40,7 @@ pub fn Lobby.request(edit self, edit tx: Tx, client: ClientId, request: Request,
     :start => room.start(seed, now)
     :look => [Notice { client, lines: room.look() }]
     :play(move) => room.play(client, move, now)
+    :preview(move) => [Notice { client, lines: room.preview(client, move) }]
     :skip => room.skip(client, now)
   }
 

@@ -180,3 +180,16 @@ test "a newcomer can read the commands and the rules" with scenarios {
     expect send("ann", "rules").contains("(kart 2, van 4, truck 8)")
   })
 }
+
+test "a player can try a move, which changes nothing and is shown to nobody else" with scenarios {
+  with_server(() => {
+    start_game()
+    draft()
+    seen = send("bob", "look")
+    expect send("ann", "try gear 24 c4")
+      == "If so: ann puts gear 24 on c4 low.\nIf so:   c4 is now 2/3 ccw.\n"
+    expect receive("bob") == ""
+    expect send("bob", "try gear 8 c4") == "No: it isn't your turn.\n"
+    expect send("bob", "look") == seen
+  })
+}

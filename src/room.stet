@@ -66,6 +66,15 @@ pub fn Room.play(edit self, client: ClientId, move: Move, now: MonotonicTime) ->
   notices + @begin_turn(now)
 }
 
+pub fn Room.preview(self, client: ClientId, move: Move) -> Text {
+  before = @game else fail Refusal.no_game
+  var after = copy before
+  seat = @seat_of(client)
+  run = after.play(seat, move)
+  story = commentary.turn_text(before, after, seat, move, run, @names())
+  story.lines().map(line => "If so: {line}").join("\n")
+}
+
 // Passes for a player who is keeping the others waiting.
 pub fn Room.skip(edit self, client: ClientId, now: MonotonicTime) -> List<Notice> {
   (asker, sleeper) = (@seat_of(client), @seat_to_move() else fail Refusal.no_game)
