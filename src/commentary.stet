@@ -69,7 +69,7 @@ fn report_line(report: Report, names: [Text]) -> Text? {
     :slipped => "fell to {height}: its axle is idle"
     :left_on_floor => "stalled on the floor: its axle doesn't turn clockwise"
     :short_of_work(asked) =>
-      "stalled at {height}: it asks {asked.mixed_text()} work, which is too much"
+      "stalled at {height}: it asks {asked.mixed_text()} work, more than is left"
     :jammed => "stalled at {height}"
   }
 
