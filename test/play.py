@@ -1,0 +1,91 @@
+#!/usr/bin/env python3
+# Runs the built server on real sockets: 50 rooms of four play at once, each using every part that
+# it drafts, while one client floods the server and never reads.
+import os
+import re
+import socket
+import subprocess
+from concurrent.futures import ThreadPoolExecutor
+
+ADDRESS = ("127.0.0.1", int(os.environ["PORT"]))
+NAMES = ["ann", "bob", "cy", "di"]
+
+
+def distance(a, b):
+    return abs(ord(a[0]) - ord(b[0])) + abs(int(a[1]) - int(b[1]))
+
+
+PEGS = sorted((c + r for c in "abcdefg" for r in "1234567"), key=lambda peg: distance(peg, "d4"))
+
+
+class Player:
+    def __init__(self, name, room):
+        self.name = name
+        self.socket = socket.create_connection(ADDRESS, timeout=60)
+        self.lines = self.socket.makefile()
+        self.heard = ""
+        assert f"{name} joins {room}." in self.ask(f"join {name} {room}")
+
+    # Returns all that arrives up to the end of the reply, which a second, bad command marks.
+    def ask(self, command):
+        self.socket.sendall(f"{command}\nmark\n".encode())
+        text = ""
+        while not (line := self.lines.readline()).startswith("No: that isn't a command."):
+            assert line, "the server hung up"
+            text += line
+        self.heard += text
+        return text
+
+    def moves(self, picture):
+        if tray := re.search(r"Tray: (\w+)", picture):
+            return [f"pick {tray[1]}"]
+        hand = re.search(rf"{self.name}: score .*, hand (\w+)", picture)[1]
+        axles = re.findall(r"^  ([a-g]\d) ", picture, re.M)
+        if hand == "empty":
+            return [f"hang {car} {peg}" for car in ("van", "kart") for peg in axles]
+        if hand == "belt":
+            return [f"belt {a} {b}" for a in axles for b in axles if 2 <= distance(a, b) <= 3]
+        return [f"gear {hand} {peg} {level}" for peg in PEGS for level in ("low", "high")]
+
+
+def play(room):
+    players = {name: Player(name, room) for name in NAMES}
+    host = players["ann"]
+    host.ask("start")
+    for _ in range(84):
+        picture = host.ask("look")
+        player = players[re.search(r"(\w+) to move", picture)[1]]
+        assert any("No:" not in player.ask(move) for move in player.moves(picture) + ["pass"])
+
+    for player in players.values():
+        player.ask("look")
+    results = {re.search(r"Game over.*", player.heard)[0] for player in players.values()}
+    assert len(results) == 1, results
+    return host.heard
+
+
+def flood():
+    flooder = socket.create_connection(ADDRESS, timeout=1)
+    try:
+        flooder.sendall(b"rules\n" * 100_000)
+    except TimeoutError:
+        pass  # The server has stopped reading, as it should.
+    return flooder
+
+
+command = [os.environ["PROGRAM"], "--listen", "%s:%d" % ADDRESS, "--seed", "4"]
+server = subprocess.Popen(command, stdout=subprocess.PIPE)
+try:
+    assert server.stdout.readline().startswith(b"listening on")
+    with flood(), ThreadPoolExecutor(50) as pool:
+        games = list(pool.map(play, [f"room{i}" for i in range(50)]))
+
+    # The same seed and the same moves make the same game, so no room has leaked into another.
+    assert len({game[game.index("The hamster is off"):] for game in games}) == 1
+    for news in ("JAM!", "is stripped", "rose to", "stalled"):
+        assert news in games[0], news
+
+    server.terminate()
+    assert server.wait(20) == 0
+finally:
+    server.kill()
