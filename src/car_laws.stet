@@ -34,6 +34,14 @@ pub spec fn Report.is_right(self, cars: [Car], drive: Drive) -> Bool {
     and @after.model == @before.model
     and @after.owner == @before.owner
     and (if @outcome is :short_of_work(_) { not fits(demand_of(@before, drive), cars, drive) })
+    and @tells_the_truth()
+}
+
+// A car that went up is reported as rising, and one that went down as falling.
+spec fn Report.tells_the_truth(self) -> Bool {
+  change = @after.height.value() - @before.height.value()
+  (if change > 0 { @outcome is :rose | :reached_shelf })
+    and (if change < 0 { @outcome is :unwound | :slipped })
 }
 
 // This goes by how far the car really rose, and not by what it asked for.

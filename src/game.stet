@@ -136,6 +136,11 @@ fn Game.hang(edit self, seat: Seat, model: Model, axle: Peg) {
 }
 
 fn Game.run_hamster(edit self) -> Run {
+  // The reports are about the game's own cars, and they gain no more than the hamster supplies.
+  claim result.reports.map(report => report.before) == old @cars
+  claim result.reports.map(report => report.after) == @cars
+  claim result.reports.sum(report => report.work_received()) <= car.hamster_work * exact.unit()
+
   motion = @board.motion()
   reports = car.run_all(@cars, motion)
   @cars = reports.map(report => report.after)
