@@ -27,13 +27,6 @@ pub proof fn coupled_gears_agree(board: Board, drive: Drive, a: Gear, b: Gear, c
   claim if coupling is :mesh { teeth_passing_a == -teeth_passing_b }
   claim if coupling is :belt { teeth_passing_a == teeth_passing_b }
 
-  prove board.are_coupled(b, a, coupling)
   prove board.links().has(link_between(a, b, coupling))
   prove board.links().has(link_between(b, a, coupling))
-  train.both_ends_agree(
-    drive,
-    board.links(),
-    link_between(a, b, coupling),
-    link_between(b, a, coupling),
-  )
 }

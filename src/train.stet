@@ -159,12 +159,3 @@ pub proof fn every_route_agrees(drive: Drive, links: [Link], steps: [Step]) {
 
   if steps.size > 0 { every_route_agrees(drive, links, steps[..steps.size - 1]) }
 }
-
-// With a link each way, either both axles are idle or they turn as the link says.
-pub proof fn both_ends_agree(drive: Drive, links: [Link], out: Link, back: Link) {
-  require drive.is_right_for(links), links.has(out), links.has(back)
-  require back.from == out.to, back.to == out.from
-  claim out.allows(drive.speed_or_zero(out.from), drive.speed_or_zero(out.to))
-
-  prove is_obeyed(out, drive.routes) and is_obeyed(back, drive.routes)
-}
