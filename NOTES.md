@@ -19,3 +19,23 @@ SPEC.md is a short brief, so these were decided here. The owner may want them ot
 4. My car never stalls for want of work while a car that asks for as much or more rises.
 5. Nobody moves out of turn, or plays a part that they didn't draft, and a refused move costs nothing.
 6. A jam, or a player who leaves or falls asleep, never stops the others from finishing the game.
+
+## Other rules that a player would notice
+The `rules` command, in src/help.stet, gives the whole game. It and README.md leave these out:
+- The first builder changes each round. The draft snakes, starting from the last builder.
+- A tray has three parts for each player and two over, which are discarded. Hands carry over.
+- Nothing can be put on the hamster's peg, and the hamster's gear is never stripped.
+- A part can go anywhere, even where nothing drives it yet. Two gears share one belt at most.
+- A pulled gear returns to its owner's hand. A stripped gear is lost, and so are the belts of either.
+- A peg holds one car, which stays there if the gear under it goes.
+- A car asks for its full work even in the run that takes it to the shelf, and gets only what it
+  uses. A falling car gives no work back.
+- Equal top scores tie.
+- A name or a room is 1 to 12 ASCII letters or digits, and case is ignored. The default room is garage.
+- Nobody new can join a room during a game. A player who leaves passes each turn until they join
+  again, and a room that everyone has left is forgotten.
+- After two minutes, another player may `skip` a turn. Someone who was skipped can be skipped again
+  at once, until they next move.
+- `try` works only on your own turn.
+- A refusal begins with `No:`, and keeps the connection. A line over 256 bytes ends it, as does being
+  64 KB behind in reading, or 15 minutes of silence before joining.
