@@ -32,3 +32,67 @@ test "no line makes the parser panic" (line: List<u8>) {
 expect parse("try pass") == :in_room(:preview(:pass))
 expect parse("try") fails :usage("try MOVE")
 expect parse("try pull") fails :usage("pull PEG [high]")
+
+expect parse("belt a4 c4 high")
+  == :in_room(:play(:place_belt(Belt { from: at("a4"), to: at("c4"), level: :high })))
+
+// Each way to write a move, as `help` gives them.
+fn spellings(move: Move) -> List<Text> {
+  match move {
+    :draft(:belt) => ["pick belt"]
+    :draft(:gear(teeth)) => ["pick {teeth}"]
+    :place_gear(teeth, spot) => at_level("gear {teeth} {spot.peg.name()}", spot.level)
+    :place_belt(belt) => at_level("belt {belt.from.name()} {belt.to.name()}", belt.level)
+    :pull_gear(spot) => at_level("pull {spot.peg.name()}", spot.level)
+    :hang(model, axle) => ["hang {model.name} {axle.name()}"]
+    :pass => ["pass"]
+  }
+}
+
+fn at_level(line: Str, level: Level) -> List<Text> {
+  match level {
+    :low => [line, "{line} low"]
+    :high => ["{line} high"]
+  }
+}
+
+test "any move reads back, to play or to try" (teeth: Teeth, belt: Belt, model: Model) {
+  spot = Spot { peg: belt.from, level: belt.level }
+  moves: List<Move> = [
+    :draft(:belt),
+    :draft(:gear(teeth)),
+    :place_gear(teeth, spot),
+    :place_belt(belt),
+    :pull_gear(spot),
+    :hang(model, belt.to),
+    :pass,
+  ]
+  for move in moves {
+    for line in spellings(move) {
+      expect parse(line) == :in_room(:play(move))
+      expect parse("TRY {line.upper_ascii()}") == :in_room(:preview(move))
+    }
+  }
+}
+
+test "a move with a word too many, too few or wrong is refused, and not guessed at" {
+  line = each(
+    "belt a4",
+    "belt a4 c4 up",
+    "belt a4 high c4",
+    "belt a4 c4 high low",
+    "belt h4 c4",
+    "pull",
+    "pull c4 hi",
+    "pull c4 high high",
+    "hang van",
+    "hang bus c4",
+    "hang van c4 high",
+    "pick",
+    "pick 9",
+    "pick 8 12",
+    "pass now",
+  )
+  expect parse(line) fails :usage(_)
+  expect parse("try {line}") fails :usage(_)
+}
