@@ -87,3 +87,41 @@ test "the game ends as soon as someone has all three cars on the shelf" {
   expect game.turn() is none
   expect game.score(0).text() == "140" and game.leaders() == [0]
 }
+
+test "pulling a gear leaves the other gear on its peg, and that gear's belt" {
+  (pulled, kept) = each((high("c4"), low("c4")), (low("c4"), high("c4")))
+  far_end = Spot { ..kept, peg: at("a4") }
+  belt = Belt { from: far_end.peg, to: kept.peg, level: kept.level }
+  var game = building([[:gear(8)], [:gear(24), :gear(12), :belt]])
+  _ = game.play(0, :place_gear(8, pulled))
+  for move in [Move.place_gear(24, kept), :place_gear(12, far_end), :place_belt(belt)] {
+    _ = game.play(1, move)
+    if move is not :place_belt(_) { game.pass() }
+  }
+
+  expect game.play(0, :pull_gear(kept)) fails :not_your_gear
+  _ = game.play(0, :pull_gear(pulled))
+  expect game.board.gears.map(gear => gear.spot) == [low("d4"), kept, far_end]
+  expect game.board.belts == [belt]
+  expect game.hands == [[:gear(8)], []]
+}
+
+test "a car that's moved keeps its height" {
+  var game = building([[:gear(24), :gear(12)]])
+  _ = game.play(0, :place_gear(24, low("c4")))
+  _ = game.play(0, :place_gear(12, low("b4")))
+  _ = game.play(0, :hang(:van, at("b4")))
+  _ = game.play(0, :hang(:van, at("c4")))
+
+  // It rose by 4/3 on b4, and c4 then let it down by 2/3.
+  expect game.cars[1].winch == at("c4") and game.cars[1].height.text() == "2/3"
+}
+
+test "hands carry over from round to round" {
+  hands: List<List<Part>> = [[:gear(8), :belt], [:gear(24)], [:gear(40), :gear(40)]]
+  var game = building(hands)
+  while game.turn() is not none {
+    game.pass()
+    expect game.hands == hands
+  }
+}
