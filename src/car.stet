@@ -25,6 +25,7 @@ pub type Car {
   pub readonly height: Fraction,
 }
   claim 0 <= @height.value() <= shelf_height * unit()
+  claim @winch is none or @height.value() < shelf_height * unit()
 
 pub fn Car.new(owner: Seat, model: Model) -> Car {
   Car { owner, model, winch: none, height: whole(0) }
@@ -34,7 +35,11 @@ pub fn Car.is_on_shelf(self) -> Bool { @height.equals(whole(shelf_height)) }
 
 pub fn Car.points(self) -> Fraction { @height.times(@model.weight) }
 
-pub fn Car.hang(edit self, axle: Peg) { @winch = axle }
+pub fn Car.hang(edit self, axle: Peg) {
+  proved require not @is_on_shelf()
+
+  @winch = axle
+}
 
 pub type Outcome =
   | not_hung
@@ -97,6 +102,7 @@ fn Car.fall(self, change: Fraction, take outcome: Outcome) -> Report {
 }
 
 fn Car.run(self, cars: [Car], drive: Drive) -> Report {
+  proved require drive.has_no_still_axle()
   claim result.before == self and result.is_right(cars, drive)
 
   if @winch is none { return @stay(:not_hung) }
@@ -109,14 +115,17 @@ fn Car.run(self, cars: [Car], drive: Drive) -> Report {
 
 // Runs the hamster once, and returns a report for each car.
 pub fn run_all(cars: [Car], motion: Motion) -> List<Report> {
+  proved require if motion is :turning(drive) { drive.has_no_still_axle() }
   claim result.size == cars.size and every i in 0..cars.size { result[i].before == cars[i] }
   claim if motion is :turning(drive) {
     every report in result { report.is_right(cars, drive) }
   }
 
   claim if motion is :jammed(_) {
-    every report in result { report.after == report.before }
+    every report in result { report.is_right_in_a_jam() }
   }
+
+  claim every report in result { report.tells_the_truth() }
 
   // The cars together never receive more work than the hamster supplies.
   claim result.sum(report => report.work_received()) <= hamster_work * unit()

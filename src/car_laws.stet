@@ -33,15 +33,41 @@ pub spec fn Report.is_right(self, cars: [Car], drive: Drive) -> Bool {
   @after.height.value() == max(0, min(target, shelf_height * unit()))
     and @after.model == @before.model
     and @after.owner == @before.owner
-    and (if @outcome is :short_of_work(_) { not fits(demand_of(@before, drive), cars, drive) })
+    and @after.winch == (if @outcome is :reached_shelf { none } else { @before.winch })
     and @tells_the_truth()
+    and @gives_the_reason(cars, drive)
 }
 
-// A car that went up is reported as rising, and one that went down as falling.
-spec fn Report.tells_the_truth(self) -> Bool {
+pub spec fn Report.is_right_in_a_jam(self) -> Bool {
+  identical(@after, @before)
+    and if @before.winch is none { @outcome is :not_hung } else { @outcome is :jammed }
+}
+
+// A car is reported as rising if and only if it went up, and as falling if and only if it went
+// down.
+pub spec fn Report.tells_the_truth(self) -> Bool {
   change = @after.height.value() - @before.height.value()
-  (if change > 0 { @outcome is :rose | :reached_shelf })
-    and (if change < 0 { @outcome is :unwound | :slipped })
+  match @outcome {
+    :rose => change > 0 and @after.height.value() < shelf_height * unit()
+    :reached_shelf => change > 0 and @after.height.value() == shelf_height * unit()
+    :unwound | :slipped => change < 0
+    :left_on_floor => change == 0 and @after.height.value() == 0
+    :not_hung | :short_of_work(_) | :jammed => change == 0
+  }
+}
+
+// The outcome says why the car did what it did, on a machine that turns.
+spec fn Report.gives_the_reason(self, cars: [Car], drive: Drive) -> Bool {
+  axle = @before.winch else return @outcome is :not_hung
+  (speed, demand) = (drive.speed_or_zero(axle), demand_of(@before, drive))
+  match @outcome {
+    :rose | :reached_shelf => speed > 0 and fits(demand, cars, drive)
+    :short_of_work(asked) => speed > 0 and not fits(demand, cars, drive) and asked.value() == demand
+    :unwound => speed < 0
+    :slipped => not drive.routes.has(axle)
+    :left_on_floor => speed <= 0
+    :not_hung | :jammed => false
+  }
 }
 
 // This goes by how far the car really rose, and not by what it asked for.

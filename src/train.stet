@@ -53,6 +53,8 @@ pub spec fn speed_of(steps: [Step]) -> Int {
 
 // Whether the steps lead from the hamster along these links, each at the speed that its link sets.
 pub spec fn follows(steps: [Step], links: [Link]) -> Bool {
+  claim if result { speed_of(steps) != 0 }
+
   last = steps.last() else return true
   before = steps[..steps.size - 1]
   follows(before, links)
@@ -77,6 +79,11 @@ pub fn Drive.speed(self, axle: Peg) -> Fraction? {
 
 pub spec fn Drive.speed_or_zero(self, axle: Peg) -> Int {
   if @routes.get(axle) is some(route) { speed_of(route.steps) } else { 0 }
+}
+
+// Whether every axle that the hamster drives really moves.
+pub spec fn Drive.has_no_still_axle(self) -> Bool {
+  every _, route in @routes { speed_of(route.steps) != 0 }
 }
 
 // Two routes that demand different motions of one axle.
