@@ -24,6 +24,14 @@ pub type Board {
   pub readonly gears: List<Gear>,  // oldest first
   pub readonly belts: List<Belt>,
 }
+  // A spot holds one gear at most, and the hamster has its peg to itself.
+  claim every i, a in @gears {
+    every j, b in @gears { i == j or a.spot != b.spot }
+  }
+  claim every gear in @gears { (gear.owner is none) == (gear.spot.peg == hub) }
+
+  // A belt goes around two gears.
+  claim every belt in @belts { @layout().can_carry(belt) }
 
 pub fn Board.new() -> Board {
   hamster = Gear { spot: Spot { peg: hub, level: :low }, teeth: hamster_teeth, owner: none }
@@ -33,12 +41,21 @@ pub fn Board.new() -> Board {
 pub fn Board.gear_at(self, spot: Spot) -> Gear? { @gears.first_where(gear => gear.spot == spot) }
 
 pub fn Board.add_gear(edit self, spot: Spot, teeth: Teeth, owner: Seat) {
+  claim succeeds == (spot.peg != hub and not (old self).layout().has_gear_at(spot))
+  claim if succeeds {
+    @layout() == (old self).layout().with_gear(Gear { spot, teeth, owner })
+  }
+
   if spot.peg == hub { fail Refusal.hamsters_peg }
   if @gear_at(spot) is not none { fail Refusal.spot_taken }
   @gears.push(Gear { spot, teeth, owner })
 }
 
 pub fn Board.add_belt(edit self, belt: Belt) {
+  claim succeeds
+    == ((old self).layout().can_carry(belt) and not (old self).layout().has_belt_like(belt))
+  claim if succeeds { @layout() == (old self).layout().with_belt(belt) }
+
   if not (2 <= belt.from.distance(belt.to) <= longest_belt) { fail Refusal.belt_length }
 
   from = Spot { peg: belt.from, level: belt.level }
@@ -50,6 +67,9 @@ pub fn Board.add_belt(edit self, belt: Belt) {
 
 // The belts around a gear are lost with it.
 pub fn Board.remove_gear(edit self, spot: Spot) {
+  proved require spot.peg != hub
+  claim @layout() == (old self).layout().without(spot)
+
   @gears.retain(gear => gear.spot != spot)
   @belts.retain(belt => not belt.goes_around(spot))
 }

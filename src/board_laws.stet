@@ -1,6 +1,43 @@
 // What the gears have to do, said without the code that works it out.
 part of board
 
+// What's on a board. Claims use it to describe a board as it would be after a change.
+pub spec data Layout { gears: List<Gear>, belts: List<Belt> }
+
+pub spec fn Board.layout(self) -> Layout { Layout { gears: @gears, belts: @belts } }
+
+pub spec fn Layout.with_gear(self, gear: Gear) -> Layout {
+  Layout { ..self, gears: @gears + [gear] }
+}
+
+pub spec fn Layout.with_belt(self, belt: Belt) -> Layout {
+  Layout { ..self, belts: @belts + [belt] }
+}
+
+// Only that spot's gear goes, and only the belts that end there.
+pub spec fn Layout.without(self, spot: Spot) -> Layout {
+  Layout {
+    gears: @gears.filter(gear => gear.spot != spot),
+    belts: @belts.filter(belt => belt.start() != spot and belt.end() != spot),
+  }
+}
+
+pub spec fn Layout.has_gear_at(self, spot: Spot) -> Bool {
+  any gear in @gears { gear.spot == spot }
+}
+
+spec fn Belt.start(self) -> Spot { Spot { peg: @from, level: @level } }
+spec fn Belt.end(self) -> Spot { Spot { peg: @to, level: @level } }
+
+pub spec fn Layout.can_carry(self, belt: Belt) -> Bool {
+  steps = (belt.from.column - belt.to.column).abs() + (belt.from.row - belt.to.row).abs()
+  steps is 2 | 3 and @has_gear_at(belt.start()) and @has_gear_at(belt.end())
+}
+
+pub spec fn Layout.has_belt_like(self, belt: Belt) -> Bool {
+  @belts.has(belt) or @belts.has(Belt { ..belt, from: belt.to, to: belt.from })
+}
+
 spec fn are_neighbors(a: Peg, b: Peg) -> Bool {
   (a.row == b.row and (a.column - b.column) is -1 | 1)
     or (a.column == b.column and (a.row - b.row) is -1 | 1)
