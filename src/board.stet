@@ -3,7 +3,7 @@ part board_laws
 
 import ./peg { Peg, hub }
 import ./refusal { Refusal }
-import ./train { Coupling, Drive, Link, Motion, Teeth }
+import ./train { Coupling, Drive, Jam, Link, Motion, Step, Teeth, end_of, follows, speed_of }
 
 pub const max_players = 4
 pub const hamster_teeth = 16
@@ -91,10 +91,20 @@ fn link_between(a: Gear, b: Gear, coupling: Coupling) -> Link {
   Link { from: a.spot.peg, from_teeth: a.teeth, to: b.spot.peg, to_teeth: b.teeth, coupling }
 }
 
+fn Board.links_from(self, a: Gear, coupling: Coupling) -> List<Link> {
+  claim every b in @gears {
+    if @layout().are_coupled(a, b, coupling) { result.has(link_between(a, b, coupling)) }
+  }
+
+  claim if @gears.has(a) {
+    every link in result { @layout().has_link(link) }
+  }
+
+  @gears.filter(b => @couples(a.spot, b.spot, coupling)).map(b => link_between(a, b, coupling))
+}
+
 fn Board.links_by(self, coupling: Coupling) -> List<Link> {
-  @gears.flat_map(a => {
-    @gears.filter(b => @couples(a.spot, b.spot, coupling)).map(b => link_between(a, b, coupling))
-  })
+  @gears.flat_map(a => @links_from(a, coupling))
 }
 
 fn Board.links(self) -> List<Link> {
@@ -102,27 +112,25 @@ fn Board.links(self) -> List<Link> {
   claim every a in @gears {
     every b in @gears {
       every coupling: Coupling {
-        if @are_coupled(a, b, coupling) { result.has(link_between(a, b, coupling)) }
+        if @layout().are_coupled(a, b, coupling) { result.has(link_between(a, b, coupling)) }
       }
     }
   }
 
-  claim every link in result {
-    any a in @gears {
-      any b in @gears {
-        @are_coupled(a, b, link.coupling) and link == link_between(a, b, link.coupling)
-      }
-    }
-  }
+  claim every link in result { @layout().has_link(link) }
 
   @links_by(:mesh) + @links_by(:belt)
 }
 
 pub fn Board.motion(self) -> Motion {
   claim if result is :turning(drive) { drive.is_right_for(@links()) }
-  claim if result is :jammed(jam) { jam.is_real_for(@links()) }
+  claim if result is :jammed(jam) { jam.is_real_for(@links()) and @layout().is_jammed_by(jam) }
+  claim (result is :turning(_)) == @layout().turns()
 
-  train.solve(@links())
+  links = @links()
+  motion = train.solve(links)
+  proof motion_matches_layout(motion, links, @layout())
+  motion
 }
 
 // Strips the smallest gear whose loss frees a jammed hamster, or the oldest of several, and returns

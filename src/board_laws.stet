@@ -47,17 +47,51 @@ spec fn Belt.runs(self, from: Spot, to: Spot) -> Bool {
   @from == from.peg and @to == to.peg and @level == from.level
 }
 
-spec fn Board.are_coupled(self, a: Gear, b: Gear, coupling: Coupling) -> Bool {
+spec fn Layout.are_coupled(self, a: Gear, b: Gear, coupling: Coupling) -> Bool {
   a.spot.level == b.spot.level and a.spot.peg != b.spot.peg and match coupling {
     :mesh => are_neighbors(a.spot.peg, b.spot.peg)
     :belt => any belt in @belts { belt.runs(a.spot, b.spot) or belt.runs(b.spot, a.spot) }
   }
 }
 
+spec fn Layout.has_link(self, link: Link) -> Bool {
+  any a in @gears {
+    any b in @gears {
+      @are_coupled(a, b, link.coupling)
+        and link.from == a.spot.peg
+        and link.from_teeth == a.teeth
+        and link.to == b.spot.peg
+        and link.to_teeth == b.teeth
+    }
+  }
+}
+
+// Whether the steps lead from the hamster through these gears, each at the speed that they set.
+spec fn Layout.has_route(self, steps: [Step]) -> Bool {
+  last = steps.last() else return true
+  before = steps[..steps.size - 1]
+  @has_route(before)
+    and @has_link(last.link)
+    and last.link.from == end_of(before)
+    and last.link.allows(speed_of(before), last.speed.value())
+}
+
+pub spec fn Layout.is_jammed_by(self, jam: Jam) -> Bool {
+  @has_route(jam.first.steps)
+    and @has_route(jam.second.steps)
+    and end_of(jam.first.steps) == end_of(jam.second.steps)
+    and speed_of(jam.first.steps) != speed_of(jam.second.steps)
+}
+
+// Whether the hamster can run, because no two routes disagree.
+pub spec fn Layout.turns(self) -> Bool {
+  every jam: Jam { not @is_jammed_by(jam) }
+}
+
 // Meshed gears turn opposite ways and belted gears the same way, in the ratio of their teeth.
 pub proof fn coupled_gears_agree(board: Board, drive: Drive, a: Gear, b: Gear, coupling: Coupling) {
   require drive.is_right_for(board.links())
-  require board.gears.has(a), board.gears.has(b), board.are_coupled(a, b, coupling)
+  require board.gears.has(a), board.gears.has(b), board.layout().are_coupled(a, b, coupling)
 
   spec teeth_passing_a = drive.speed_or_zero(a.spot.peg) * a.teeth
   spec teeth_passing_b = drive.speed_or_zero(b.spot.peg) * b.teeth
@@ -66,4 +100,33 @@ pub proof fn coupled_gears_agree(board: Board, drive: Drive, a: Gear, b: Gear, c
 
   prove board.links().has(link_between(a, b, coupling))
   prove board.links().has(link_between(b, a, coupling))
+}
+
+proof fn routes_match(steps: [Step], links: [Link], layout: Layout) {
+  require every link: Link { links.has(link) == layout.has_link(link) }
+  claim follows(steps, links) == layout.has_route(steps)
+
+  if steps.size > 0 { routes_match(steps[..steps.size - 1], links, layout) }
+}
+
+proof fn motion_matches_layout(motion: Motion, links: [Link], layout: Layout) {
+  require every link: Link { links.has(link) == layout.has_link(link) }
+  require if motion is :turning(drive) { drive.is_right_for(links) }
+  require if motion is :jammed(jam) { jam.is_real_for(links) }
+  claim if motion is :turning(_) { layout.turns() }
+  claim if motion is :jammed(jam) { layout.is_jammed_by(jam) }
+
+  prove every jam: Jam { jam.is_real_for(links) == layout.is_jammed_by(jam) } by {
+    routes_match(jam.first.steps, links, layout)
+    routes_match(jam.second.steps, links, layout)
+  }
+
+  if motion is :turning(drive) {
+    prove every jam: Jam {
+      if jam.is_real_for(links) { false }
+    } by {
+      train.every_route_agrees(drive, links, jam.first.steps)
+      train.every_route_agrees(drive, links, jam.second.steps)
+    }
+  }
 }
