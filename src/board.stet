@@ -1,6 +1,7 @@
 // The gears and belts on the pegboard: where they may go, and which of them drive each other.
 part board_laws
 
+import ./exact
 import ./peg { Peg, hub }
 import ./refusal { Refusal }
 import ./train { Coupling, Drive, Jam, Link, Motion, Step, Teeth, end_of, follows, speed_of }
@@ -34,8 +35,12 @@ pub type Board {
   claim every belt in @belts { @layout().can_carry(belt) }
 
 pub fn Board.new() -> Board {
+  claim result.layout().turns()
+
   hamster = Gear { spot: Spot { peg: hub, level: :low }, teeth: hamster_teeth, owner: none }
-  Board { gears: [hamster], belts: [] }
+  board = Board { gears: [hamster], belts: [] }
+  prove every jam: Jam { not board.layout().is_jammed_by(jam) }
+  board
 }
 
 pub fn Board.gear_at(self, spot: Spot) -> Gear? { @gears.first_where(gear => gear.spot == spot) }
@@ -46,15 +51,20 @@ pub fn Board.add_gear(edit self, spot: Spot, teeth: Teeth, owner: Seat) {
     @layout() == (old self).layout().with_gear(Gear { spot, teeth, owner })
   }
 
+  claim if succeeds and (old self).layout().turns() { @layout().can_be_freed() }
+
   if spot.peg == hub { fail Refusal.hamsters_peg }
   if @gear_at(spot) is not none { fail Refusal.spot_taken }
   @gears.push(Gear { spot, teeth, owner })
+  proof less_never_jams(@layout().without(spot), (old self).layout())
+  prove if (old self).layout().turns() { @layout().is_freed_by(Gear { spot, teeth, owner }) }
 }
 
 pub fn Board.add_belt(edit self, belt: Belt) {
   claim succeeds
     == ((old self).layout().can_carry(belt) and not (old self).layout().has_belt_like(belt))
   claim if succeeds { @layout() == (old self).layout().with_belt(belt) }
+  claim if succeeds and (old self).layout().turns() { @layout().can_be_freed() }
 
   if not (2 <= belt.from.distance(belt.to) <= longest_belt) { fail Refusal.belt_length }
 
@@ -63,15 +73,19 @@ pub fn Board.add_belt(edit self, belt: Belt) {
   if @gear_at(from) is none or @gear_at(to) is none { fail Refusal.belt_needs_gears }
   if @belts.any(other => other.joins(from, to)) { fail Refusal.already_belted }
   @belts.push(belt)
+  proof less_never_jams(@layout().without(from), (old self).layout())
+  proof less_never_jams(@layout().without(to), (old self).layout())
 }
 
 // The belts around a gear are lost with it.
 pub fn Board.remove_gear(edit self, spot: Spot) {
   proved require spot.peg != hub
   claim @layout() == (old self).layout().without(spot)
+  claim if (old self).layout().turns() { @layout().turns() }
 
   @gears.retain(gear => gear.spot != spot)
   @belts.retain(belt => not belt.goes_around(spot))
+  proof less_never_jams(@layout(), (old self).layout())
 }
 
 fn Belt.goes_around(self, spot: Spot) -> Bool {
@@ -134,10 +148,20 @@ pub fn Board.motion(self) -> Motion {
 }
 
 // Strips the smallest gear whose loss frees a jammed hamster, or the oldest of several, and returns
-// it. Call this after the move that jammed the board. There's then always such a gear, since losing
-// the new gear, or one that the new belt goes around, leaves no link that wasn't there before.
+// it.
 pub fn Board.clear_jam(edit self) -> Gear {
-  for gear in @gears.filter(gear => gear.owner is not none).sorted_by(gear => gear.teeth) {
+  proved require @layout().can_be_freed()
+  claim never panics except [train.solve, exact.Fraction.divided_by, "deep recursion"]
+  claim (old self).layout().is_freed_by(result)
+  claim @layout() == (old self).layout().without(result.spot)
+  claim every gear in old @gears {
+    if (old self).layout().is_freed_by(gear) { result.teeth <= gear.teeth }
+  }
+
+  candidates = @gears.filter(gear => gear.owner is not none).sorted_by(gear => gear.teeth)
+  for at, gear in candidates {
+    invariant every tried in candidates[..at] { not @layout().is_freed_by(tried) }
+
     var freed = copy self
     freed.remove_gear(gear.spot)
     if freed.motion() is :turning(_) {

@@ -88,6 +88,15 @@ pub spec fn Layout.turns(self) -> Bool {
   every jam: Jam { not @is_jammed_by(jam) }
 }
 
+// Whether this is a player's gear, and the hamster could run without it.
+pub spec fn Layout.is_freed_by(self, gear: Gear) -> Bool {
+  @gears.has(gear) and gear.owner is not none and @without(gear.spot).turns()
+}
+
+pub spec fn Layout.can_be_freed(self) -> Bool {
+  any gear in @gears { @is_freed_by(gear) }
+}
+
 // Meshed gears turn opposite ways and belted gears the same way, in the ratio of their teeth.
 pub proof fn coupled_gears_agree(board: Board, drive: Drive, a: Gear, b: Gear, coupling: Coupling) {
   require drive.is_right_for(board.links())
@@ -129,4 +138,33 @@ proof fn motion_matches_layout(motion: Motion, links: [Link], layout: Layout) {
       train.every_route_agrees(drive, links, jam.second.steps)
     }
   }
+}
+
+// Taking parts away makes no new route. So losing a new gear, or a gear that a new belt goes
+// around, undoes any jam that it made.
+proof fn less_never_jams(less: Layout, more: Layout) {
+  require every gear in less.gears { more.gears.has(gear) }
+  require every belt in less.belts { more.belts.has(belt) }
+  claim if more.turns() { less.turns() }
+
+  prove every link: Link {
+    if less.has_link(link) { more.has_link(link) }
+  }
+
+  prove every jam: Jam {
+    if less.is_jammed_by(jam) { more.is_jammed_by(jam) }
+  } by {
+    route_remains(jam.first.steps, less, more)
+    route_remains(jam.second.steps, less, more)
+  }
+}
+
+proof fn route_remains(steps: [Step], less: Layout, more: Layout) {
+  require every link: Link {
+    if less.has_link(link) { more.has_link(link) }
+  }
+
+  claim if less.has_route(steps) { more.has_route(steps) }
+
+  if steps.size > 0 { route_remains(steps[..steps.size - 1], less, more) }
 }

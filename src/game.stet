@@ -31,6 +31,8 @@ pub type Game {
   turns_taken: Size,
   rng: random.Rng,
 }
+  // The hamster can run again after every move.
+  claim @board.layout().turns()
 
 pub fn Game.new(players: PlayerCount, seed: Int) -> Game {
   var rng = random.new(seed), cars = List<Car>()
@@ -81,12 +83,12 @@ pub fn Game.play(edit self, seat: Seat, move: Move) -> Run? {
   turn = @turn() else fail Refusal.no_game
   if turn.seat != seat { fail Refusal.not_your_turn }
 
+  var run: Run? = none
   match turn.phase {
     :draft => @draft(seat, move)
-    :build => @build(seat, move)
+    :build => run = @build(seat, move)
   }
 
-  run: Run? = if turn.phase is :build { @run_hamster() } else { none }
   @turns_taken += 1
   if @turn() is some(next) and next.round != turn.round { @tray = tray.deal(edit @rng, @players) }
   run
@@ -99,7 +101,7 @@ fn Game.draft(edit self, seat: Seat, move: Move) {
   @hands[seat].push(@tray.remove(at))
 }
 
-fn Game.build(edit self, seat: Seat, move: Move) {
+fn Game.build(edit self, seat: Seat, move: Move) -> Run {
   match move {
     :draft(_) => fail Refusal.draft_over
     :place_gear(teeth, spot) => {
@@ -121,6 +123,8 @@ fn Game.build(edit self, seat: Seat, move: Move) {
     :hang(model, axle) => @hang(seat, model, axle)
     :pass => {}
   }
+
+  run_hamster(edit @board, edit @cars)
 }
 
 fn Game.hang(edit self, seat: Seat, model: Model, axle: Peg) {
@@ -135,16 +139,20 @@ fn Game.hang(edit self, seat: Seat, model: Model, axle: Peg) {
   chosen.hang(axle)
 }
 
-fn Game.run_hamster(edit self) -> Run {
+// This can't take the whole game, since a Game's board is never jammed.
+fn run_hamster(edit board: Board, edit cars: List<Car>) -> Run {
+  proved require board.layout().turns() or board.layout().can_be_freed()
+  claim board.layout().turns()
+
   // The reports are about the game's own cars, and they gain no more than the hamster supplies.
-  claim result.reports.map(report => report.before) == old @cars
-  claim result.reports.map(report => report.after) == @cars
+  claim result.reports.map(report => report.before) == old cars
+  claim result.reports.map(report => report.after) == cars
   claim result.reports.sum(report => report.work_received()) <= car.hamster_work * exact.unit()
 
-  motion = @board.motion()
-  reports = car.run_all(@cars, motion)
-  @cars = reports.map(report => report.after)
+  motion = board.motion()
+  reports = car.run_all(cars, motion)
+  cars = reports.map(report => report.after)
 
   :jammed(jam) = motion else return Run { reports, breakdown: none }
-  Run { reports, breakdown: Breakdown { jam, stripped: @board.clear_jam() } }
+  Run { reports, breakdown: Breakdown { jam, stripped: board.clear_jam() } }
 }

@@ -77,7 +77,7 @@ test "the game ends as soon as someone has all three cars on the shelf" {
   game.board.add_gear(low("b4"), 16, 0)
   for i in 0..3 {
     game.cars[i].hang(at("b4"))
-    for _ in 0..(if i < 2 { 10 } else { 9 }) { _ = game.run_hamster() }
+    for _ in 0..(if i < 2 { 10 } else { 9 }) { _ = run_hamster(edit game.board, edit game.cars) }
     if i == 0 {
       expect game.play(0, :hang(:kart, at("b4"))) fails :already_on_shelf
     }
