@@ -1,12 +1,14 @@
 // One game, from the first draft to the final score.
+part game_laws
+
 import random
-import ./board { Belt, Board, Gear, Seat, Spot }
+import ./board { Belt, Board, Gear, Layout, Seat, Spot }
 import ./car { Car, Model, Report }
 import ./exact { Fraction }
 import ./peg { Peg }
 import ./refusal { Refusal }
 import ./schedule { PlayerCount, Turn }
-import ./train { Jam, Teeth }
+import ./train { Drive, Jam, Teeth }
 import ./tray { Part }
 
 pub type Move =
@@ -33,6 +35,14 @@ pub type Game {
 }
   // The hamster can run again after every move.
   claim @board.layout().turns()
+
+  // Nobody has two cars of one model, and a peg holds one car.
+  claim every i, a in @cars {
+    every j, b in @cars {
+      i == j
+        or ((a.owner != b.owner or a.model != b.model) and (a.winch is none or a.winch != b.winch))
+    }
+  }
 
 pub fn Game.new(players: PlayerCount, seed: Int) -> Game {
   var rng = random.new(seed), cars = List<Car>()
@@ -80,6 +90,35 @@ pub fn Game.play(edit self, seat: Seat, move: Move) -> Run? {
     @turns_taken == old @turns_taken + 1 and @players == old @players
   }
 
+  // The hamster runs in each building turn, and a draft moves no car and nothing on the board.
+  claim if succeeds and (old self).turn() is some(turn) {
+    (result is not none) == (turn.phase is :build)
+  }
+
+  claim if succeeds and result is none {
+    identical(@board, old @board) and identical(@cars, old @cars)
+  }
+
+  // The board changes by the move, and by the gear that a real jam strips, and in no other way.
+  claim if succeeds and result is some(run) {
+    run.leaves(@board.layout(), after_move((old @board).layout(), seat, move))
+  }
+
+  // The reports lead from the cars as the move left them to the cars as they are now.
+  claim if succeeds and result is some(run) { run.moves(old @cars, seat, move, @cars) }
+
+  // A jam stalls the cars. Otherwise they move by the speeds of this game's own board.
+  claim if succeeds and result is some(run) {
+    if run.breakdown is none {
+      @board.motion() is :turning(drive) and run.is_right_for(drive)
+    } else {
+      every report in run.reports { report.is_right_in_a_jam() }
+    }
+  }
+
+  // Whatever the move, the cars together gain no more than the hamster's 12 work.
+  claim @cars.size == (old @cars).size and work_gained(old @cars, @cars) <= 12 * exact.unit()
+
   turn = @turn() else fail Refusal.no_game
   if turn.seat != seat { fail Refusal.not_your_turn }
 
@@ -89,6 +128,7 @@ pub fn Game.play(edit self, seat: Seat, move: Move) -> Run? {
     :build => run = @build(seat, move)
   }
 
+  proof if run is some(ran) { gain_is_reported(ran, old @cars, seat, move, @cars) }
   @turns_taken += 1
   if @turn() is some(next) and next.round != turn.round { @tray = tray.deal(edit @rng, @players) }
   run
@@ -102,6 +142,8 @@ fn Game.draft(edit self, seat: Seat, move: Move) {
 }
 
 fn Game.build(edit self, seat: Seat, move: Move) -> Run {
+  claim if succeeds { result.moves(old @cars, seat, move, @cars) }
+
   match move {
     :draft(_) => fail Refusal.draft_over
     :place_gear(teeth, spot) => {
@@ -128,6 +170,8 @@ fn Game.build(edit self, seat: Seat, move: Move) -> Run {
 }
 
 fn Game.hang(edit self, seat: Seat, model: Model, axle: Peg) {
+  claim if succeeds { are_after_move(@cars, old @cars, seat, :hang(model, axle)) }
+
   if not @board.gears.any(gear => gear.spot.peg == axle and gear.owner == seat) {
     fail Refusal.not_your_gear
   }
