@@ -7,7 +7,7 @@ import ./car { Car, Model, Report }
 import ./exact { Fraction }
 import ./peg { Peg }
 import ./refusal { Refusal }
-import ./schedule { PlayerCount, Turn }
+import ./schedule { Phase, PlayerCount, Turn }
 import ./train { Drive, Jam, Teeth }
 import ./tray { Part }
 
@@ -33,6 +33,8 @@ pub type Game {
   turns_taken: Size,
   rng: random.Rng,
 }
+  claim @hands.size == @players
+
   // The hamster can run again after every move.
   claim @board.layout().turns()
 
@@ -45,6 +47,11 @@ pub type Game {
   }
 
 pub fn Game.new(players: PlayerCount, seed: Int) -> Game {
+  // Nobody starts with a part, or with a car off the floor.
+  claim result.players == players and every hand in result.hands { hand.is_empty() }
+  claim result.board.belts.is_empty() and every gear in result.board.gears { gear.owner is none }
+  claim every car in result.cars { car.winch is none and car.height.value() == 0 }
+
   var rng = random.new(seed), cars = List<Car>()
   for seat in 0..players { cars.append(Model.all.map(model => Car(seat, model))) }
   first_tray = tray.deal(edit rng, players)
@@ -83,6 +90,20 @@ pub fn Game.play(edit self, seat: Seat, move: Move) -> Run? {
   claim if succeeds and move is :place_belt(_) { (old @hands)[seat].has(:belt) }
   claim @hands.size == (old @hands).size
     and every other in 0..@hands.size { other == seat or @hands[other] == (old @hands)[other] }
+
+  // A part that's played leaves the hand, and only a draft adds to the parts that anyone has.
+  claim if succeeds { @has_the_hand_after(old self, seat, move) }
+  claim if succeeds { @makes_up_no_part(old self, seat, move) }
+
+  // A part that's drafted leaves the tray.
+  claim if succeeds and move is :draft(part) and (old @tray).find(part) is some(at) {
+    @tray == (old @tray).without(at)
+  }
+
+  // On their own turn, a player can make just the moves that the rules allow.
+  claim if (old self).turn() is some(turn) and turn.seat == seat {
+    succeeds == (old self).allows(seat, move, turn.phase)
+  }
 
   // The player whose turn it is can always pass, and each move brings the end one turn nearer.
   claim if move is :pass and (old self).turn() is some(turn) and turn.seat == seat { succeeds }
@@ -129,6 +150,8 @@ pub fn Game.play(edit self, seat: Seat, move: Move) -> Run? {
   }
 
   proof if run is some(ran) { gain_is_reported(ran, old @cars, seat, move, @cars) }
+  proof parts_are_accounted_for(self, old self, seat, move, run)
+  proof schedule.a_draft_never_ends_a_round(@turns_taken, @players)
   @turns_taken += 1
   if @turn() is some(next) and next.round != turn.round { @tray = tray.deal(edit @rng, @players) }
   run
@@ -142,6 +165,13 @@ fn Game.draft(edit self, seat: Seat, move: Move) {
 }
 
 fn Game.build(edit self, seat: Seat, move: Move) -> Run {
+  proved require seat < @players
+  claim succeeds == (old self).allows(seat, move, :build)
+  claim if succeeds { @has_the_hand_after(old self, seat, move) }
+  claim if succeeds {
+    result.leaves(@board.layout(), after_move((old @board).layout(), seat, move))
+  }
+
   claim if succeeds { result.moves(old @cars, seat, move, @cars) }
 
   match move {
@@ -170,6 +200,8 @@ fn Game.build(edit self, seat: Seat, move: Move) -> Run {
 }
 
 fn Game.hang(edit self, seat: Seat, model: Model, axle: Peg) {
+  proved require seat < @players
+  claim succeeds == (old self).allows(seat, :hang(model, axle), :build)
   claim if succeeds { are_after_move(@cars, old @cars, seat, :hang(model, axle)) }
 
   if not @board.gears.any(gear => gear.spot.peg == axle and gear.owner == seat) {

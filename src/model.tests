@@ -118,7 +118,7 @@ fn parts_owned(game: Game, seat: Int) -> Int {
 test "a random game ends, and makes up neither parts nor points" (seed: Int) {
   players = 1 + seed.floor_mod(4)
   var rng = random.new(seed), game = Game(players, seed), drafted = List.filled(players, 0)
-  var turns = 0
+  var turns = 0, belts_drafted = 0
   while game.turn() is some(turn) {
     move = random_move(edit rng, game)
     most = total_score(game).plus(exact.whole(12))
@@ -126,7 +126,10 @@ test "a random game ends, and makes up neither parts nor points" (seed: Int) {
 
     turns += 1
     if move is :draft(_) { drafted[turn.seat] += 1 }
+    if move is :draft(:belt) { belts_drafted += 1 }
     expect parts_owned(game, turn.seat) <= drafted[turn.seat]
+    expect game.hands.sum(hand => hand.count(part => part is :belt)) + game.board.belts.size
+      <= belts_drafted
     expect not most.is_less_than(total_score(game))
     expect turns <= 21 * players
   }

@@ -32,3 +32,10 @@ pub fn turn_after(taken: Size, players: PlayerCount) -> Turn? {
   snaked = if lap % 2 == 0 { players - 1 - place } else { place }
   Turn { round, phase: :draft, lap, seat: (round + snaked) % players }
 }
+
+// So the tray is never dealt afresh in the middle of a draft.
+pub proof fn a_draft_never_ends_a_round(taken: Size, players: PlayerCount) {
+  claim if turn_after(taken, players) is some(turn) and turn.phase is :draft {
+    turn_after(taken + 1, players)?.round == turn.round
+  }
+}
