@@ -1,7 +1,6 @@
 // The gears and belts on the pegboard: where they may go, and which of them drive each other.
 part board_laws
 
-import ./exact
 import ./peg { Peg, hub }
 import ./refusal { Refusal }
 import ./train { Coupling, Drive, Jam, Link, Motion, Step, Teeth, end_of, follows, speed_of }
@@ -151,7 +150,7 @@ pub fn Board.motion(self) -> Motion {
 // it.
 pub fn Board.clear_jam(edit self) -> Gear {
   proved require @layout().can_be_freed()
-  claim never panics except [train.solve, exact.Fraction.divided_by, "deep recursion"]
+  claim never panics except ["deep recursion"]
   claim (old self).layout().is_freed_by(result)
   claim @layout() == (old self).layout().without(result.spot)
   claim every gear in old @gears {

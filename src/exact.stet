@@ -33,8 +33,10 @@ pub fn Fraction.times(self, n: Int) -> Fraction {
   Fraction { grains: @grains.mul_int(n) }
 }
 
-// This never rounds. It panics if the answer isn't a whole number of grains.
+// This never rounds, so the answer has to be a whole number of grains.
 pub fn Fraction.divided_by(self, n: Int) -> Fraction {
+  proved require n != 0 and @value() % n == 0
+  claim never panics except ["deep recursion"]
   claim result.value() * n == @value()
 
   division = @grains.div_rem_truncated(Integer.from_int(n)) else panic("divided by zero")

@@ -38,12 +38,11 @@ pub type Game {
   // The hamster can run again after every move.
   claim @board.layout().turns()
 
-  // Nobody has two cars of one model, and a peg holds one car.
+  // Each player has one car of each model, and a peg holds one car.
+  claim @cars.size == 3 * @players
+    and every i, car in @cars { car.owner == i / 3 and Int(car.model) == i % 3 }
   claim every i, a in @cars {
-    every j, b in @cars {
-      i == j
-        or ((a.owner != b.owner or a.model != b.model) and (a.winch is none or a.winch != b.winch))
-    }
+    every j, b in @cars { i == j or a.winch is none or a.winch != b.winch }
   }
 
 pub fn Game.new(players: PlayerCount, seed: Int) -> Game {
@@ -81,6 +80,10 @@ pub fn Game.leaders(self) -> List<Seat> {
 
 // Takes a turn. The hamster runs after each building turn, even a pass.
 pub fn Game.play(edit self, seat: Seat, move: Move) -> Run? {
+  // Every move is either played or refused. The recursion is in the library for big numbers.
+  claim never panics except ["deep recursion"]
+  claim terminates
+
   // Nobody moves out of turn, and a refused move costs nothing.
   claim if succeeds { (old self).turn() is some(turn) and turn.seat == seat }
   claim if fails { identical(self, old self) }
@@ -158,6 +161,8 @@ pub fn Game.play(edit self, seat: Seat, move: Move) -> Run? {
 }
 
 fn Game.draft(edit self, seat: Seat, move: Move) {
+  proved require seat < @players
+
   if move is :pass { return }
   :draft(part) = move else fail Refusal.still_drafting
   at = @tray.find(part) else fail Refusal.not_in_tray
@@ -209,6 +214,7 @@ fn Game.hang(edit self, seat: Seat, model: Model, axle: Peg) {
   }
 
   if @cars.any(car => car.winch == axle) { fail Refusal.winch_taken }
+  prove @cars[3 * seat + Int(model)].model == model
   edit chosen = @cars.first_where(car => car.owner == seat and car.model == model)
     else panic("a player has one car of each model")
   if chosen.is_on_shelf() { fail Refusal.already_on_shelf }

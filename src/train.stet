@@ -1,5 +1,7 @@
 // Works out how each axle turns, from the links between axles, or finds a loop that disagrees.
 // A speed is in turns for each run of the hamster. Clockwise is positive.
+part train_proofs
+
 import ./exact { Fraction }
 import ./peg { Peg, hub }
 
@@ -19,6 +21,7 @@ pub spec fn Link.allows(self, from_speed: Int, to_speed: Int) -> Bool {
 }
 
 fn Link.pass_on(self, speed: Fraction) -> Fraction {
+  proved require speed.value() % 240 == 0
   claim @allows(speed.value(), result.value())
 
   direction = if @coupling is :mesh { -1 } else { 1 }
@@ -64,6 +67,8 @@ pub spec fn follows(steps: [Step], links: [Link]) -> Bool {
 }
 
 fn Route.extended(self, link: Link) -> Route {
+  proved require speed_of(@steps) % 240 == 0
+
   Route { steps: @steps + [Step { link, speed: link.pass_on(@speed()) }] }
 }
 
@@ -114,6 +119,10 @@ pub spec fn Jam.is_real_for(self, links: [Link]) -> Bool {
 }
 
 pub fn solve(links: [Link]) -> Motion {
+  // No division leaves a remainder, whatever the links.
+  claim never panics except ["deep recursion"]
+  claim terminates
+
   // The hamster turns once, every link is obeyed, and only what the hamster reaches turns.
   claim if result is :turning(drive) { drive.is_right_for(links) }
 
@@ -123,18 +132,26 @@ pub fn solve(links: [Link]) -> Motion {
   var routes = Map<Peg, Route>(), pending: List<Peg> = [hub]
   routes[hub] = Route { steps: [] }
   while not pending.is_empty() {
+    decreases peg_count - routes.size + pending.size
     invariant routes.get(hub) is some(start) and start.steps.size == 0
     invariant every axle, route in routes {
       end_of(route.steps) == axle and follows(route.steps, links)
     }
 
+    invariant every _, route in routes { route.steps.size < routes.size }
+    invariant every axle in pending { routes.has(axle) }
+    invariant routes.size <= peg_count
     invariant every link in links { pending.has(link.from) or is_obeyed(link, routes) }
 
     driver = pending.remove(0)
+    spec finished = routes.size - pending.size
     so_far = copy (routes.get(driver) else panic("a pending axle has a route"))
     for at, link in links {
       invariant routes.get(hub) is some(start) and start.steps.size == 0
       invariant routes.get(driver) == so_far
+      invariant routes.size <= peg_count and routes.size - pending.size == finished
+      invariant every _, route in routes { route.steps.size < routes.size }
+      invariant every axle in pending { routes.has(axle) }
       invariant every axle, route in routes {
         end_of(route.steps) == axle and follows(route.steps, links)
       }
@@ -144,6 +161,7 @@ pub fn solve(links: [Link]) -> Motion {
       }
 
       if link.from != driver { continue }
+      proof route_can_go_on(so_far.steps, links, routes)
       demand = so_far.extended(link)
       if routes.get(link.to) is some(known) {
         if not known.speed().equals(demand.speed()) {
@@ -152,6 +170,7 @@ pub fn solve(links: [Link]) -> Motion {
       } else {
         routes[link.to] = demand
         pending.push(link.to)
+        proof routes_are_few(routes)
       }
     }
   }

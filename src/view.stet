@@ -15,7 +15,7 @@ pub fn all_pegs() -> List<Peg> {
 }
 
 pub fn drive_of(game: Game) -> Drive {
-  claim never panics except [train.solve, exact.Fraction.divided_by, "deep recursion"]
+  claim never panics except ["deep recursion"]
 
   :turning(drive) = game.board.motion() else panic("a jam is cleared in the turn that makes it")
   drive
