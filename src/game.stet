@@ -60,6 +60,10 @@ pub fn Game.new(players: PlayerCount, seed: Int) -> Game {
 
 // Returns none once the game is over, which is early if anyone has every car on the shelf.
 pub fn Game.turn(self) -> Turn? {
+  claim result
+    == if @someone_has_shelved_all() { none } else { schedule.turn_after(@turns_taken, @players) }
+
+  prove every seat in 0..@players { @cars[3 * seat].owner == seat }
   if @cars.any(car => @cars_of(car.owner).all(each => each.is_on_shelf())) { return none }
   schedule.turn_after(@turns_taken, @players)
 }
@@ -67,13 +71,26 @@ pub fn Game.turn(self) -> Turn? {
 pub fn Game.cars_of(self, seat: Seat) -> List<Car> { @cars.filter(car => car.owner == seat) }
 
 pub fn Game.score(self, seat: Seat) -> Fraction {
+  claim result.value() == @score_of(seat)
+
   var total = exact.whole(0)
-  for each in @cars_of(seat) { total = total.plus(each.points()) }
+  cars = @cars_of(seat)
+  for at, each in cars {
+    invariant total.value() == cars[..at].sum(toy => toy.model.weight * toy.height.value())
+
+    total = total.plus(each.points())
+  }
+
   total
 }
 
 // The seats that nobody outscores.
 pub fn Game.leaders(self) -> List<Seat> {
+  claim every seat: Seat {
+    result.has(seat)
+      == (seat < @players and every other in 0..@players { @score_of(other) <= @score_of(seat) })
+  }
+
   seats = List.filled_by(@players, seat => Seat(seat))
   seats.filter(seat => not seats.any(other => @score(seat).is_less_than(@score(other))))
 }

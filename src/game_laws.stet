@@ -1,6 +1,18 @@
 // What a move has to do to a game, said without the code that does it.
 part of game
 
+spec fn Game.score_of(self, seat: Seat) -> Int {
+  @cars.filter(toy => toy.owner == seat).sum(toy => toy.model.weight * toy.height.value())
+}
+
+spec fn Game.someone_has_shelved_all(self) -> Bool {
+  any seat in 0..@players {
+    every toy in @cars {
+      toy.owner != seat or toy.height.value() == car.shelf_height * exact.unit()
+    }
+  }
+}
+
 spec fn Game.allows(self, seat: Seat, move: Move, phase: Phase) -> Bool {
   if move is :pass { return true }
   if (move is :draft(_)) != (phase is :draft) { return false }

@@ -19,6 +19,7 @@ pub fn turn_count(players: PlayerCount) -> Int { rounds * laps_per_round * playe
 pub fn turn_after(taken: Size, players: PlayerCount) -> Turn? {
   claim (result is none) == (taken >= turn_count(players))
   claim if result is some(turn) { turn.seat < players }
+  claim (result is none) == (taken >= 21 * players)
 
   if taken >= turn_count(players) { return none }
   (laps_done, place) = (taken / players, taken % players)
@@ -37,5 +38,13 @@ pub fn turn_after(taken: Size, players: PlayerCount) -> Turn? {
 pub proof fn a_draft_never_ends_a_round(taken: Size, players: PlayerCount) {
   claim if turn_after(taken, players) is some(turn) and turn.phase is :draft {
     turn_after(taken + 1, players)?.round == turn.round
+  }
+}
+
+// Nobody has two turns in one lap, so everyone has one.
+pub proof fn laps_are_fair(first: Size, second: Size, players: PlayerCount) {
+  require first < second, first / players == second / players
+  claim if turn_after(first, players) is some(a) and turn_after(second, players) is some(b) {
+    a.seat != b.seat and a.phase == b.phase
   }
 }
