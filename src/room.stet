@@ -22,12 +22,32 @@ pub type Room {
   game: Game? = none,
   turn_began: MonotonicTime,
 }
+  claim @members.size <= max_players
+  claim if @game is some(current) { current.players == @members.size }
+
+// Whether there's no game on, or it's the turn of someone who is connected.
+spec fn Room.awaits_nobody_absent(self) -> Bool {
+  current = @game else return true
+  current.turn() is some(turn) and @is_here(turn.seat)
+}
+
+spec fn Room.is_here(self, seat: Int) -> Bool { @members.get(seat)?.client is not none }
+
+spec fn Room.is_seat_of(self, seat: Int, client: ClientId) -> Bool {
+  @members.get(seat)?.client == client
+}
 
 pub fn Room.new(take name: Name, now: MonotonicTime) -> Room { Room { name, turn_began: now } }
 
 pub fn Room.is_deserted(self) -> Bool { @members.all(member => member.client is none) }
 
 pub fn Room.join(edit self, client: ClientId, name: Name) -> List<Notice> {
+  claim if (old self).awaits_nobody_absent() { @awaits_nobody_absent() }
+
+  // Nobody loses their seat to a newcomer, and the game and its clock are left alone.
+  claim every seat, member in old @members { member.client is none or @members.get(seat) == member }
+  claim identical(@game, old @game) and @turn_began == old @turn_began
+
   if edit @members.first_where(member => member.name == name) is some(member) {
     if member.client is not none { fail Refusal.name_taken }
     member.client = client
@@ -42,6 +62,9 @@ pub fn Room.join(edit self, client: ClientId, name: Name) -> List<Notice> {
 }
 
 pub fn Room.leave(edit self, client: ClientId, now: MonotonicTime) -> List<Notice> {
+  claim if (old self).awaits_nobody_absent() { @is_deserted() or @awaits_nobody_absent() }
+  claim before Game.play(_, _, move) { move is :pass }
+
   seat = @seat_of(client)
   if @game is none {
     member = @members.remove(seat)
@@ -54,12 +77,25 @@ pub fn Room.leave(edit self, client: ClientId, now: MonotonicTime) -> List<Notic
 }
 
 pub fn Room.start(edit self, seed: Int, now: MonotonicTime) -> List<Notice> {
+  claim if succeeds { @awaits_nobody_absent() }
+
   if @game is not none { fail Refusal.game_in_progress }
   @game = Game(@members.size, seed)
   @to_all("The hamster is off! Playing: {@names().join(", ")}.") + @begin_turn(now)
 }
 
 pub fn Room.play(edit self, client: ClientId, move: Move, now: MonotonicTime) -> List<Notice> {
+  claim if succeeds { @awaits_nobody_absent() }
+
+  // A client moves only for its own seat. Any other turn that's taken is an absent player's pass.
+  claim before Game.play(_, seat, played) {
+    ((old self).is_seat_of(seat, client) and played == move)
+      or (played is :pass and not (old self).is_here(seat))
+  }
+
+  // A refused move costs nothing, and doesn't buy more time to think.
+  claim if fails { identical(self, old self) }
+
   seat = @seat_of(client)
   notices = @take_turn(seat, move)
   @members[seat].was_skipped = false
@@ -77,6 +113,14 @@ pub fn Room.preview(self, client: ClientId, move: Move) -> Text {
 
 // Passes for a player who is keeping the others waiting.
 pub fn Room.skip(edit self, client: ClientId, now: MonotonicTime) -> List<Notice> {
+  claim if succeeds { @awaits_nobody_absent() }
+  claim before Game.play(_, _, move) { move is :pass }
+
+  // Two minutes are always enough, and less is enough only for someone who was skipped before.
+  claim if (old self).seat_to_move() is some(seat) and not (old self).is_seat_of(seat, client) {
+    succeeds == (now - old @turn_began >= 2m or (old @members)[seat].was_skipped)
+  }
+
   (asker, sleeper) = (@seat_of(client), @seat_to_move() else fail Refusal.no_game)
   if asker == sleeper { fail Refusal.own_turn }
   left = patience - (now - @turn_began)
@@ -107,6 +151,8 @@ fn Room.take_turn(edit self, seat: Seat, move: Move) -> List<Notice> {
 
 // Passes for absent players until it's the turn of one who's here, or the game is over.
 fn Room.begin_turn(edit self, now: MonotonicTime) -> List<Notice> {
+  claim @awaits_nobody_absent()
+
   @turn_began = now
   var notices = List<Notice>()
   while @seat_to_move() is some(seat) and @members[seat].client is none {
