@@ -1,4 +1,5 @@
 // These tests run the real main on a simulated network and clock.
+import random
 import tasks
 import server/scenarios { checkpoint, close, send_sigterm, wait, write_bytes }
 
@@ -191,5 +192,142 @@ test "a player can try a move, which changes nothing and is shown to nobody else
     expect receive("bob") == ""
     expect send("bob", "try gear 8 c4") == "No: it isn't your turn.\n"
     expect send("bob", "look") == seen
+  })
+}
+
+test "a player can't win back time by trying moves, being refused or looking" with scenarios {
+  with_server(() => {
+    start_game()
+    wait(110s)
+    for line in ["try pick 8", "pick 16", "look", "skip", "start", "join bob"] {
+      _ = send("bob", line)
+    }
+
+    wait(10s)
+    expect send("ann", "skip").starts_with("ann tires of waiting for bob.\nbob passes.\n")
+  })
+}
+
+test "a player who drops out as another skips them costs nobody else a turn" with scenarios {
+  with_server(() => {
+    start_game()
+    wait(2m)
+    _ = simulate(only: [], () => tasks.map_index(2, i => {
+      if i == 0 { close("bob") } else { _ = send("ann", "skip") }
+    }))
+
+    expect send("ann", "look").ends_with("Round 1/3, draft 1/3: ann to move.\n")
+  })
+}
+
+test "of two who claim an empty seat at once, one gets it" with scenarios {
+  with_server(() => {
+    start_game()
+    close("bob")
+    replies = simulate(only: [], () => tasks.map(["cy", "di"], client => send(client, "join bob")))
+    expect replies.count(reply => reply.starts_with("bob is back.\n")) == 1
+    expect replies.count(reply => reply == "No: someone in that room has that name.\n") == 1
+  })
+}
+
+// A plain model of who sits where. A place has no client while its player is away from a game.
+data Place { room: Text, name: Text, client: Text? }
+data Seating { places: List<Place> = [], playing: List<Text> = [] }
+
+fn Seating.place_of(self, client: Str) -> Place? {
+  @places.first_where(place => place.client == client)
+}
+
+// Returns how the reply has to begin.
+fn Seating.join(edit self, client: Str, name: Str, room: Str) -> Text {
+  if @place_of(client) is not none { return "No: you're already in a room.\n" }
+  if edit @places.first_where(each => each.room == room and each.name == name) is some(place) {
+    if place.client is not none { return "No: someone in that room has that name.\n" }
+    place.client = client
+    return "{name} is back.\n"
+  }
+
+  if @playing.has(room) { return "No: a game is already on in that room.\n" }
+  @places.push(Place { room, name, client })
+  "{name} joins {room}. Here: {@names_in(room).join(", ")}. {hint}\n"
+}
+
+fn Seating.start(edit self, client: Str) -> Text {
+  room = copy (@place_of(client)?.room else return "No: you aren't in a room.")
+  if @playing.has(room) { return "No: a game is already on in that room.\n" }
+  @playing.push(room)
+  "The hamster is off! Playing: {@names_in(room).join(", ")}.\n"
+}
+
+fn Seating.leave(edit self, client: Str) {
+  for edit place in @places {
+    if place.client == client { place.client = none }
+  }
+
+  @playing.retain(room => @places.any(place => place.room == room and place.client is not none))
+  @places.retain(place => place.client is not none or @playing.has(place.room))
+}
+
+fn Seating.names_in(self, room: Str) -> List<Text> {
+  @places.filter(place => place.room == room).map(place => place.name)
+}
+
+// Plays a game out with no help from anyone else, and returns the last reply.
+fn finish_alone(client: Str) -> Text {
+  for _ in 0..21 * 3 {
+    wait(2m)
+    var reply = send(client, "pass")
+    if reply == "No: it isn't your turn.\n" { reply = send(client, "skip") }
+    expect not reply.starts_with("No:")
+    if reply.contains("Game over.") { return reply }
+  }
+
+  "The game didn't end."
+}
+
+test "whoever comes, goes or sleeps, rooms stay apart and any one player can finish" (seed: Int)
+    with scenarios {
+  set_time_limit(120s)
+  with_server(() => {
+    clients: List<Text> = ["one", "two", "three", "four"]
+    var rng = random.new(seed), seating = Seating {}
+    for client in clients { _ = receive(client) }
+
+    // Twenty steps are too few to end a game.
+    for _ in 0..20 {
+      client = clients[rng.below(4)]
+      var room = copy seating.place_of(client)?.room
+      match rng.below(10) {
+        0..=4 => {
+          (name, wanted) =
+            (["ann", "bob", "cy"][rng.below(3)], ["barn", "barn", "shed"][rng.below(3)])
+          expect send(client, "join {name} {wanted}")
+            .starts_with(seating.join(client, name, wanted))
+          room = copy seating.place_of(client)?.room
+        }
+        5 | 6 => expect send(client, "start").starts_with(seating.start(client))
+        7 | 8 => {
+          close(client)
+          seating.leave(client)
+          _ = receive(client)
+        }
+        else => _ = send(client, ["pass", "pick 24", "skip"][rng.below(3)])
+      }
+
+      for other in clients {
+        heard = receive(other)
+        if room is none or seating.place_of(other)?.room != room { expect heard == "" }
+      }
+    }
+
+    for room in seating.playing {
+      present = seating.places.filter(place => place.room == room).filter_map(place => place.client)
+      client = present[rng.below(present.size)]
+      expect finish_alone(client).ends_with("Type `start` for another game.\n")
+
+      // The seats of those who left are given up with the game.
+      names = present.filter_map(each => seating.place_of(each)?.name)
+      expect send(client, "look") == "Here: {names.join(", ")}. {hint}\n"
+    }
   })
 }
