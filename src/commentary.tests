@@ -1,5 +1,5 @@
 import ./board { Belt }
-import ./helpers { at, drafted_game, low }
+import ./helpers { at, drafted_game, high, low }
 
 const names: List<Text> = ["ann", "bob"]
 
@@ -51,3 +51,10 @@ test "a turn's new speeds, its jam, and the cars that rose, fell or stalled are 
 }
 
 expect final_score(drafted_game(), names) == "Game over. Scores: ann 0, bob 0.\nann and bob tie!"
+
+test "a move at the high level is told as one" {
+  belt = Belt { from: at("a4"), to: at("c4"), level: :high }
+  expect move_text("ann", :place_gear(8, high("c4"))) == "ann puts gear 8 on c4 high."
+  expect move_text("ann", :place_belt(belt)) == "ann belts a4 to c4 high."
+  expect move_text("ann", :pull_gear(high("c4"))) == "ann pulls the gear off c4 high."
+}

@@ -1,10 +1,12 @@
 // Plays random moves, and checks the board against a slow model that shares none of its code.
 import random
 import ./board { Belt, Board, Gear, Level, Spot }
+import ./commentary
 import ./exact
 import ./game { Game, Move }
-import ./car { Model }
+import ./car { Car, Model }
 import ./peg { Peg }
+import ./view
 
 // A speed is sign * 2^twos * 3^threes * 5^fives, since no tooth count has another factor.
 data Speed { sign: Int, twos: Int = 0, threes: Int = 0, fives: Int = 0 }
@@ -132,5 +134,60 @@ test "a random game ends, and makes up neither parts nor points" (seed: Int) {
       <= belts_drafted
     expect not most.is_less_than(total_score(game))
     expect turns <= 21 * players
+  }
+}
+
+const names: List<Text> = ["ann", "bob", "cy", "di"]
+
+// How the line about a car has to go on, going by its heights alone. A car that isn't hung has
+// none.
+fn expected_news(before: Car, after: Car) -> Text? {
+  height = after.height.mixed_text()
+  if before.height.is_less_than(after.height) {
+    return if height == "10" { "rose onto the shelf." } else { "rose to {height}." }
+  }
+
+  if after.height.is_less_than(before.height) { return "fell to {height}:" }
+  if after.winch is none { none } else { "stalled " }
+}
+
+test "in a random game, players are told just what the cars did, and can be shown the board" (
+  seed: Int,
+) {
+  players = 1 + seed.floor_mod(4)
+  var rng = random.new(seed), game = Game(players, seed)
+  while game.turn() is some(turn) {
+    (before, move) = (copy game, random_move(edit rng, game))
+    run = game.play(turn.seat, move) catch _ { continue }
+    told = commentary.turn_text(before, game, turn.seat, move, run, names)
+    expect told.starts_with("{names[turn.seat]} ")
+
+    var work = exact.whole(0)
+    for i, after in game.cars {
+      subject = "  {names[after.owner]}'s {after.model.name} "
+      lines = told.lines().filter_map(line => line.strip_prefix(subject))
+      if turn.phase is :build and expected_news(before.cars[i], after) is some(news) {
+        expect lines.size == 1 and lines[0].starts_with(news)
+      } else {
+        expect lines.is_empty()
+      }
+
+      gain = after.height.plus(before.cars[i].height.times(-1))
+      if not gain.is_negative() { work = work.plus(gain.times(after.model.weight)) }
+    }
+
+    if told.contains("The hamster runs.") or work.text() != "0" {
+      expect told.contains("The cars get {work.mixed_text()} of its 12 work.")
+    }
+
+    speeds = model_speeds(game.board.gears, game.board.belts) else panic("a jam was left")
+    picture = view.picture(game, names)
+    for gear in game.board.gears {
+      motion = speeds.get(gear.spot.peg).map(speed => {
+        "{Speed { ..speed, sign: 1 }.text()} {if speed.sign > 0 { "cw" } else { "ccw" }}"
+      })
+
+      expect picture.contains("\n  {gear.spot.peg.name()}  {motion else "idle"} ")
+    }
   }
 }
