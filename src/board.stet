@@ -38,7 +38,6 @@ pub fn Board.new() -> Board {
 
   hamster = Gear { spot: Spot { peg: hub, level: :low }, teeth: hamster_teeth, owner: none }
   board = Board { gears: [hamster], belts: [] }
-  prove every jam: Jam { not board.layout().is_jammed_by(jam) }
   board
 }
 
@@ -56,7 +55,6 @@ pub fn Board.add_gear(edit self, spot: Spot, teeth: Teeth, owner: Seat) {
   if @gear_at(spot) is not none { fail Refusal.spot_taken }
   @gears.push(Gear { spot, teeth, owner })
   proof less_never_jams(@layout().without(spot), (old self).layout())
-  prove if (old self).layout().turns() { @layout().is_freed_by(Gear { spot, teeth, owner }) }
 }
 
 pub fn Board.add_belt(edit self, belt: Belt) {

@@ -125,11 +125,13 @@ proof fn motion_matches_layout(motion: Motion, links: [Link], layout: Layout) {
   claim if motion is :turning(_) { layout.turns() }
   claim if motion is :jammed(jam) { layout.is_jammed_by(jam) }
 
+  // The links and the layout have the same routes, and so the same jams.
   prove every jam: Jam { jam.is_real_for(links) == layout.is_jammed_by(jam) } by {
     routes_match(jam.first.steps, links, layout)
     routes_match(jam.second.steps, links, layout)
   }
 
+  // Both routes of a jam would demand the one speed that their axle has.
   if motion is :turning(drive) {
     prove every jam: Jam {
       if jam.is_real_for(links) { false }
@@ -147,10 +149,7 @@ proof fn less_never_jams(less: Layout, more: Layout) {
   require every belt in less.belts { more.belts.has(belt) }
   claim if more.turns() { less.turns() }
 
-  prove every link: Link {
-    if less.has_link(link) { more.has_link(link) }
-  }
-
+  // Both routes of a jam would still be there.
   prove every jam: Jam {
     if less.is_jammed_by(jam) { more.is_jammed_by(jam) }
   } by {

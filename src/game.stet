@@ -74,12 +74,7 @@ pub fn Game.score(self, seat: Seat) -> Fraction {
   claim result.value() == @score_of(seat)
 
   var total = exact.whole(0)
-  cars = @cars_of(seat)
-  for at, each in cars {
-    invariant total.value() == cars[..at].sum(toy => toy.model.weight * toy.height.value())
-
-    total = total.plus(each.points())
-  }
+  for each in @cars_of(seat) { total = total.plus(each.points()) }
 
   total
 }

@@ -162,9 +162,6 @@ proof fn parts_are_accounted_for(after: Game, before: Game, seat: Seat, move: Mo
 
   claim after.makes_up_no_part(before, seat, move)
 
-  prove after.hands == before.hands.with_item_at(seat, after.hands[seat])
-  prove after.in_hand(seat, :belt)
-    == before.in_hand(seat, :belt) + hand_change(:belt, move, before.board.layout())
   prove after.belts_in_play() <= before.belts_in_play() + Int(move == :draft(:belt))
   prove every owner: Seat {
     every teeth: Teeth {
@@ -172,8 +169,6 @@ proof fn parts_are_accounted_for(after: Game, before: Game, seat: Seat, move: Mo
         <= before.gears_owned(owner, teeth) + Int(owner == seat and move == :draft(:gear(teeth)))
     }
   } by {
-    prove after.in_hand(seat, :gear(teeth))
-      == before.in_hand(seat, :gear(teeth)) + hand_change(:gear(teeth), move, before.board.layout())
     if move is :pull_gear(spot) {
       a_lost_gear_is_not_counted(before.board.layout(), spot, owner, teeth)
     }
