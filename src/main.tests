@@ -208,6 +208,16 @@ test "a player can't win back time by trying moves, being refused or looking" wi
   })
 }
 
+test "a player who leaves and comes back wins a sleeper no time" with scenarios {
+  with_server(() => {
+    play([("ann", "join ann"), ("bob", "join bob"), ("cy", "join cy"), ("ann", "start")])
+    wait(110s)
+    play([("bob", "quit"), ("bob-again", "join bob")])
+    wait(10s)
+    expect send("ann", "skip").starts_with("ann tires of waiting for cy.\n")
+  })
+}
+
 test "a player who drops out as another skips them costs nobody else a turn" with scenarios {
   with_server(() => {
     start_game()

@@ -63,7 +63,14 @@ pub fn Room.join(edit self, client: ClientId, name: Name) -> List<Notice> {
 
 pub fn Room.leave(edit self, client: ClientId, now: MonotonicTime) -> List<Notice> {
   claim if (old self).awaits_nobody_absent() { @is_deserted() or @awaits_nobody_absent() }
-  claim before Game.play(_, _, move) { move is :pass }
+  claim before Game.play(_, passer, move) {
+    move is :pass and ((old self).is_seat_of(passer, client) or not (old self).is_here(passer))
+  }
+
+  // Leaving during someone else's turn doesn't win them more time.
+  claim if (old self).seat_to_move() is some(mover) and not (old self).is_seat_of(mover, client) {
+    @turn_began == old @turn_began
+  }
 
   seat = @seat_of(client)
   if @game is none {
@@ -114,7 +121,9 @@ pub fn Room.preview(self, client: ClientId, move: Move) -> Text {
 // Passes for a player who is keeping the others waiting.
 pub fn Room.skip(edit self, client: ClientId, now: MonotonicTime) -> List<Notice> {
   claim if succeeds { @awaits_nobody_absent() }
-  claim before Game.play(_, _, move) { move is :pass }
+  claim before Game.play(_, passer, move) {
+    move is :pass and ((old self).seat_to_move() == passer or not (old self).is_here(passer))
+  }
 
   // Two minutes are always enough, and less is enough only for someone who was skipped before.
   claim if (old self).seat_to_move() is some(seat) and not (old self).is_seat_of(seat, client) {
@@ -151,7 +160,7 @@ fn Room.take_turn(edit self, seat: Seat, move: Move) -> List<Notice> {
 
 // Passes for absent players until it's the turn of one who's here, or the game is over.
 fn Room.begin_turn(edit self, now: MonotonicTime) -> List<Notice> {
-  claim @awaits_nobody_absent()
+  claim @awaits_nobody_absent() and @turn_began == now
 
   @turn_began = now
   var notices = List<Notice>()
