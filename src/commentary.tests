@@ -58,3 +58,19 @@ test "a move at the high level is told as one" {
   expect move_text("ann", :place_belt(belt)) == "ann belts a4 to c4 high."
   expect move_text("ann", :pull_gear(high("c4"))) == "ann pulls the gear off c4 high."
 }
+
+test "a car on a backward axle is told to have fallen, and the second seat can win" {
+  var game = drafted_game()
+  _ = game.play(0, :place_gear(24, low("c4")))
+  _ = game.play(1, :place_gear(8, low("b4")))
+  _ = game.play(0, :pass)
+  _ = game.play(1, :hang(:kart, at("b4")))
+  _ = game.play(0, :pass)
+  _ = game.play(1, :place_gear(24, high("c4")))
+  _ = game.play(0, :pass)
+
+  // The kart rose by 2 in each of four runs, and c4 lets it down by 2/3.
+  expect narrate(edit game, 1, :hang(:kart, at("c4")))
+    .ends_with("\n  bob's kart fell to 7 1/3: its axle turns the wrong way.")
+  expect final_score(game, names) == "Game over. Scores: ann 0, bob 14 2/3.\nbob wins!"
+}

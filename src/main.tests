@@ -341,3 +341,15 @@ test "whoever comes, goes or sleeps, rooms stay apart and any one player can fin
     }
   })
 }
+
+test "without a seed, games aren't all dealt the same tray" with scenarios {
+  scenarios.run(main, settings: ["--listen", "127.0.0.1:8090"], () => {
+    var openings = Set<Text>()
+    for i in 0..5 {
+      _ = send("client-{i}", "join ann room{i}")
+      openings.add(send("client-{i}", "start"))
+    }
+
+    expect openings.size > 1
+  })
+}

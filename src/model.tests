@@ -180,8 +180,20 @@ test "in a random game, players are told just what the cars did, and can be show
       expect told.contains("The cars get {work.mixed_text()} of its 12 work.")
     }
 
+    if run?.breakdown?.stripped is some(gear) {
+      spot = "{gear.spot.peg.name()} {gear.spot.level.name}"
+      expect told.contains(
+        "{names[gear.owner else panic("the hamster lost its gear")]}'s gear {gear.teeth} on {spot} is stripped."
+      )
+    }
+
     speeds = model_speeds(game.board.gears, game.board.belts) else panic("a jam was left")
     picture = view.picture(game, names)
+    expect picture.count(" on the shelf") == game.cars.count(toy => toy.height.text() == "10")
+    for belt in game.board.belts {
+      expect picture.contains("\n  belt {belt.from.name()}-{belt.to.name()} {belt.level.name}\n")
+    }
+
     for gear in game.board.gears {
       motion = speeds.get(gear.spot.peg).map(speed => {
         "{Speed { ..speed, sign: 1 }.text()} {if speed.sign > 0 { "cw" } else { "ccw" }}"
