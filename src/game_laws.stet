@@ -101,6 +101,9 @@ spec fn Run.leaves(self, left: Layout, built: Layout) -> Bool {
   breakdown = @breakdown else return left == built
   built.is_jammed_by(breakdown.jam)
     and built.is_freed_by(breakdown.stripped)
+    and (every gear in built.gears {
+      if built.is_freed_by(gear) { breakdown.stripped.teeth <= gear.teeth }
+    })
     and left == built.without(breakdown.stripped.spot)
 }
 
