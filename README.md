@@ -48,29 +48,54 @@ clockwise.
 - A car scores its weight (kart 2, van 4, truck 8) times its height, up to a safe shelf at 10.
 
 ## What's proved
+These hold for every move that the game is given, in every state.
 - **Speeds.** When the machine turns, meshed gears go opposite ways and belted gears the same way,
-  exactly in the ratio of their teeth, and only the axles that the hamster reaches turn.
-- **Jams.** A jam has two real routes from the hamster that demand different motions of one axle.
-  If there's no jam, every route to an axle demands the same motion.
-- **Work.** In a run, the cars' weights times the heights that they gain add up to no more than the
-  hamster's 12. A car that rose or fell is reported as such. Unless there's a jam, each car moves
-  just as far as the rules say, and none stalls for want of work while one that asks as much or more
-  rises.
-- **Turns.** The game takes a move only from the seat whose turn it is, and places a part only if
-  that seat's hand has it. A move leaves the other hands alone, a refused one changes nothing, and a
-  pass is never refused on your own turn.
+  exactly in the ratio of their teeth, and only the axles that the hamster reaches turn. No speed is
+  ever rounded.
+- **Jams.** A move jams the machine if, and only if, two routes from the hamster through the board's
+  gears then demand different motions of one axle. There's always a player's gear whose loss frees
+  it, one of the smallest such gears is stripped, and the board turns again after every move.
+- **Work.** In any turn, the cars' weights times the heights that they gain add up to no more than
+  the hamster's 12. A draft moves no car, and nor does a jam. Otherwise each car moves just as far as
+  the rules say, by the speeds of the game's own board, and none stalls for want of work while one
+  that asks as much or more rises.
+- **Reports.** A car's report says that it rose only if it did and whenever it did, and likewise
+  that it fell or stayed. The reason that it gives is the true one.
+- **Moves.** The game takes a move only from the seat whose turn it is, and then takes just the moves
+  that the rules allow. A refused move changes nothing. Apart from the run that follows, a move
+  changes only what it names: a pull takes one gear and its belts, and a moved car keeps its height.
+- **Parts.** Hands start empty. A drafted part goes from the tray to the hand, a played one leaves
+  the hand, a pulled one returns to it, and no hand changes in any other way. Only a draft adds to a
+  player's gears, or to the belts in play.
+- **The end.** Everyone has one turn in each lap. The game ends after 21 turns each, or as soon as
+  someone has shelved every car. A score is weight times height, and the winners are those whom
+  nobody outscores.
+- **No crash in the rules.** Playing a move never panics or hangs. That leaves out running out of
+  memory, or out of stack in the library for big numbers.
+
+These hold for a room's calls that return:
+- **Rooms.** A client's move is made only for its own seat. Any other turn that's taken is a pass,
+  for a player who is absent or being skipped. While anyone is there, a game never waits on a player
+  who has left. A player can be skipped after two minutes, and sooner only if they're marked as
+  skipped before. A refused move, and another player's leaving or joining, win them no time.
+
+The proofs stop at the room. They take as given the line that was read and the room that it was sent
+to, and they cover the reports but not the words that those are put into.
 
 ## What's checked as it runs
-The proofs cover calls that return. These are checked on every call, and if one failed, that move
-would be undone and its player disconnected:
-- No division of a speed leaves a remainder. This is also tested with a train over all 49 pegs.
-- Every jam has a gear whose loss frees the hamster.
+If one of these failed, that command would be undone and its player disconnected:
+- A client that the lobby sends to a room has a seat there.
+- The code that writes the players' text stays in range, as when it looks up a seat's name.
 
 ## What's only tested
-- Which gear is stripped. Random boards are compared with a separate, slow model, for speeds and
-  jams too.
-- Where parts and cars may go, that a placed part leaves the hand, the order of turns, the trays,
-  the score and the end of the game.
-- Reading commands, and all the text that players see, including how fractions are written.
-- Rooms: which connection has which seat, leaving, coming back, skipping, and players who act at
-  once. test/play.py plays 50 games at once against the built server.
+- Reading commands. Generated moves are written out in each of their forms and read back.
+- All the text that players see, including how fractions are written and which reason a refusal
+  gives. In random games, the line for each car is compared with its heights, and the picture's
+  speeds with a separate, slow model.
+- That the oldest is stripped, of several gears that are as small. Random boards are compared with
+  that model, for speeds and jams too.
+- The order of the players within a lap, which laps are drafts, and what a tray is dealt.
+- The lobby: which connection is in which room, coming back to a seat, when the mark of having been
+  skipped is set and cleared, and players who act at once. Random comings and goings are compared
+  with a plain model, and one player then has to finish each game alone. test/play.py plays 50 games
+  at once against the built server.
