@@ -128,7 +128,7 @@ proof fn motion_matches_layout(motion: Motion, links: [Link], layout: Layout) {
   // The links and the layout have the same routes, and so the same jams.
   prove every jam: Jam { jam.is_real_for(links) == layout.is_jammed_by(jam) } by {
     routes_match(jam.first.steps, links, layout)
-    routes_match(jam.second.steps, links, layout)
+    routes_match(jam.second.steps, links, layout)  // and likewise
   }
 
   // Both routes of a jam would demand the one speed that their axle has.
@@ -154,7 +154,7 @@ proof fn less_never_jams(less: Layout, more: Layout) {
     if less.is_jammed_by(jam) { more.is_jammed_by(jam) }
   } by {
     route_remains(jam.first.steps, less, more)
-    route_remains(jam.second.steps, less, more)
+    route_remains(jam.second.steps, less, more)  // and likewise
   }
 }
 

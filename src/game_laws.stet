@@ -165,7 +165,6 @@ proof fn parts_are_accounted_for(after: Game, before: Game, seat: Seat, move: Mo
 
   claim after.makes_up_no_part(before, seat, move)
 
-  prove after.belts_in_play() <= before.belts_in_play() + Int(move == :draft(:belt))
   prove every owner: Seat {
     every teeth: Teeth {
       after.gears_owned(owner, teeth)

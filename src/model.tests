@@ -182,9 +182,8 @@ test "in a random game, players are told just what the cars did, and can be show
 
     if run?.breakdown?.stripped is some(gear) {
       spot = "{gear.spot.peg.name()} {gear.spot.level.name}"
-      expect told.contains(
-        "{names[gear.owner else panic("the hamster lost its gear")]}'s gear {gear.teeth} on {spot} is stripped."
-      )
+      owner = names[gear.owner else panic("the hamster lost its gear")]
+      expect told.contains("{owner}'s gear {gear.teeth} on {spot} is stripped.")
     }
 
     speeds = model_speeds(game.board.gears, game.board.belts) else panic("a jam was left")

@@ -39,7 +39,11 @@ spec fn Room.is_seat_of(self, seat: Int, client: ClientId) -> Bool {
 
 pub fn Room.new(take name: Name, now: MonotonicTime) -> Room { Room { name, turn_began: now } }
 
-pub fn Room.is_deserted(self) -> Bool { @members.all(member => member.client is none) }
+pub fn Room.is_deserted(self) -> Bool {
+  claim result == every seat in 0..@members.size { not @is_here(seat) }
+
+  @members.all(member => member.client is none)
+}
 
 pub fn Room.join(edit self, client: ClientId, name: Name) -> List<Notice> {
   claim if (old self).awaits_nobody_absent() { @awaits_nobody_absent() }
