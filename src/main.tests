@@ -166,6 +166,31 @@ test "a sleeper can be skipped after two minutes, and then at once until they mo
   })
 }
 
+// Starts a game in which bob sleeps through his first pick. It's then ann's, twice, and then his.
+fn skip_bob() {
+  start_game()
+  wait(2m)
+  play([("ann", "skip")])
+}
+
+test "a sleeper who wakes can't be kept from moving by a skip that follows each move"
+    with scenarios {
+  with_server(() => {
+    skip_bob()
+    expect send("bob", "pick 8") == "No: it isn't your turn.\n"
+    expect send("ann", "pass\npass\nskip").ends_with("No: they have 120 seconds left to think.\n")
+    expect send("bob", "pick 8").starts_with("bob picks gear 8.\n")
+  })
+}
+
+test "someone who slept through one game has their two minutes in the next" with scenarios {
+  with_server(() => {
+    skip_bob()
+    expect finish_alone("ann").contains("Game over.")
+    expect send("ann", "start\nskip").ends_with("No: they have 120 seconds left to think.\n")
+  })
+}
+
 test "two who skip at once cost the sleeper one turn, and the next player none" with scenarios {
   with_server(() => {
     play([("ann", "join ann"), ("bob", "join bob"), ("cy", "join cy"), ("ann", "start")])
