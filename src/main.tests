@@ -183,6 +183,32 @@ test "a sleeper who wakes can't be kept from moving by a skip that follows each 
   })
 }
 
+test "any line from a sleeper, in turn or out of it, gives them their two minutes back"
+    with scenarios {
+  line = each("", "look", "help", "rules", "pass", "try pass", "skip", "start", "join bob", "jion")
+  is_own_turn = each(false, true)
+  with_server(() => {
+    skip_bob()
+    if not is_own_turn { _ = send("bob", line) }
+    play([("ann", "pass"), ("ann", "pass")])
+    if is_own_turn { _ = send("bob", line) }
+    expect send("ann", "skip").ends_with(" seconds left to think.\n")
+
+    // If they doze off again, it's as it was the first time.
+    wait(2m)
+    expect send("ann", "skip").starts_with("ann tires of waiting for bob.\n")
+  })
+}
+
+test "a sleeper who comes back on a new connection has their two minutes" with scenarios {
+  with_server(() => {
+    skip_bob()
+    close("bob")
+    play([("bob", "join bob"), ("ann", "pass"), ("ann", "pass")])
+    expect send("ann", "skip").ends_with(" seconds left to think.\n")
+  })
+}
+
 test "someone who slept through one game has their two minutes in the next" with scenarios {
   with_server(() => {
     skip_bob()

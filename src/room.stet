@@ -25,6 +25,11 @@ pub type Room {
   claim @members.size <= max_players
   claim if @game is some(current) { current.players == @members.size }
 
+  // Everyone begins a game with their full time to think.
+  claim if @game is none {
+    every member in @members { not member.was_skipped }
+  }
+
 // Whether there's no game on, or it's the turn of someone who is connected.
 spec fn Room.awaits_nobody_absent(self) -> Bool {
   current = @game else return true
@@ -47,6 +52,9 @@ pub fn Room.is_deserted(self) -> Bool {
 
 pub fn Room.join(edit self, client: ClientId, name: Name) -> List<Notice> {
   claim if (old self).awaits_nobody_absent() { @awaits_nobody_absent() }
+
+  // Whoever joins has a seat, and their full time to think.
+  claim if succeeds { @members.has(Member { name, client, was_skipped: false }) }
 
   // Nobody loses their seat to a newcomer, and the game and its clock are left alone.
   claim every seat, member in old @members { member.client is none or @members.get(seat) == member }
