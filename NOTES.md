@@ -35,7 +35,8 @@ The `rules` command, in src/help.stet, gives the whole game. It and README.md le
 - Nobody new can join a room during a game. A player who leaves passes each turn until they join
   again, and a room that everyone has left is forgotten.
 - After two minutes, another player may `skip` a turn. Someone who was skipped can be skipped again
-  at once, until they next move. The two minutes start again only with a new turn.
+  at once, until they send any line, even one that's refused, or the game ends. The two minutes
+  start again only with a new turn.
 - `try` works only on your own turn.
 - A refusal begins with `No:`, and keeps the connection. A line over 256 bytes ends it, as does being
   64 KB behind in reading, or 15 minutes of silence before joining.

@@ -47,6 +47,11 @@ pub fn Lobby.request(edit self, edit tx: Tx, client: ClientId, request: Request,
   @deliver(edit tx, notices)
 }
 
+pub fn Lobby.hear_from(edit self, client: ClientId) {
+  room_name = @room_names.get(client) else return
+  @rooms.at_to_edit(room_name).hear_from(client)
+}
+
 // This is a cleanup, so it has to be safe to repeat.
 pub fn Lobby.disconnect(edit self, edit tx: Tx, client: ClientId) {
   @outboxes.close(client)

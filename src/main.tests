@@ -150,7 +150,7 @@ test "a player who drops out passes, and can come back to their seat" with scena
   })
 }
 
-test "a sleeper can be skipped after two minutes, and then at once until they move" with scenarios {
+test "a sleeper can be skipped after two minutes, and then at once until they wake" with scenarios {
   with_server(() => {
     start_game()
     wait(110s)
@@ -160,8 +160,12 @@ test "a sleeper can be skipped after two minutes, and then at once until they mo
     expect send("ann", "skip").starts_with("ann tires of waiting for bob.\nbob passes.\n")
     expect send("bob", "skip").ends_with(" seconds left to think.\n")
 
-    play([("ann", "pass"), ("ann", "pass"), ("ann", "skip"), ("bob", "pick 8")])
+    // That line showed that bob was awake, so he has to doze off again.
     play([("ann", "pass"), ("ann", "pass")])
+    wait(2m)
+    play([("ann", "skip"), ("ann", "skip"), ("ann", "pass"), ("ann", "pass"), ("ann", "skip")])
+
+    play([("ann", "pass"), ("bob", "pass"), ("ann", "pass")])
     expect send("ann", "skip").ends_with(" seconds left to think.\n")
   })
 }

@@ -1,4 +1,4 @@
-// Every reason for which a player's command can be refused. A refused command changes nothing.
+// Every reason for which a player's command can be refused. The command then has no effect.
 
 pub type Refusal =
   | unknown_command

@@ -11,7 +11,7 @@ import ./view
 const patience = 2m
 
 // A member's position is their seat. One who leaves a game keeps it, with no client, until the end.
-// One who was skipped can be skipped again at once, until they next move.
+// One who was skipped can be skipped again at once, until they're next heard from.
 data Member { name: Name, client: ClientId?, was_skipped: Bool = false }
 
 pub data Notice { client: ClientId, lines: Text }
@@ -62,7 +62,7 @@ pub fn Room.join(edit self, client: ClientId, name: Name) -> List<Notice> {
 
   if edit @members.first_where(member => member.name == name) is some(member) {
     if member.client is not none { fail Refusal.name_taken }
-    member.client = client
+    member = Member { name, client }
     return @to_all("{name} is back.") + [Notice { client, lines: @look() }]
   }
 
@@ -115,9 +115,7 @@ pub fn Room.play(edit self, client: ClientId, move: Move, now: MonotonicTime) ->
   // A refused move costs nothing, and doesn't buy more time to think.
   claim if fails { identical(self, old self) }
 
-  seat = @seat_of(client)
-  notices = @take_turn(seat, move)
-  @members[seat].was_skipped = false
+  notices = @take_turn(@seat_of(client), move)
   notices + @begin_turn(now)
 }
 
@@ -153,6 +151,20 @@ pub fn Room.skip(edit self, client: ClientId, now: MonotonicTime) -> List<Notice
   var notices = @to_all("{@members[asker].name} tires of waiting for {@members[sleeper].name}.")
   notices.append(@take_turn(sleeper, :pass))
   notices + @begin_turn(now)
+}
+
+// Any line shows that a player is awake. If it took a move, an opponent who skipped them as each
+// turn began could keep them from ever making one.
+pub fn Room.hear_from(edit self, client: ClientId) {
+  claim @members == (old @members).map(member => {
+    Member { ..member, was_skipped: member.was_skipped and member.client != client }
+  })
+
+  claim identical(self, Room { ..old self, members: @members })
+
+  for edit member in @members {
+    if member.client == client { member.was_skipped = false }
+  }
 }
 
 pub fn Room.look(self) -> Text {
@@ -193,6 +205,7 @@ fn Room.begin_turn(edit self, now: MonotonicTime) -> List<Notice> {
 fn Room.finish(edit self, result: Str) -> List<Notice> {
   @game = none
   @members.retain(member => member.client is not none)
+  for edit member in @members { member.was_skipped = false }
   @to_all("{result} Type `start` for another game.")
 }
 

@@ -41,6 +41,9 @@ pub fn handle_connection(edit connection: listener.Connection, fixed_seed: Int?)
       () => shared_state.read(Shared, state => state.outboxes.has_text(session.client)),
     ) else continue
 
+    // This is a change of its own, so that it stands even if the line is refused.
+    shared_state.change(Shared, (state, _) => state.hear_from(session.client))
+
     // People make typos, so a bad line doesn't close the connection. The listener itself turns
     // away a browser that a web page has pointed here.
     after = obey(session.client, line, fixed_seed) catch refusal {
