@@ -74,3 +74,22 @@ test "a car on a backward axle is told to have fallen, and the second seat can w
     .ends_with("\n  bob's kart fell to 7 1/3: its axle turns the wrong way.")
   expect final_score(game, names) == "Game over. Scores: ann 0, bob 14 2/3.\nbob wins!"
 }
+
+test "cars that stall in a tie are told what they ask together, since either alone would fit" {
+  var game = drafted_game()
+  _ = game.play(0, :place_gear(12, low("c4")))
+  _ = game.play(1, :place_gear(24, low("c5")))
+  _ = game.play(0, :place_gear(24, low("b4")))
+  _ = game.play(1, :place_gear(8, low("c3")))
+  _ = game.play(0, :pass)
+  _ = game.play(1, :hang(:kart, at("c3")))
+  _ = game.play(0, :hang(:truck, at("b4")))
+
+  expect narrate(edit game, 1, :hang(:truck, at("c5"))) == """
+    bob hangs the truck on c5.
+    The hamster runs. The cars get 4 of its 12 work.
+      ann's truck stalled at 2/3: it asks 5 1/3 work, or 14 2/3 with the cars that ask no more.
+      bob's kart rose to 6.
+      bob's truck stalled at 0: it asks 5 1/3 work, or 14 2/3 with the cars that ask no more.
+    """
+}
