@@ -24,9 +24,14 @@ fn Speed.through(self, sign: Int, driver: Int, driven: Int) -> Speed {
   }
 }
 
-fn Speed.text(self) -> Text {
+fn Speed.ratio(self) -> (Int, Int) {
   top = @sign * Int(2).pow(max(@twos, 0)) * Int(3).pow(max(@threes, 0)) * Int(5).pow(max(@fives, 0))
   bottom = Int(2).pow(max(-@twos, 0)) * Int(3).pow(max(-@threes, 0)) * Int(5).pow(max(-@fives, 0))
+  (top, bottom)
+}
+
+fn Speed.text(self) -> Text {
+  (top, bottom) = @ratio()
   if bottom == 1 { "{top}" } else { "{top}/{bottom}" }
 }
 
@@ -149,6 +154,49 @@ fn expected_news(before: Car, after: Car) -> Text? {
 
   if after.height.is_less_than(before.height) { return "fell to {height}:" }
   if after.winch is none { none } else { "stalled " }
+}
+
+fn model_demand(toy: Car, speeds: Map<Peg, Speed>) -> exact.Fraction {
+  speed = speeds.get(toy.winch else return exact.whole(0)) else return exact.whole(0)
+  (top, bottom) = speed.ratio()
+  exact.whole(max(top, 0) * toy.model.weight).divided_by(bottom)
+}
+
+// Why a hung car didn't rise on a machine that turns, or none if it should have.
+fn model_reason(toy: Car, cars: [Car], speeds: Map<Peg, Speed>) -> Text? {
+  speed = speeds.get(try toy.winch)
+  if speed?.sign != 1 {
+    if toy.height.text() == "0" { return "its axle doesn't turn clockwise" }
+    return if speed is none { "its axle is idle" } else { "its axle turns the wrong way" }
+  }
+
+  asked = model_demand(toy, speeds)
+  var together = exact.whole(0)
+  for other in cars.map(each => model_demand(each, speeds)) {
+    if not asked.is_less_than(other) { together = together.plus(other) }
+  }
+
+  if not exact.whole(12).is_less_than(together) { return none }
+  if together == asked {
+    return "it asks {asked.mixed_text()} work, more than the hamster has"
+  }
+
+  "it asks {asked.mixed_text()} work, or {together.mixed_text()} with the cars that ask no more"
+}
+
+test "in a random game, each car that doesn't rise is given the model's reason" (seed: Int) {
+  var rng = random.new(seed), game = Game(4, seed)
+  while game.turn() is some(turn) {
+    (before, move) = (copy game, random_move(edit rng, game))
+    run = (game.play(turn.seat, move) catch _ { continue }) else continue
+    if run.breakdown is not none { continue }
+
+    told = commentary.turn_text(before, game, turn.seat, move, run, names)
+    speeds = model_speeds(game.board.gears, game.board.belts) else panic("a jam was missed")
+    cars = run.reports.map(report => report.before)
+    reasons = cars.filter_map(toy => model_reason(toy, cars, speeds)).map(reason => "{reason}.")
+    expect told.lines().filter_map(line => line.cut_text(": ").1) == reasons.map(each => each[..])
+  }
 }
 
 test "in a random game, players are told just what the cars did, and can be shown the board" (
