@@ -41,6 +41,7 @@ pub fn Car.hang(edit self, axle: Peg) {
   @winch = axle
 }
 
+// A stalled car's `load` is the work asked by it and by all the cars that ask no more.
 pub type Outcome =
   | not_hung
   | rose
@@ -48,7 +49,7 @@ pub type Outcome =
   | unwound        // It fell, because its axle turns the wrong way.
   | slipped        // It fell, because its axle is idle.
   | left_on_floor  // It would have fallen, but had nowhere to go.
-  | short_of_work(asked: Fraction)
+  | short_of_work(asked: Fraction, load: Fraction)
   | jammed
 
 pub data Report { before: Car, after: Car, outcome: Outcome }
@@ -63,9 +64,10 @@ pub fn Car.demand(self, drive: Drive) -> Fraction {
   if speed.is_negative() { whole(0) } else { speed.times(@model.weight) }
 }
 
-// The hamster serves the least demanding cars first, and cars that tie all together or not at all.
-fn can_serve(demand: Fraction, cars: [Car], drive: Drive) -> Bool {
-  claim result == fits(demand.value(), cars, drive)
+// The work that it takes to serve a car with this demand. The hamster serves the least demanding
+// cars first, and cars that tie all together or not at all.
+fn load_to_serve(demand: Fraction, cars: [Car], drive: Drive) -> Fraction {
+  claim result.value() == load_up_to(demand.value(), cars, drive)
 
   var load = whole(0)
   for at, car in cars {
@@ -75,8 +77,10 @@ fn can_serve(demand: Fraction, cars: [Car], drive: Drive) -> Bool {
     if not demand.is_less_than(other) { load = load.plus(other) }
   }
 
-  not whole(hamster_work).is_less_than(load)
+  load
 }
+
+pub fn is_too_much(work: Fraction) -> Bool { whole(hamster_work).is_less_than(work) }
 
 fn Car.stay(self, take outcome: Outcome) -> Report { Report { before: self, after: self, outcome } }
 
@@ -110,7 +114,8 @@ fn Car.run(self, cars: [Car], drive: Drive) -> Report {
   if speed.is_negative() { return @fall(speed, :unwound) }
 
   demand = @demand(drive)
-  if can_serve(demand, cars, drive) { @rise(speed) } else { @stay(:short_of_work(demand)) }
+  load = load_to_serve(demand, cars, drive)
+  if is_too_much(load) { @stay(:short_of_work(demand, load)) } else { @rise(speed) }
 }
 
 // Runs the hamster once, and returns a report for each car.

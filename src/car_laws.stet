@@ -52,7 +52,7 @@ pub spec fn Report.tells_the_truth(self) -> Bool {
     :reached_shelf => change > 0 and @after.height.value() == shelf_height * unit()
     :unwound | :slipped => change < 0
     :left_on_floor => change == 0 and @after.height.value() == 0
-    :not_hung | :short_of_work(_) | :jammed => change == 0
+    :not_hung | :short_of_work(_, _) | :jammed => change == 0
   }
 }
 
@@ -62,7 +62,10 @@ spec fn Report.gives_the_reason(self, cars: [Car], drive: Drive) -> Bool {
   (speed, demand) = (drive.speed_or_zero(axle), demand_of(@before, drive))
   match @outcome {
     :rose | :reached_shelf => speed > 0 and fits(demand, cars, drive)
-    :short_of_work(asked) => speed > 0 and not fits(demand, cars, drive) and asked.value() == demand
+    :short_of_work(asked, load) => speed > 0
+      and not fits(demand, cars, drive)
+      and asked.value() == demand
+      and load.value() == load_up_to(demand, cars, drive)
     :unwound => speed < 0
     :slipped => not drive.routes.has(axle)
     :left_on_floor => speed <= 0
@@ -78,7 +81,7 @@ pub spec fn Report.work_received(self) -> Int {
 // No car stalls for want of work while one that asks for as much or more rises.
 pub proof fn no_car_is_passed_over(stalled: Report, other: Report, cars: [Car], drive: Drive) {
   require stalled.is_right(cars, drive), other.is_right(cars, drive)
-  require stalled.outcome is :short_of_work(_), other.work_received() > 0
+  require stalled.outcome is :short_of_work(_, _), other.work_received() > 0
   claim demand_of(other.before, drive) < demand_of(stalled.before, drive)
 
   load_grows(demand_of(stalled.before, drive), demand_of(other.before, drive), cars, drive)

@@ -1,7 +1,7 @@
 // Tells the players what a turn did, and what comes next. `names` has a name for each seat.
 import ./board { Seat }
 import ./car { Report }
-import ./exact
+import ./exact { Fraction }
 import ./game { Breakdown, Game, Move, Run }
 import ./schedule { Turn }
 import ./train { Route }
@@ -68,12 +68,20 @@ fn report_line(report: Report, names: [Text]) -> Text? {
     :unwound => "fell to {height}: its axle turns the wrong way"
     :slipped => "fell to {height}: its axle is idle"
     :left_on_floor => "stalled on the floor: its axle doesn't turn clockwise"
-    :short_of_work(asked) =>
-      "stalled at {height}: it asks {asked.mixed_text()} work, more than is left"
+    :short_of_work(asked, load) => "stalled at {height}: {shortage_text(asked, load)}"
     :jammed => "stalled at {height}"
   }
 
   "  {names[report.after.owner]}'s {report.after.model.name} {news}."
+}
+
+// A car can stall though there's work left for it alone, as when it ties with another.
+fn shortage_text(asked: Fraction, load: Fraction) -> Text {
+  if car.is_too_much(asked) {
+    return "it asks {asked.mixed_text()} work, more than the hamster has"
+  }
+
+  "it asks {asked.mixed_text()} work, or {load.mixed_text()} with the cars that ask no more"
 }
 
 fn jam_lines(breakdown: Breakdown) -> List<Text> {

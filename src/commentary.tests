@@ -21,7 +21,7 @@ test "a turn's new speeds, its jam, and the cars that rose, fell or stalled are 
     ann hangs the van on b4.
     The hamster runs. The cars get 5 1/3 of its 12 work.
       ann's van rose to 1 1/3.
-      bob's truck stalled at 0: it asks 16 work, more than is left.
+      bob's truck stalled at 0: it asks 16 work, more than the hamster has.
     """
 
   expect narrate(edit game, 1, :place_gear(24, low("a4"))).contains("a4 is now 2/3 ccw.")

@@ -177,7 +177,7 @@ fn model_reason(toy: Car, cars: [Car], speeds: Map<Peg, Speed>) -> Text? {
   }
 
   if not exact.whole(12).is_less_than(together) { return none }
-  if together == asked {
+  if exact.whole(12).is_less_than(asked) {
     return "it asks {asked.mixed_text()} work, more than the hamster has"
   }
 
