@@ -273,6 +273,18 @@ test "a player who leaves and comes back wins a sleeper no time" with scenarios 
   })
 }
 
+test "a player who leaves late in their turn hands the next a full two minutes" with scenarios {
+  with_server(() => {
+    play([("ann", "join ann"), ("bob", "join bob"), ("cy", "join cy"), ("ann", "start")])
+    wait(110s)
+    close("cy")
+    wait(110s)
+    expect send("ann", "skip").ends_with(" seconds left to think.\n")
+    wait(10s)
+    expect send("ann", "skip").starts_with("ann tires of waiting for bob.\n")
+  })
+}
+
 test "a player who drops out as another skips them costs nobody else a turn" with scenarios {
   with_server(() => {
     start_game()

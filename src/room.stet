@@ -42,6 +42,10 @@ spec fn Room.is_seat_of(self, seat: Int, client: ClientId) -> Bool {
   @members.get(seat)?.client == client
 }
 
+spec fn Room.seats_held(self, client: ClientId) -> Int {
+  @members.count(member => member.client == client)
+}
+
 pub fn Room.new(take name: Name, now: MonotonicTime) -> Room { Room { name, turn_began: now } }
 
 pub fn Room.is_deserted(self) -> Bool {
@@ -79,10 +83,18 @@ pub fn Room.leave(edit self, client: ClientId, now: MonotonicTime) -> List<Notic
     move is :pass and ((old self).is_seat_of(passer, client) or not (old self).is_here(passer))
   }
 
-  // Leaving during someone else's turn doesn't win them more time.
-  claim if (old self).seat_to_move() is some(mover) and not (old self).is_seat_of(mover, client) {
-    @turn_began == old @turn_began
+  // The client gives up its seat, and nobody else does.
+  claim every each: ClientId {
+    @seats_held(each) == (old self).seats_held(each) - Int(each == client)
   }
+
+  // Leaving during someone else's turn leaves the game alone, and doesn't win them more time.
+  claim if (old self).seat_to_move() is some(mover) and not (old self).is_seat_of(mover, client) {
+    identical(@game, old @game) and @turn_began == old @turn_began
+  }
+
+  // Whoever is handed the turn has all of their time.
+  claim if Game.play called { @turn_began == now }
 
   seat = @seat_of(client)
   if @game is none {
@@ -96,7 +108,11 @@ pub fn Room.leave(edit self, client: ClientId, now: MonotonicTime) -> List<Notic
 }
 
 pub fn Room.start(edit self, seed: Int, now: MonotonicTime) -> List<Notice> {
-  claim if succeeds { @awaits_nobody_absent() }
+  claim if succeeds { @awaits_nobody_absent() and @turn_began == now }
+
+  // Nobody can wipe out a game by starting another.
+  claim fails == (old @game is not none)
+  claim if fails { identical(self, old self) }
 
   if @game is not none { fail Refusal.game_in_progress }
   @game = Game(@members.size, seed)
@@ -104,13 +120,17 @@ pub fn Room.start(edit self, seed: Int, now: MonotonicTime) -> List<Notice> {
 }
 
 pub fn Room.play(edit self, client: ClientId, move: Move, now: MonotonicTime) -> List<Notice> {
-  claim if succeeds { @awaits_nobody_absent() }
+  claim if succeeds { @awaits_nobody_absent() and @turn_began == now }
 
   // A client moves only for its own seat. Any other turn that's taken is an absent player's pass.
   claim before Game.play(_, seat, played) {
     ((old self).is_seat_of(seat, client) and played == move)
       or (played is :pass and not (old self).is_here(seat))
   }
+
+  // A move is taken only by playing it, and refused only by the game, if there is one.
+  claim if succeeds { Game.play(move: move) returned _ }
+  claim if fails and old @game is not none { Game.play(move: move) called }
 
   // A refused move costs nothing, and doesn't buy more time to think.
   claim if fails { identical(self, old self) }
@@ -130,7 +150,8 @@ pub fn Room.preview(self, client: ClientId, move: Move) -> Text {
 
 // Passes for a player who is keeping the others waiting.
 pub fn Room.skip(edit self, client: ClientId, now: MonotonicTime) -> List<Notice> {
-  claim if succeeds { @awaits_nobody_absent() }
+  claim if succeeds { @awaits_nobody_absent() and @turn_began == now }
+  claim if fails { identical(self, old self) }
   claim before Game.play(_, passer, move) {
     move is :pass and ((old self).seat_to_move() == passer or not (old self).is_here(passer))
   }
@@ -138,6 +159,13 @@ pub fn Room.skip(edit self, client: ClientId, now: MonotonicTime) -> List<Notice
   // Two minutes are always enough, and less is enough only for someone who was skipped before.
   claim if (old self).seat_to_move() is some(seat) and not (old self).is_seat_of(seat, client) {
     succeeds == (now - old @turn_began >= 2m or (old @members)[seat].was_skipped)
+  }
+
+  // Nobody is marked but the player whose turn it was.
+  claim every seat, member in @members {
+    if member.was_skipped {
+      (old @members)[seat].was_skipped or (old self).seat_to_move() == seat
+    }
   }
 
   (asker, sleeper) = (@seat_of(client), @seat_to_move() else fail Refusal.no_game)
@@ -203,6 +231,8 @@ fn Room.begin_turn(edit self, now: MonotonicTime) -> List<Notice> {
 }
 
 fn Room.finish(edit self, result: Str) -> List<Notice> {
+  proved require @seat_to_move() is none
+
   @game = none
   @members.retain(member => member.client is not none)
   for edit member in @members { member.was_skipped = false }
