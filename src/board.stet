@@ -30,6 +30,9 @@ pub type Board {
   }
   claim every gear in @gears { (gear.owner is none) == (gear.spot.peg == hub) }
 
+  // The hamster never loses its gear.
+  claim @gears.has(Gear { spot: Spot { peg: hub, level: :low }, teeth: 16, owner: none })
+
   // A belt goes around two gears.
   claim every belt in @belts { @layout().can_carry(belt) }
 

@@ -46,6 +46,8 @@ pub type Game {
   }
 
 pub fn Game.new(players: PlayerCount, seed: Int) -> Game {
+  claim result.turns_taken == 0
+
   // Nobody starts with a part, or with a car off the floor.
   claim result.players == players and every hand in result.hands { hand.is_empty() }
   claim result.board.belts.is_empty() and every gear in result.board.gears { gear.owner is none }
@@ -113,6 +115,11 @@ pub fn Game.play(edit self, seat: Seat, move: Move) -> Run? {
   // A part that's drafted leaves the tray.
   claim if succeeds and move is :draft(part) and (old @tray).find(part) is some(at) {
     @tray == (old @tray).without(at)
+  }
+
+  // Nothing else changes the tray, until it's dealt afresh for the next round.
+  claim if succeeds and move is not :draft(_) and @turn()?.round == (old self).turn()?.round {
+    @tray == old @tray
   }
 
   // On their own turn, a player can make just the moves that the rules allow.
