@@ -16,8 +16,17 @@ pub fn turn_text(
   run: Run?,
   names: [Text],
 ) -> Text {
+  proved require seat < names.size
+  proved require if run is some(ran) { can_name_all(ran, names) }
+  claim never panics except ["deep recursion", Fraction.divided_by_factor]
+
   results = run.map(each => run_lines(before, after, each, names)) else []
   ([move_text(names[seat], move)] + results).join("\n")
+}
+
+spec fn can_name_all(run: Run, names: [Text]) -> Bool {
+  (every report in run.reports { report.after.owner < names.size })
+    and if run.breakdown?.stripped.owner is some(owner) { owner < names.size }
 }
 
 fn move_text(name: Str, move: Move) -> Text {
@@ -33,6 +42,8 @@ fn move_text(name: Str, move: Move) -> Text {
 }
 
 fn run_lines(before: Game, after: Game, run: Run, names: [Text]) -> List<Text> {
+  proved require can_name_all(run, names)
+
   cars = run.reports.filter_map(report => report_line(report, names))
   axles = changed_axles(before, after)
   if run.breakdown is some(breakdown) {
@@ -60,6 +71,8 @@ fn work_line(reports: [Report]) -> Text {
 }
 
 fn report_line(report: Report, names: [Text]) -> Text? {
+  proved require report.after.owner < names.size
+
   height = report.after.height.mixed_text()
   news: Text = match report.outcome {
     :not_hung => return none
@@ -103,6 +116,9 @@ fn route_line(route: Route) -> Text {
 }
 
 fn stripped_line(breakdown: Breakdown, names: [Text]) -> Text {
+  proved require if breakdown.stripped.owner is some(seat) { seat < names.size }
+  claim never panics
+
   gear = breakdown.stripped
   spot = "{gear.spot.peg.name()} {gear.spot.level.name}"
   "Crunch! {view.owner_name(gear, names)}'s gear {gear.teeth} on {spot} is stripped."
@@ -110,6 +126,9 @@ fn stripped_line(breakdown: Breakdown, names: [Text]) -> Text {
 
 // What one player is told as a turn begins. Whoever has to move is shown what they need.
 pub fn prompt(game: Game, turn: Turn, reader: Seat, names: [Text]) -> Text {
+  proved require game.players <= names.size, reader < game.players, game.turn() == turn
+  claim never panics except ["deep recursion", Fraction.divided_by_factor]
+
   if reader != turn.seat { return "{stage(turn)}: waiting for {names[turn.seat]}." }
 
   match turn.phase {
@@ -129,6 +148,9 @@ pub fn stage(turn: Turn) -> Text {
 }
 
 pub fn final_score(game: Game, names: [Text]) -> Text {
+  proved require game.players <= names.size
+  claim never panics except ["deep recursion", Fraction.divided_by_factor]
+
   scores = List.filled_by(game.players, seat => "{names[seat]} {view.score_text(game, seat)}")
   leaders = game.leaders().map(seat => names[seat])
   verdict = if leaders.size == 1 { "wins" } else { "tie" }

@@ -38,6 +38,11 @@ pub type Game {
   // The hamster can run again after every move.
   claim @board.layout().turns()
 
+  // Every gear but the hamster's belongs to one of this game's players.
+  claim every gear in @board.gears {
+    if gear.owner is some(seat) { seat < @players }
+  }
+
   // Each player has one car of each model, and a peg holds one car.
   claim @cars.size == 3 * @players
     and every i, car in @cars { car.owner == i / 3 and Int(car.model) == i % 3 }

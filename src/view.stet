@@ -33,6 +33,9 @@ pub fn parts_text(parts: [Part]) -> Text {
 }
 
 pub fn picture(game: Game, names: [Text]) -> Text {
+  proved require game.players <= names.size
+  claim never panics except ["deep recursion", Fraction.divided_by_factor]
+
   drive = drive_of(game)
   lines = grid(game, drive)
     + [legend]
