@@ -4,12 +4,22 @@
 SPEC.md is a short brief, so these were decided here. The owner may want them otherwise.
 
 - **Who rises when the cars ask for more work than the hamster has?** The least demanding cars go
-  first, and cars that ask for the same amount rise or stall together.
+  first, and cars that ask for the same amount rise or stall together. So two cars that ask 8 each
+  leave all 12 unused, and hold up a third that asks 10. Ties could go by seat or by turn instead.
 - **How does a jam end?** It stalls every car for one run, and then the smallest gear whose loss
-  frees the hamster is stripped. Otherwise one jam would end the game for everyone.
+  frees the hamster is stripped. Otherwise one jam would end the game for everyone. That gear may
+  be a bystander's, outside the loop. The part that made the jam could be lost instead.
 - **Does a disagreeing loop jam if the hamster doesn't drive it?** No. Nothing demands a motion of
   it until it's connected.
 - **Who may take back an empty seat?** There are no accounts, so anyone who gives its name and room.
+  An opponent can do so on a second connection, and its owner is then refused. A code that's given
+  out on joining would stop that, but players would have to keep it.
+- **May a silent player keep a seat for ever?** Yes. So one who starts a game alone in the default
+  room and walks away keeps everyone else out of that room, and enough silent players fill the
+  server. They could be dropped after some hours instead.
+- **May a player who is away lose many turns at once?** Yes. One who has left, or has been silent
+  since a skip, can be passed for as fast as the others move, and a game whose last player drops out
+  is gone. Each turn, and an empty room, could wait a little for them instead.
 
 ## What must always hold
 1. Every speed is exact. Meshed gears turn opposite ways and belted gears the same way, in the ratio
@@ -19,6 +29,8 @@ SPEC.md is a short brief, so these were decided here. The owner may want them ot
 4. My car never stalls for want of work while a car that asks for as much or more rises.
 5. Nobody moves out of turn, or plays a part that they didn't draft, and a refused move costs nothing.
 6. A jam, or a player who leaves or falls asleep, never stops the others from finishing the game.
+7. I have two minutes for each turn, unless I've left, or have been silent since I was skipped in
+   this game.
 
 ## Other rules that a player would notice
 The `rules` command, in src/help.stet, gives the whole game. It and README.md leave these out:

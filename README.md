@@ -60,10 +60,11 @@ These hold for every move that the game is given, in every state.
   the rules say, by the speeds of the game's own board, and none stalls for want of work while one
   that asks as much or more rises.
 - **Reports.** A car's report says that it rose only if it did and whenever it did, and likewise
-  that it fell or stayed. The reason that it gives is the true one.
+  that it fell or stayed. The reason that it gives is the true one, and so are its amounts of work.
 - **Moves.** The game takes a move only from the seat whose turn it is, and then takes just the moves
   that the rules allow. A refused move changes nothing. Apart from the run that follows, a move
   changes only what it names: a pull takes one gear and its belts, and a moved car keeps its height.
+  Within a round, only a draft changes the tray.
 - **Parts.** Hands start empty. A drafted part goes from the tray to the hand, a played one leaves
   the hand, a pulled one returns to it, and no hand changes in any other way. Only a draft adds to a
   player's gears, or to the belts in play.
@@ -71,13 +72,18 @@ These hold for every move that the game is given, in every state.
   someone has shelved every car. A score is weight times height, and the winners are those whom
   nobody outscores.
 - **No crash in the rules.** Playing a move never panics or hangs. That leaves out running out of
-  memory, or out of stack in the library for big numbers.
+  memory, or out of stack in the library for big numbers. Nor does it panic to write a turn's
+  results, a prompt, the board or the final score, apart from the one division that's named below.
 
 These hold for a room's calls that return:
 - **Rooms.** A client's move is made only for its own seat. Any other turn that's taken is a pass,
   for a player who is absent or being skipped. While anyone is there, a game never waits on a player
-  who has left. A player can be skipped after two minutes, and sooner only if they're marked as
-  skipped before. A refused move, and another player's leaving or joining, win them no time.
+  who has left. A client that leaves gives up its own seat and no other. Joining, starting, and
+  leaving during another's turn don't touch a game that's on.
+- **Skipping.** Each turn starts the clock afresh. A player can be skipped after two minutes, and
+  sooner only if they're marked as skipped before. A skip marks nobody else. The mark is gone once
+  the room hears from them, they join again or the game ends. A refused move, and another player's
+  leaving or joining, don't restart the clock.
 
 The proofs stop at the room. They take as given the line that was read and the room that it was sent
 to, and they cover the reports but not the words that those are put into.
@@ -85,17 +91,21 @@ to, and they cover the reports but not the words that those are put into.
 ## What's checked as it runs
 If one of these failed, that command would be undone and its player disconnected:
 - A client that the lobby sends to a room has a seat there.
-- The code that writes the players' text stays in range, as when it looks up a seat's name.
+- A room's own lookups of seats stay in range, and it never keeps a game that has ended.
+- Putting a fraction in lowest terms doesn't divide by zero. The library's greatest common divisor
+  is tested but not proved.
 
 ## What's only tested
 - Reading commands. Generated moves are written out in each of their forms and read back.
 - All the text that players see, including how fractions are written and which reason a refusal
-  gives. In random games, the line for each car is compared with its heights, and the picture's
-  speeds with a separate, slow model.
+  gives. In random games, the line for each car is compared with its heights, and its reason and
+  the picture's speeds with a separate, slow model.
 - That the oldest is stripped, of several gears that are as small. Random boards are compared with
   that model, for speeds and jams too.
 - The order of the players within a lap, which laps are drafts, and what a tray is dealt.
-- The lobby: which connection is in which room, coming back to a seat, when the mark of having been
-  skipped is set and cleared, and players who act at once. Random comings and goings are compared
-  with a plain model, and one player then has to finish each game alone. test/play.py plays 50 games
-  at once against the built server.
+- That a room keeps its game and its players from one turn to the next, and that `try` matches the
+  move.
+- The lobby: which connection is in which room, coming back to a seat, that the room hears of every
+  line from a sleeper, and players who act at once. Random comings and goings are compared with a
+  plain model, and one player then has to finish each game alone. test/play.py plays 50 games at
+  once against the built server.

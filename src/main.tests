@@ -247,6 +247,8 @@ test "a player can try a move, which changes nothing and is shown to nobody else
     expect receive("bob") == ""
     expect send("bob", "try gear 8 c4") == "No: it isn't your turn.\n"
     expect send("bob", "look") == seen
+    expect send("ann", "gear 24 c4")
+      .starts_with("ann puts gear 24 on c4 low.\n  c4 is now 2/3 ccw.\n")
   })
 }
 
