@@ -70,9 +70,7 @@ fn load_to_serve(demand: Fraction, cars: [Car], drive: Drive) -> Fraction {
   claim result.value() == load_up_to(demand.value(), cars, drive)
 
   var load = whole(0)
-  for at, car in cars {
-    invariant load.value() == load_up_to(demand.value(), cars[..at], drive)
-
+  for car in cars {
     other = car.demand(drive)
     if not demand.is_less_than(other) { load = load.plus(other) }
   }

@@ -213,6 +213,7 @@ fn Room.take_turn(edit self, seat: Seat, move: Move) -> List<Notice> {
 // Passes for absent players until it's the turn of one who's here, or the game is over.
 fn Room.begin_turn(edit self, now: MonotonicTime) -> List<Notice> {
   claim @awaits_nobody_absent() and @turn_began == now
+  claim every each: ClientId { @seats_held(each) == (old self).seats_held(each) }
 
   @turn_began = now
   var notices = List<Notice>()
