@@ -4,6 +4,8 @@ import tasks
 import server/scenarios { checkpoint, close, send_sigterm, wait, write_bytes }
 
 const hint = "Type `start` when everyone is in."
+const name_taken = "No: that name is taken. If the seat is yours, type `join NAME ROOM CODE`.\n"
+const taken_back = "Your seat was taken back from another connection.\n"
 
 fn with_server(scenario: fn()) {
   scenarios.run(main, settings: ["--listen", "127.0.0.1:8090", "--seed", "4"], scenario)
@@ -306,6 +308,82 @@ test "of two who claim an empty seat at once, one gets it" with scenarios {
     replies = simulate(only: [], () => tasks.map(["cy", "di"], client => send(client, "join bob")))
     expect replies.count(reply => reply.starts_with("bob is back.\n")) == 1
     expect replies.count(reply => reply == "No: someone in that room has that name.\n") == 1
+  })
+}
+
+fn code_line(name: Str, room: Str, code: Str) -> Text {
+  "Your seat code is {code}. If you're cut off, type `join {name} {room} {code}`.\n"
+}
+
+// The seat code that a reply gives.
+fn code_in(reply: Str) -> Text {
+  code = (reply.cut_text("Your seat code is ").1 else "").cut('.').0
+  expect code.size == 8 and code.bytes.all(byte => byte is 'a'..='z' | '0'..='9')
+  code
+}
+
+// Returns all that a connection has yet to read, and expects the server to have closed it.
+fn last_words(connection: Str) -> Text {
+  reply = write_bytes(connection, "", 1s)
+  expect reply.is_closed()
+  reply.bytes().utf8_lossy()
+}
+
+test "an opponent can't take the seat of a player who was cut off" with scenarios {
+  with_server(() => {
+    start_game()
+    close("ann")
+    expect send("bob-again", "join ann") == name_taken
+  })
+}
+
+test "each seat has a code of its own, which the seed doesn't decide" with scenarios {
+  with_server(() => {
+    reply = send("ann", "join ann")
+    code = code_in(reply)
+    expect reply == "ann joins garage. Here: ann. {hint}\n{code_line("ann", "garage", code)}"
+    expect code_in(send("bob", "join bob")) != code
+    expect receive("ann") == "bob joins garage. Here: ann, bob. {hint}\n"
+
+    scenarios.start([])
+    expect code_in(send("ann-again", "join ann")) != code
+  })
+}
+
+test "only its code takes a seat back, whether it's empty or held" with scenarios {
+  with_server(() => {
+    (anns, bobs) = (code_in(send("ann", "join ann")), code_in(send("bob", "join bob")))
+    _ = send("ann", "start")
+    close("ann")
+    board = send("bob", "look")
+    expect send("second", "join ann") == name_taken
+    expect send("second", "join ann garage {bobs}") == name_taken
+    expect receive("bob") == ""
+    expect send("second", "join ann garage {anns.upper_ascii()}")
+      == "ann is back.\n{board}{code_line("ann", "garage", anns)}"
+    expect receive("bob") == "ann is back.\n"
+
+    // These lines skip the pause in `send`, so that the clock can be read to the second.
+    _ = receive("third")
+    _ = send("bob", "pick 24")
+    wait(90s)
+    expect write_bytes("third", "join ann garage {anns}\n", 1s).contains("ann is back.\n")
+    expect write_bytes("bob", "skip\n", 1s).bytes()
+      == "ann is back.\nNo: they have 30 seconds left to think.\n"
+    expect last_words("second").ends_with("your turn. Use pick or pass.\n{taken_back}")
+    expect send("third", "pick 40").starts_with("ann picks gear 40.\n")
+    expect receive("bob").starts_with("ann picks gear 40.\n")
+  })
+}
+
+test "a code ends with its seat" with scenarios {
+  with_server(() => {
+    code = code_in(send("ann", "join ann"))
+    play([("ann", "start"), ("ann", "quit")])
+    reply = send("second", "join ann garage {code}")
+    expect reply
+      == "ann joins garage. Here: ann. {hint}\n{code_line("ann", "garage", code_in(reply))}"
+    expect code_in(reply) != code
   })
 }
 
