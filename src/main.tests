@@ -376,6 +376,33 @@ test "only its code takes a seat back, whether it's empty or held" with scenario
   })
 }
 
+test "a connection whose seat is taken back can do nothing more with it" with scenarios {
+  last_line = each("pick 40", "quit", "join bob garage CODE")
+  with_server(() => {
+    code = code_in(send("bob", "join bob"))
+    play([("ann", "join ann"), ("bob", "start"), ("ann", "pick 8")])
+    _ = receive("bob")
+    _ = receive("second")
+
+    // The old connection may be partway through these lines when the new one joins.
+    lines = "\n".repeat(5) + "{last_line.replace("CODE", code)}\n".repeat(20)
+    replies = simulate(
+      only: [],
+      () => tasks.map(
+        [("bob", lines), ("second", "join bob garage {code}\n")],
+        ((client, bytes)) => write_bytes(client, bytes, 1s),
+      ),
+    )
+
+    // Whatever the old connection did, it did before the seat was taken back.
+    heard = receive("ann")
+    expect heard.ends_with("bob is back.\n") and heard.count("bob is back.") == 1
+    goodbye = if heard.contains("bob leaves") { "Bye.\n" } else { taken_back }
+    expect replies[0].is_closed() and replies[0].bytes().ends_with(goodbye)
+    expect send("second", "look").ends_with(" to move.\n")
+  })
+}
+
 test "a code ends with its seat" with scenarios {
   with_server(() => {
     code = code_in(send("ann", "join ann"))
@@ -388,26 +415,62 @@ test "a code ends with its seat" with scenarios {
 }
 
 // A plain model of who sits where. A place has no client while its player is away from a game.
-data Place { room: Text, name: Text, client: Text? }
-data Seating { places: List<Place> = [], playing: List<Text> = [] }
+data Place { room: Text, name: Text, code: Text, client: Text? }
+
+// `codes` has every code that has been given out, even for a seat that's gone.
+data Seating { places: List<Place> = [], playing: List<Text> = [], codes: List<Text> = [] }
 
 fn Seating.place_of(self, client: Str) -> Place? {
   @places.first_where(place => place.client == client)
 }
 
-// Returns how the reply has to begin.
-fn Seating.join(edit self, client: Str, name: Str, room: Str) -> Text {
-  if @place_of(client) is not none { return "No: you're already in a room.\n" }
-  if edit @places.first_where(each => each.room == room and each.name == name) is some(place) {
-    if place.client is not none { return "No: someone in that room has that name.\n" }
-    place.client = client
-    return "{name} is back.\n"
-  }
+// Sends a `join`, with no code if `offered` is empty, and checks what comes of it.
+fn Seating.check_join(edit self, client: Str, name: Str, room: Str, offered: Str) {
+  reply = send(client, "join {name} {room} {offered}")
+  if @place_of(client) is not none {
+    expect reply == "No: you're already in a room.\n"
+  } else if edit @places.first_where(each => each.room == room and each.name == name)
+      is some(place) {
+    if offered.lower_ascii() != place.code {
+      expect reply == name_taken
+      return
+    }
 
-  if @playing.has(room) { return "No: a game is already on in that room.\n" }
-  @places.push(Place { room, name, client })
-  "{name} joins {room}. Here: {@names_in(room).join(", ")}. {hint}\n"
+    expect reply.starts_with("{name} is back.\n")
+    expect reply.ends_with(code_line(name, room, place.code))
+    if place.client is some(holder) {
+      expect last_words(holder) == taken_back
+      close(holder)
+      _ = receive(holder)
+    }
+
+    place.client = client
+    expect @codes.count(code => reply.contains(code)) == 1
+  } else if @playing.has(room) {
+    expect reply == "No: a game is already on in that room.\n"
+  } else {
+    code = code_in(reply)
+    expect not @codes.has(code)
+    @codes.push(code)
+    @places.push(Place { room, name, code, client })
+    names = @names_in(room).join(", ")
+    expect reply == "{name} joins {room}. Here: {names}. {hint}\n{code_line(name, room, code)}"
+  }
 }
+
+// The seat's code, in either case, or else none, nearly the right one, or any that was given out.
+fn Seating.draw_code(self, edit rng: random.Rng, name: Str, room: Str) -> Text {
+  right = @places.first_where(each => each.room == room and each.name == name)?.code else "k3x9q2mf"
+  match rng.below(8) {
+    0..=2 => right
+    3 => right.upper_ascii()
+    4 => ""
+    5 => if rng.below(2) == 0 { right[..7] } else { "{right}!" }
+    else => rng.choice(@codes) else right
+  }
+}
+
+fn Seating.has_code_in(self, text: Str) -> Bool { @codes.any(code => text.contains(code)) }
 
 fn Seating.start(edit self, client: Str) -> Text {
   room = copy (@place_of(client)?.room else return "No: you aren't in a room.")
@@ -442,8 +505,9 @@ fn finish_alone(client: Str) -> Text {
   "The game didn't end."
 }
 
-test "whoever comes, goes or sleeps, rooms stay apart and any one player can finish" (seed: Int)
-    with scenarios {
+test "whoever comes, goes or sleeps, rooms stay apart, seats are safe and anyone can finish" (
+  seed: Int,
+) with scenarios {
   set_time_limit(120s)
   with_server(() => {
     clients: List<Text> = ["one", "two", "three", "four"]
@@ -458,21 +522,27 @@ test "whoever comes, goes or sleeps, rooms stay apart and any one player can fin
         0..=4 => {
           (name, wanted) =
             (["ann", "bob", "cy"][rng.below(3)], ["barn", "barn", "shed"][rng.below(3)])
-          expect send(client, "join {name} {wanted}")
-            .starts_with(seating.join(client, name, wanted))
+          seating.check_join(client, name, wanted, seating.draw_code(edit rng, name, wanted))
           room = copy seating.place_of(client)?.room
         }
-        5 | 6 => expect send(client, "start").starts_with(seating.start(client))
+        5 | 6 => {
+          reply = send(client, "start")
+          expect reply.starts_with(seating.start(client)) and not seating.has_code_in(reply)
+        }
         7 | 8 => {
           close(client)
           seating.leave(client)
           _ = receive(client)
         }
-        else => _ = send(client, ["pass", "pick 24", "skip"][rng.below(3)])
+        else => {
+          reply = send(client, ["pass", "pick 24", "skip", "look"][rng.below(4)])
+          expect not seating.has_code_in(reply)
+        }
       }
 
       for other in clients {
         heard = receive(other)
+        expect not seating.has_code_in(heard)
         if room is none or seating.place_of(other)?.room != room { expect heard == "" }
       }
     }
