@@ -11,9 +11,6 @@ SPEC.md is a short brief, so these were decided here. The owner may want them ot
   be a bystander's, outside the loop. The part that made the jam could be lost instead.
 - **Does a disagreeing loop jam if the hamster doesn't drive it?** No. Nothing demands a motion of
   it until it's connected.
-- **Who may take back an empty seat?** There are no accounts, so anyone who gives its name and room.
-  An opponent can do so on a second connection, and its owner is then refused. A code that's given
-  out on joining would stop that, but players would have to keep it.
 - **May a silent player keep a seat for ever?** Yes. So one who starts a game alone in the default
   room and walks away keeps everyone else out of that room, and enough silent players fill the
   server. They could be dropped after some hours instead.
@@ -31,6 +28,10 @@ SPEC.md is a short brief, so these were decided here. The owner may want them ot
 6. A jam, or a player who leaves or falls asleep, never stops the others from finishing the game.
 7. I have two minutes for each turn, unless I've left, or have been silent since I was skipped in
    this game.
+8. Nobody takes my seat without my code, and nobody else is ever sent my code.
+9. While my seat lasts, my code always gets it back, and a seat never has two connections.
+10. Taking a seat back changes nothing in the game, and wins nobody more time. But a `join` is a
+    line, so by rule 7 a player who was skipped has the rest of their two minutes again.
 
 ## Other rules that a player would notice
 The `rules` command, in src/help.stet, gives the whole game. It and README.md leave these out:
@@ -46,6 +47,10 @@ The `rules` command, in src/help.stet, gives the whole game. It and README.md le
 - A name or a room is 1 to 12 ASCII letters or digits, and case is ignored. The default room is garage.
 - Nobody new can join a room during a game. A player who leaves passes each turn until they join
   again, and a room that everyone has left is forgotten.
+- A code is 8 letters or digits, and case is ignored. Any other word is a wrong code, and with no
+  seat of that name, any code is ignored. A connection that has a seat can't take another.
+- A seat ends when its player leaves between games, or is away when the game ends.
+- A connection whose seat is taken back is told so and closed, and its remaining lines are ignored.
 - After two minutes, another player may `skip` a turn. Someone who was skipped can be skipped again
   at once, until they send any line, even one that's refused, or the game ends. The two minutes
   start again only with a new turn.

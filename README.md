@@ -13,6 +13,11 @@ Each player connects with a plain line client, such as `nc 127.0.0.1 9000`, and 
 or `join NAME ROOM` for a game apart. Anyone types `start`. `rules` explains the game, `help` lists
 the commands, and `try` before a move shows what it would do. Games are kept only in memory.
 
+Joining gives you a seat code, which is random even under `--seed`, and lasts as long as your seat.
+If you're cut off, `join NAME ROOM CODE` takes the seat back, and closes any connection that still
+holds it. Anyone who has the code can do that. It travels unencrypted, like everything else, so
+whoever can watch the network can read it.
+
 With `--seed 4`, which deals the same trays every time, this is a first game alone:
 
     join ann

@@ -12,13 +12,19 @@ const default_room = "garage"
 pub type Name = Text
   where 1 <= it.size <= 12 and it.bytes.all(byte => byte is 'a'..='z' | '0'..='9')
 
-pub type Command = join(name: Name, room: Name) | in_room(Request) | help | rules | quit
+// A code can be any word, since a malformed one is just a wrong one.
+pub type Command =
+  | join(name: Name, room: Name, code: Text?)
+  | in_room(Request)
+  | help
+  | rules
+  | quit
 
 // A command that needs a room.
 pub type Request = start | look | play(Move) | preview(Move) | skip
 
 table Verb | form: Str                 | purpose: Str {
-  join     | "join NAME [ROOM]"        | "sit down, or come back to your seat"
+  join     | "join NAME [ROOM [CODE]]" | "sit down, or come back to your seat"
   start    | "start"                   | "begin a game for the 1 to 4 players in the room"
   pick     | "pick TEETH|belt"         | "draft a part from the tray"
   gear     | "gear TEETH PEG [high]"   | "place a gear, as in `gear 24 c4`"
@@ -44,8 +50,9 @@ pub fn parse(line: [u8]) -> Command? {
   words = text.words().list()
   match words {
     [] => none
-    ["join", name] => :join(parse_name(name), default_room)
-    ["join", name, room] => :join(parse_name(name), parse_name(room))
+    ["join", name] => :join(parse_name(name), default_room, none)
+    ["join", name, room] => :join(parse_name(name), parse_name(room), none)
+    ["join", name, room, code] => :join(parse_name(name), parse_name(room), code)
     ["help"] => :help
     ["rules"] => :rules
     ["quit"] => :quit

@@ -1,8 +1,10 @@
 import ./helpers { at, high, low }
 
 expect parse("  ") is none
-expect parse("join ann") == :join("ann", "garage")
-expect parse(" JOIN  Ann Shed2 ") == :join("ann", "shed2")
+expect parse("join ann") == :join("ann", "garage", none)
+expect parse(" JOIN  Ann Shed2 ") == :join("ann", "shed2", none)
+expect parse("join ann shed K3X9Q2MF") == :join("ann", "shed", "k3x9q2mf")
+expect parse("join ann shed k3x9q2mf now") fails :usage("join NAME [ROOM [CODE]]")
 expect parse("dance") fails :unknown_command
 
 test "a name can't be long, or hold anything but letters and digits" {

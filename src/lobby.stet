@@ -5,6 +5,7 @@ import ./command { Name, Request }
 import ./outbox { ClientId, Outboxes }
 import ./refusal { Refusal }
 import ./room { Notice, Room }
+import ./seat_code
 
 pub shared port Shared = SharedState<Lobby>
 
@@ -24,11 +25,25 @@ fn Lobby.visit_tables(edit self, edit visitor: Visitor) {
 
 pub fn new() -> SharedState<Lobby> { shared_state.new(Lobby {}, Lobby.visit_tables) }
 
-pub fn Lobby.join(edit self, edit tx: Tx, client: ClientId, name: Name, room_name: Name) {
+pub fn Lobby.join(
+  edit self,
+  edit tx: Tx,
+  client: ClientId,
+  name: Name,
+  room_name: Name,
+  code: Str?,
+) {
   if @room_names.has(client) { fail Refusal.already_in_a_room }
-  notices = @rooms.get_or_insert(room_name, Room(room_name, Clock.monotonic())).join(client, name)
+  edit room = @rooms.get_or_insert(room_name, Room(room_name, Clock.monotonic()))
+  arrival = room.join(client, name, code, seat_code.draw())
   @room_names.put(client, room_name)
-  @deliver(edit tx, notices)
+  @deliver(edit tx, arrival.notices)
+
+  // It's out of the room before it closes, so its closing isn't a leaving.
+  if arrival.displaced is some(holder) {
+    @room_names.remove(holder)
+    @outboxes.hang_up(edit tx, holder, "Your seat was taken back from another connection.")
+  }
 }
 
 // `seed` is for the game that the request may start.

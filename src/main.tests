@@ -20,20 +20,28 @@ fn send(connection: Str, line: Str) -> Text {
   write_bytes(connection, "{line}\n", 1s).bytes().utf8_lossy()
 }
 
+// Sends a `join` that has to succeed, and returns the reply up to its last line, which has the
+// code.
+fn join(connection: Str, line: Str) -> Text {
+  (reply, code_line) = send(connection, line).cut_text("Your seat code is ")
+  expect code_line?.lines().size == 1
+  reply
+}
+
 test "a room hears who comes and goes, and other rooms don't" with scenarios {
   with_server(() => {
     expect receive("ann").starts_with("One Hamster, Many Cars.")
-    expect send("ann", "join ann") == "ann joins garage. Here: ann. {hint}\n"
-    expect send("cy", "join ann shed") == "ann joins shed. Here: ann. {hint}\n"
-    expect send("bob", "join ann") == "No: someone in that room has that name.\n"
-    expect send("bob", "join bob\r") == "bob joins garage. Here: ann, bob. {hint}\n"
+    expect join("ann", "join ann") == "ann joins garage. Here: ann. {hint}\n"
+    expect join("cy", "join ann shed") == "ann joins shed. Here: ann. {hint}\n"
+    expect send("bob", "join ann") == name_taken
+    expect join("bob", "join bob\r") == "bob joins garage. Here: ann, bob. {hint}\n"
     expect send("bob", "join bob shed") == "No: you're already in a room.\n"
     expect send("bob", "quit") == "Bye.\n"
     expect receive("ann") == "bob joins garage. Here: ann, bob. {hint}\nbob leaves.\n"
     expect receive("cy") == ""
 
     close("ann")
-    expect send("di", "join ann") == "ann joins garage. Here: ann. {hint}\n"
+    expect join("di", "join ann") == "ann joins garage. Here: ann. {hint}\n"
   })
 }
 
@@ -73,11 +81,12 @@ test "a shutdown doesn't wait for an idle player" with scenarios {
   })
 }
 
-// Seats ann and bob, and starts their game. It's then bob's pick.
-fn start_game() {
+// Seats ann and bob, and starts their game. It's then bob's pick. Returns his seat's code.
+fn start_game() -> Text {
   _ = send("ann", "join ann")
-  _ = send("bob", "join bob")
+  code = code_in(send("bob", "join bob"))
   _ = send("ann", "start")
+  code
 }
 
 // Sends each line for its player, and expects none to be refused.
@@ -93,7 +102,7 @@ fn draft() {
 test "two players draft, build and play to the end" with scenarios {
   with_server(() => {
     expect send("ann", "pass") == "No: you aren't in a room. Type `join NAME` first.\n"
-    start_game()
+    _ = start_game()
     expect receive("bob").ends_with(
       "Tray: 8 12 24 24 24 40 belt belt. Hand: empty.\nRound 1/3, draft 1/3: your turn. Use pick or pass.\n"
     )
@@ -117,7 +126,7 @@ test "two players draft, build and play to the end" with scenarios {
 
 test "players who all pick at once only ever pick in turn" with scenarios {
   with_server(() => {
-    start_game()
+    _ = start_game()
     _ = simulate(only: [], () => tasks.map(["ann", "bob"], player => send(player, "pick 40")))
 
     // There's one 40, and bob is first whichever line arrives first.
@@ -129,24 +138,24 @@ test "players who all pick at once only ever pick in turn" with scenarios {
 
 test "a room that everyone has left starts afresh" with scenarios {
   with_server(() => {
-    start_game()
+    _ = start_game()
     close("ann")
     close("bob")
-    expect send("cy", "join cy") == "cy joins garage. Here: cy. {hint}\n"
+    expect join("cy", "join cy") == "cy joins garage. Here: cy. {hint}\n"
   })
 }
 
 test "a player who drops out passes, and can come back to their seat" with scenarios {
   with_server(() => {
-    start_game()
+    code = start_game()
     play([("bob", "pick 40"), ("ann", "pick 24"), ("ann", "pick 12")])
     close("bob")
     expect receive("ann").contains(
       "bob leaves, and will pass each turn until they join again.\nbob passes.\nbob passes.\n"
     )
 
-    expect send("bob", "join ann") == "No: someone in that room has that name.\n"
-    seen = send("bob", "join bob")
+    expect send("bob", "join ann") == name_taken
+    seen = send("bob", "join bob garage {code}")
     expect seen.starts_with("bob is back.\n") and seen.contains("bob: score 0, hand 40\n")
     play([("ann", "pick 8"), ("ann", "pass"), ("bob", "gear 40 c4")])
   })
@@ -154,7 +163,7 @@ test "a player who drops out passes, and can come back to their seat" with scena
 
 test "a sleeper can be skipped after two minutes, and then at once until they wake" with scenarios {
   with_server(() => {
-    start_game()
+    _ = start_game()
     wait(110s)
     expect send("ann", "skip").ends_with(" seconds left to think.\n")
     expect send("bob", "skip") == "No: it's your own turn. Use `pass`.\n"
@@ -173,16 +182,18 @@ test "a sleeper can be skipped after two minutes, and then at once until they wa
 }
 
 // Starts a game in which bob sleeps through his first pick. It's then ann's, twice, and then his.
-fn skip_bob() {
-  start_game()
+// Returns his seat's code.
+fn skip_bob() -> Text {
+  code = start_game()
   wait(2m)
   play([("ann", "skip")])
+  code
 }
 
 test "a sleeper who wakes can't be kept from moving by a skip that follows each move"
     with scenarios {
   with_server(() => {
-    skip_bob()
+    _ = skip_bob()
     expect send("bob", "pick 8") == "No: it isn't your turn.\n"
     expect send("ann", "pass\npass\nskip").ends_with("No: they have 120 seconds left to think.\n")
     expect send("bob", "pick 8").starts_with("bob picks gear 8.\n")
@@ -194,7 +205,7 @@ test "any line from a sleeper, in turn or out of it, gives them their two minute
   line = each("", "look", "help", "rules", "pass", "try pass", "skip", "start", "join bob", "jion")
   is_own_turn = each(false, true)
   with_server(() => {
-    skip_bob()
+    _ = skip_bob()
     if not is_own_turn { _ = send("bob", line) }
     play([("ann", "pass"), ("ann", "pass")])
     if is_own_turn { _ = send("bob", line) }
@@ -207,17 +218,18 @@ test "any line from a sleeper, in turn or out of it, gives them their two minute
 }
 
 test "a sleeper who comes back on a new connection has their two minutes" with scenarios {
+  was_cut_off = each(false, true)
   with_server(() => {
-    skip_bob()
-    close("bob")
-    play([("bob", "join bob"), ("ann", "pass"), ("ann", "pass")])
+    code = skip_bob()
+    if was_cut_off { close("bob") }
+    play([("second", "join bob garage {code}"), ("ann", "pass"), ("ann", "pass")])
     expect send("ann", "skip").ends_with(" seconds left to think.\n")
   })
 }
 
 test "someone who slept through one game has their two minutes in the next" with scenarios {
   with_server(() => {
-    skip_bob()
+    _ = skip_bob()
     expect finish_alone("ann").contains("Game over.")
     expect send("ann", "start\nskip").ends_with("No: they have 120 seconds left to think.\n")
   })
@@ -241,7 +253,7 @@ test "a newcomer can read the commands and the rules" with scenarios {
 
 test "a player can try a move, which changes nothing and is shown to nobody else" with scenarios {
   with_server(() => {
-    start_game()
+    _ = start_game()
     draft()
     seen = send("bob", "look")
     expect send("ann", "try gear 24 c4")
@@ -256,7 +268,7 @@ test "a player can try a move, which changes nothing and is shown to nobody else
 
 test "a player can't win back time by trying moves, being refused or looking" with scenarios {
   with_server(() => {
-    start_game()
+    _ = start_game()
     wait(110s)
     for line in ["try pick 8", "pick 16", "look", "skip", "start", "join bob"] {
       _ = send("bob", line)
@@ -269,9 +281,11 @@ test "a player can't win back time by trying moves, being refused or looking" wi
 
 test "a player who leaves and comes back wins a sleeper no time" with scenarios {
   with_server(() => {
-    play([("ann", "join ann"), ("bob", "join bob"), ("cy", "join cy"), ("ann", "start")])
+    _ = send("ann", "join ann")
+    code = code_in(send("bob", "join bob"))
+    play([("cy", "join cy"), ("ann", "start")])
     wait(110s)
-    play([("bob", "quit"), ("bob-again", "join bob")])
+    play([("bob", "quit"), ("bob-again", "join bob garage {code}")])
     wait(10s)
     expect send("ann", "skip").starts_with("ann tires of waiting for cy.\n")
   })
@@ -291,7 +305,7 @@ test "a player who leaves late in their turn hands the next a full two minutes" 
 
 test "a player who drops out as another skips them costs nobody else a turn" with scenarios {
   with_server(() => {
-    start_game()
+    _ = start_game()
     wait(2m)
     _ = simulate(only: [], () => tasks.map_index(2, i => {
       if i == 0 { close("bob") } else { _ = send("ann", "skip") }
@@ -301,13 +315,27 @@ test "a player who drops out as another skips them costs nobody else a turn" wit
   })
 }
 
-test "of two who claim an empty seat at once, one gets it" with scenarios {
+test "of three who claim a seat at once, one of those with its code is left holding it"
+    with scenarios {
+  was_cut_off = each(false, true)
   with_server(() => {
-    start_game()
-    close("bob")
-    replies = simulate(only: [], () => tasks.map(["cy", "di"], client => send(client, "join bob")))
-    expect replies.count(reply => reply.starts_with("bob is back.\n")) == 1
-    expect replies.count(reply => reply == "No: someone in that room has that name.\n") == 1
+    code = start_game()
+    if was_cut_off { close("bob") }
+    _ = receive("ann")
+    claims = [
+      ("cy", "join bob garage {code}"),
+      ("di", "join bob garage {code}"),
+      ("eve", "join bob"),
+    ]
+    replies = simulate(only: [], () => tasks.map(claims, ((client, line)) => send(client, line)))
+    expect replies[2] == name_taken
+    expect receive("ann") == "bob is back.\n".repeat(2)
+
+    heard = [replies[0] + receive("cy"), replies[1] + receive("di")]
+    expect heard.count(text => text.contains(taken_back)) == 1
+    holder = if heard[0].contains(taken_back) { "di" } else { "cy" }
+    if was_cut_off { play([("ann", "pass"), ("ann", "pass")]) }
+    expect send(holder, "pass").starts_with("bob passes.\n")
   })
 }
 
@@ -331,7 +359,7 @@ fn last_words(connection: Str) -> Text {
 
 test "an opponent can't take the seat of a player who was cut off" with scenarios {
   with_server(() => {
-    start_game()
+    _ = start_game()
     close("ann")
     expect send("bob-again", "join ann") == name_taken
   })
@@ -400,6 +428,20 @@ test "a connection whose seat is taken back can do nothing more with it" with sc
     goodbye = if heard.contains("bob leaves") { "Bye.\n" } else { taken_back }
     expect replies[0].is_closed() and replies[0].bytes().ends_with(goodbye)
     expect send("second", "look").ends_with(" to move.\n")
+  })
+}
+
+test "a code takes its seat back between games, and lasts from one game to the next"
+    with scenarios {
+  with_server(() => {
+    code = code_in(send("ann", "join ann"))
+    welcome = "ann is back.\nHere: ann. {hint}\n{code_line("ann", "garage", code)}"
+    expect send("second", "join ann garage {code}") == welcome
+    expect last_words("ann") == taken_back
+
+    expect send("second", "start" + "\npass".repeat(21)).contains("Game over.")
+    expect send("third", "join ann garage {code}") == welcome
+    expect last_words("second") == taken_back
   })
 }
 

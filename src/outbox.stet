@@ -38,6 +38,14 @@ pub fn Outboxes.tell(edit self, edit tx: Tx, client: ClientId, lines: Str) {
   tx.wake_all(wakeup(client))
 }
 
+// Ends the connection once what's queued has been sent.
+pub fn Outboxes.hang_up(edit self, edit tx: Tx, client: ClientId, last_line: Str) {
+  @tell(edit tx, client, last_line)
+  @by_client.at_to_edit(client).is_last = true
+}
+
+pub fn Outboxes.is_ending(self, client: ClientId) -> Bool { @by_client.at(client).is_last }
+
 pub fn Outboxes.has_text(self, client: ClientId) -> Bool { @by_client.at(client).text != "" }
 
 pub fn Outboxes.collect(edit self, client: ClientId) -> Outbox {

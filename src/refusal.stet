@@ -34,7 +34,7 @@ pub fn Refusal.message(self) -> Text {
     :game_in_progress => "a game is already on in that room."
     :bad_name => "a name is 1 to 12 letters or digits."
     :already_in_a_room => "you're already in a room."
-    :name_taken => "someone in that room has that name."
+    :name_taken => "that name is taken. If the seat is yours, type `join NAME ROOM CODE`."
     :room_full => "that room is full."
     :hamsters_peg => "the hamster's wheel takes up all of d4."
     :spot_taken => "there's already a gear there."

@@ -5,6 +5,7 @@ import ./commentary
 import ./game { Game, Move }
 import ./outbox { ClientId }
 import ./refusal { Refusal }
+import ./seat_code { SeatCode }
 import ./view
 
 // How long a player has to move before the others may skip their turn.
@@ -12,9 +13,12 @@ const patience = 2m
 
 // A member's position is their seat. One who leaves a game keeps it, with no client, until the end.
 // One who was skipped can be skipped again at once, until they're next heard from.
-data Member { name: Name, client: ClientId?, was_skipped: Bool = false }
+data Member { name: Name, code: SeatCode, client: ClientId?, was_skipped: Bool = false }
 
 pub data Notice { client: ClientId, lines: Text }
+
+// `displaced` is the client that held the seat until now.
+pub data Arrival { notices: List<Notice>, displaced: ClientId? }
 
 pub type Room {
   name: Name,
@@ -24,6 +28,11 @@ pub type Room {
 }
   claim @members.size <= max_players
   claim if @game is some(current) { current.players == @members.size }
+
+  // A name finds one seat.
+  claim every i, a in @members {
+    every j, b in @members { i == j or a.name != b.name }
+  }
 
   // Everyone begins a game with their full time to think.
   claim if @game is none {
@@ -54,27 +63,54 @@ pub fn Room.is_deserted(self) -> Bool {
   @members.all(member => member.client is none)
 }
 
-pub fn Room.join(edit self, client: ClientId, name: Name) -> List<Notice> {
+// `offered` is the code that the client gave, and `fresh` is for the seat that it may be given.
+pub fn Room.join(
+  edit self,
+  client: ClientId,
+  name: Name,
+  offered: Str?,
+  fresh: SeatCode,
+) -> Arrival {
   claim if (old self).awaits_nobody_absent() { @awaits_nobody_absent() }
 
-  // Whoever joins has a seat, and their full time to think.
-  claim if succeeds { @members.has(Member { name, client, was_skipped: false }) }
+  // A seat's code always takes it, and nothing else does. Whoever held it is the one displaced.
+  claim every seat, member in old @members {
+    if member.name == name {
+      succeeds == member.code.matches(offered)
+        and if succeeds {
+          @members == (old @members).with_item_at(seat, Member { name, code: member.code, client })
+            and result.displaced == member.client
+        }
+    }
+  }
 
-  // Nobody loses their seat to a newcomer, and the game and its clock are left alone.
-  claim every seat, member in old @members { member.client is none or @members.get(seat) == member }
-  claim identical(@game, old @game) and @turn_began == old @turn_began
+  // Any other name gets a new seat with a new code, whatever was offered, if there's room for it.
+  claim if not (old @members).any(member => member.name == name) {
+    succeeds == (old @game is none and (old @members).size < 4)
+      and if succeeds {
+        @members == old @members + [Member { name, code: fresh, client }]
+          and result.displaced is none
+      }
+  }
+
+  // The game and its clock are left alone, and a refusal changes nothing.
+  claim identical(self, Room { ..old self, members: @members })
+  claim if fails { identical(self, old self) }
 
   if edit @members.first_where(member => member.name == name) is some(member) {
-    if member.client is not none { fail Refusal.name_taken }
-    member = Member { name, client }
-    return @to_all("{name} is back.") + [Notice { client, lines: @look() }]
+    if not member.code.matches(offered) { fail Refusal.name_taken }
+    Member { code, client: displaced, .. } = copy member
+    member = Member { name, code, client }
+    welcome = Notice { client, lines: "{@look()}\n{code.reminder(name, @name)}" }
+    return Arrival { notices: @to_all("{name} is back.") + [welcome], displaced }
   }
 
   if @game is not none { fail Refusal.game_in_progress }
   if @members.size >= max_players { fail Refusal.room_full }
 
-  @members.push(Member { name, client })
-  @to_all("{name} joins {@name}. {@roll_call()}")
+  @members.push(Member { name, code: fresh, client })
+  welcome = Notice { client, lines: fresh.reminder(name, @name) }
+  Arrival { notices: @to_all("{name} joins {@name}. {@roll_call()}") + [welcome], displaced: none }
 }
 
 pub fn Room.leave(edit self, client: ClientId, now: MonotonicTime) -> List<Notice> {

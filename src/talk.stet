@@ -41,6 +41,9 @@ pub fn handle_connection(edit connection: listener.Connection, fixed_seed: Int?)
       () => shared_state.read(Shared, state => state.outboxes.has_text(session.client)),
     ) else continue
 
+    // A line may still arrive after the seat was taken back, and it mustn't take the seat again.
+    if shared_state.read(Shared, state => state.outboxes.is_ending(session.client)) { continue }
+
     // This is a change of its own, so that it stands even if the line is refused.
     shared_state.change(Shared, (state, _) => state.hear_from(session.client))
 
@@ -64,8 +67,8 @@ type AfterLine = carry_on | seated | hang_up
 fn obey(client: ClientId, line: [u8], fixed_seed: Int?) -> AfterLine {
   parsed = command.parse(line) else return :carry_on
   match parsed {
-    :join(name, room) => {
-      shared_state.change(Shared, (state, tx) => state.join(edit tx, client, name, room))
+    :join(name, room, code) => {
+      shared_state.change(Shared, (state, tx) => state.join(edit tx, client, name, room, code))
       return :seated
     }
     :in_room(request) => {
