@@ -85,6 +85,11 @@ These hold for a room's calls that return:
   for a player who is absent or being skipped. While anyone is there, a game never waits on a player
   who has left. A client that leaves gives up its own seat and no other. Joining, starting, and
   leaving during another's turn don't touch a game that's on.
+- **Seats.** A seat's code always takes it, and nothing else puts a client in a seat that exists. A
+  seat has one client at most, and keeps its code. It ends only when its player has left and there's
+  no game on. Taking it back changes no other seat, nor the game, nor the turn's clock.
+- **Codes.** A code is put into words only when someone joins, and the room then tells the others
+  only who has come.
 - **Skipping.** Each turn starts the clock afresh. A player can be skipped after two minutes, and
   sooner only if they're marked as skipped before. A skip marks nobody else. The mark is gone once
   the room hears from them, they join again or the game ends. A refused move, and another player's
@@ -110,7 +115,8 @@ If one of these failed, that command would be undone and its player disconnected
 - The order of the players within a lap, which laps are drafts, and what a tray is dealt.
 - That a room keeps its game and its players from one turn to the next, and that `try` matches the
   move.
-- The lobby: which connection is in which room, coming back to a seat, that the room hears of every
-  line from a sleeper, and players who act at once. Random comings and goings are compared with a
-  plain model, and one player then has to finish each game alone. test/play.py plays 50 games at
-  once against the built server.
+- The lobby: which connection is in which room, that a code is drawn afresh and reaches the right
+  connection, closing one whose seat was taken back, that the room hears of every line from a
+  sleeper, and players who act at once. Random comings and goings are compared with a plain model,
+  and one player then has to finish each game alone. test/play.py plays 50 games at once against the
+  built server.

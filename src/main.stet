@@ -4,7 +4,12 @@ import net
 import tasks
 import server/listener
 import ./lobby { Shared }
+import ./room { Room }
+import ./seat_code { SeatCode }
 import ./talk
+
+// A code is put into words only for a join, whose own claim says who is sent it.
+claim never uses SeatCode.reminder except [Room.join]
 
 data Options is cli.Cli {
   listen: net.Address,  // where players connect

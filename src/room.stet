@@ -39,6 +39,29 @@ pub type Room {
     every member in @members { not member.was_skipped }
   }
 
+  // A seat keeps its code, and only `join` can put a client in it.
+  claim every pub method except [join] { @seats_come_from(old @members) }
+
+  // A seat ends only when its player has left, and there's no game on.
+  claim every pub method except [leave] { @keeps_seats(old @members, none) }
+
+spec fn Room.seats_come_from(self, earlier: [Member]) -> Bool {
+  every member in @members {
+    any was in earlier {
+      was.name == member.name
+        and was.code == member.code
+        and (member.client is none or member.client == was.client)
+    }
+  }
+}
+
+spec fn Room.keeps_seats(self, earlier: [Member], leaver: ClientId?) -> Bool {
+  every was in earlier {
+    (@game is none and (was.client is none or was.client == leaver))
+      or any member in @members { member.name == was.name }
+  }
+}
+
 // Whether there's no game on, or it's the turn of someone who is connected.
 spec fn Room.awaits_nobody_absent(self) -> Bool {
   current = @game else return true
@@ -93,6 +116,15 @@ pub fn Room.join(
       }
   }
 
+  // The others are told only that someone has come. So a code goes to nobody but its own client.
+  claim if succeeds {
+    every notice in result.notices {
+      notice.client == client
+        or notice.lines == "{name} is back."
+        or notice.lines == "{name} joins {@name}. {@roll_call()}"
+    }
+  }
+
   // The game and its clock are left alone, and a refusal changes nothing.
   claim identical(self, Room { ..old self, members: @members })
   claim if fails { identical(self, old self) }
@@ -120,6 +152,7 @@ pub fn Room.leave(edit self, client: ClientId, now: MonotonicTime) -> List<Notic
   }
 
   // The client gives up its seat, and nobody else does.
+  claim @keeps_seats(old @members, client)
   claim every each: ClientId {
     @seats_held(each) == (old self).seats_held(each) - Int(each == client)
   }
@@ -239,6 +272,8 @@ pub fn Room.look(self) -> Text {
 }
 
 fn Room.take_turn(edit self, seat: Seat, move: Move) -> List<Notice> {
+  claim @members == old @members
+
   names = @names()
   edit current = @game else fail Refusal.no_game
   before = copy current
@@ -250,6 +285,7 @@ fn Room.take_turn(edit self, seat: Seat, move: Move) -> List<Notice> {
 fn Room.begin_turn(edit self, now: MonotonicTime) -> List<Notice> {
   claim @awaits_nobody_absent() and @turn_began == now
   claim every each: ClientId { @seats_held(each) == (old self).seats_held(each) }
+  claim @seats_come_from(old @members) and @keeps_seats(old @members, none)
 
   @turn_began = now
   var notices = List<Notice>()
