@@ -5,6 +5,8 @@ import server/scenarios { checkpoint, close, send_sigterm, wait, write_bytes }
 
 const hint = "Type `start` when everyone is in."
 const name_taken = "No: that name is taken. If the seat is yours, type `join NAME ROOM CODE`.\n"
+const try_another = "Type `join NAME ROOM` to play in another."
+const too_silent = "You were silent for too long.\n"
 const taken_back = "Your seat was taken back from another connection.\n"
 
 fn with_server(scenario: fn()) {
@@ -453,6 +455,49 @@ test "a code ends with its seat" with scenarios {
     expect reply
       == "ann joins garage. Here: ann. {hint}\n{code_line("ann", "garage", code_in(reply))}"
     expect code_in(reply) != code
+  })
+}
+
+test "a player who walks away from a game blocks its room for only 30 minutes" with scenarios {
+  with_server(() => {
+    play([("sue", "join sue"), ("sue", "start")])
+    wait(29m)
+    refusal = send("cy", "join cy")
+    wait(1m)
+    expect last_words("sue") == too_silent
+    expect refusal == "No: a game is already on in that room. {try_another}\n"
+    expect join("cy", "join cy") == "cy joins garage. Here: cy. {hint}\n"
+  })
+}
+
+test "being sent things doesn't keep a silent player, and a blank line does" with scenarios {
+  with_server(() => {
+    code = code_in(send("ann", "join ann"))
+    play([("bob", "join bob"), ("ann", "start")])
+    wait(20m)
+    _ = send("bob", "pick 24")
+    wait(10m)
+    expect last_words("ann").ends_with("your turn. Use pick or pass.\n{too_silent}")
+    expect receive("bob").starts_with(
+      "ann leaves, and will pass each turn until they join again.\nann passes.\nann passes.\n"
+    )
+
+    for _ in 0..8 {
+      wait(15m)
+      expect receive("bob") == "" and send("bob", "") == ""
+    }
+
+    expect send("second", "join ann garage {code}").starts_with("ann is back.\n")
+    expect receive("bob") == "ann is back.\n"
+  })
+}
+
+test "someone who can't join a room is pointed to another" with scenarios {
+  with_server(() => {
+    for name in ["ann", "bob", "cy", "di"] { _ = join(name, "join {name} shed") }
+    expect send("eve", "join eve shed") == "No: that room is full. {try_another}\n"
+    play([("ann", "start")])
+    expect send("bob", "start") == "No: a game is already on in that room.\n"
   })
 }
 
