@@ -492,6 +492,40 @@ test "being sent things doesn't keep a silent player, and a blank line does" wit
   })
 }
 
+test "whatever else happens, a player is dropped just 30 minutes after their last line" (seed: Int)
+    with scenarios {
+  with_server(() => {
+    var rng = random.new(seed)
+    _ = receive("sue")
+    var last_line_at = checkpoint().since
+    _ = write_bytes("sue", "join sue\n", 1s)
+    if rng.below(2) == 0 { play([("bob", "join bob"), ("bob", "start")]) }
+
+    for _ in 0..rng.below(8) {
+      left_ms = last_line_at + 30m.ms() - checkpoint().since
+      if left_ms < 10_000 { break }
+      wait(Duration.from_ms(rng.below(left_ms - 9_000)))
+      match rng.below(3) {
+        0 => {
+          last_line_at = checkpoint().since
+          line = ["", "look", "help", "jion", "pass", "start", "join sue"][rng.below(7)]
+          expect not write_bytes("sue", "{line}\n", 1s).is_closed()
+        }
+        1 => expect not write_bytes("sue", " ", 1s).is_closed()  // This is only part of a line.
+        else => {
+          _ = send("bob", ["join bob", "pass", "skip"][rng.below(3)])
+          expect not write_bytes("sue", "", 1s).is_closed()
+        }
+      }
+    }
+
+    wait(Duration.from_ms(last_line_at + 30m.ms() - 2_000 - checkpoint().since))
+    expect not write_bytes("sue", "", 1s).is_closed()
+    wait(2s)
+    expect last_words("sue").ends_with(too_silent)
+  })
+}
+
 test "someone who can't join a room is pointed to another" with scenarios {
   with_server(() => {
     for name in ["ann", "bob", "cy", "di"] { _ = join(name, "join {name} shed") }
