@@ -11,9 +11,6 @@ SPEC.md is a short brief, so these were decided here. The owner may want them ot
   be a bystander's, outside the loop. The part that made the jam could be lost instead.
 - **Does a disagreeing loop jam if the hamster doesn't drive it?** No. Nothing demands a motion of
   it until it's connected.
-- **May a silent player keep a seat for ever?** Yes. So one who starts a game alone in the default
-  room and walks away keeps everyone else out of that room, and enough silent players fill the
-  server. They could be dropped after some hours instead.
 - **May a player who is away lose many turns at once?** Yes. One who has left, or has been silent
   since a skip, can be passed for as fast as the others move, and a game whose last player drops out
   is gone. Each turn, and an empty room, could wait a little for them instead.
@@ -54,6 +51,9 @@ The `rules` command, in src/help.stet, gives the whole game. It and README.md le
 - After two minutes, another player may `skip` a turn. Someone who was skipped can be skipped again
   at once, until they send any line, even one that's refused, or the game ends. The two minutes
   start again only with a new turn.
+- Any whole line starts a player's 30 minutes again, even a blank or refused one. Part of a line
+  doesn't, and nor does anything that they're sent.
+- A `join` that's refused for a full room or a running game suggests another room. A `start` doesn't.
 - `try` works only on your own turn.
 - A refusal begins with `No:`, and keeps the connection. A line over 256 bytes ends it, as does being
   64 KB behind in reading, or 15 minutes of silence before joining.

@@ -18,6 +18,9 @@ If you're cut off, `join NAME ROOM CODE` takes the seat back, and closes any con
 holds it. Anyone who has the code can do that. It travels unencrypted, like everything else, so
 whoever can watch the network can read it.
 
+A seated player who sends no line for 30 minutes is disconnected, and leaves like anyone who's cut
+off. A blank line is enough to stay.
+
 With `--seed 4`, which deals the same trays every time, this is a first game alone:
 
     join ann
@@ -115,6 +118,7 @@ If one of these failed, that command would be undone and its player disconnected
 - The order of the players within a lap, which laps are drafts, and what a tray is dealt.
 - That a room keeps its game and its players from one turn to the next, and that `try` matches the
   move.
+- That a player is dropped 30 minutes after their last line, over random waits, lines and notices.
 - The lobby: which connection is in which room, that a code is drawn afresh and reaches the right
   connection, closing one whose seat was taken back, that the room hears of every line from a
   sleeper, and players who act at once. Random comings and goings are compared with a plain model,

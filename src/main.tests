@@ -51,7 +51,7 @@ test "of six who join at once, four get seats" with scenarios {
   with_server(() => {
     replies = simulate(only: [], () => tasks.map_index(6, i => send("client-{i}", "join p{i}")))
     expect replies.count(reply => reply.contains(" joins garage.")) == 4
-    expect replies.count(reply => reply == "No: that room is full.\n") == 2
+    expect replies.count(reply => reply == "No: that room is full. {try_another}\n") == 2
   })
 }
 
@@ -63,12 +63,15 @@ test "a typo keeps the connection, and an overlong line ends it" with scenarios 
   })
 }
 
-test "only a client who never joins is dropped for silence" with scenarios {
+test "a client who never joins is dropped after 15 minutes of silence, and a player isn't"
+    with scenarios {
   with_server(() => {
     _ = send("ann", "join ann")
     _ = receive("bob")
-    wait(1h)
-    expect receive("bob") == "You were silent for too long.\n"
+    wait(15m - 2s)
+    expect receive("bob") == ""
+    wait(2s)
+    expect receive("bob") == too_silent
     expect send("ann", "quit") == "Bye.\n"
   })
 }
@@ -110,7 +113,7 @@ test "two players draft, build and play to the end" with scenarios {
     )
     expect send("ann", "pick 8") == "No: it isn't your turn.\n"
     expect send("ann", "start") == "No: a game is already on in that room.\n"
-    expect send("cy", "join cy") == "No: a game is already on in that room.\n"
+    expect send("cy", "join cy") == "No: a game is already on in that room. {try_another}\n"
 
     draft()
     play([("ann", "gear 24 c4"), ("bob", "pass"), ("ann", "gear 12 b4"), ("bob", "pass")])
@@ -526,6 +529,21 @@ test "whatever else happens, a player is dropped just 30 minutes after their las
   })
 }
 
+test "players whose 30 minutes end together are each told why" with scenarios {
+  with_server(() => {
+    players = ["ann", "bob", "cy", "di"]
+    for name in players { _ = join(name, "join {name}") }
+    play([("ann", "start")])
+    _ = tasks.map(players, name => write_bytes(name, "\n", 1s))
+    wait(30m - 2s)
+
+    // Each one's leaving is news to the others, just as their own time runs out.
+    simulate(only: [], () => wait(3s))
+    for name in players { expect last_words(name).ends_with(too_silent) }
+    expect join("eve", "join eve") == "eve joins garage. Here: eve. {hint}\n"
+  })
+}
+
 test "someone who can't join a room is pointed to another" with scenarios {
   with_server(() => {
     for name in ["ann", "bob", "cy", "di"] { _ = join(name, "join {name} shed") }
@@ -568,7 +586,7 @@ fn Seating.check_join(edit self, client: Str, name: Str, room: Str, offered: Str
     place.client = client
     expect @codes.count(code => reply.contains(code)) == 1
   } else if @playing.has(room) {
-    expect reply == "No: a game is already on in that room.\n"
+    expect reply == "No: a game is already on in that room. {try_another}\n"
   } else {
     code = code_in(reply)
     expect not @codes.has(code)
@@ -616,9 +634,13 @@ fn Seating.names_in(self, room: Str) -> List<Text> {
 // Plays a game out with no help from anyone else, and returns the last reply.
 fn finish_alone(client: Str) -> Text {
   for _ in 0..21 * 3 {
-    wait(2m)
     var reply = send(client, "pass")
     if reply == "No: it isn't your turn.\n" { reply = send(client, "skip") }
+    if reply.ends_with(" left to think.\n") {
+      wait(2m)
+      reply = send(client, "skip")
+    }
+
     expect not reply.starts_with("No:")
     if reply.contains("Game over.") { return reply }
   }

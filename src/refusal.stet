@@ -8,6 +8,7 @@ pub type Refusal =
   | already_in_a_room
   | name_taken
   | room_full
+  | room_playing
   | game_in_progress
   | hamsters_peg
   | spot_taken
@@ -26,6 +27,8 @@ pub type Refusal =
   | winch_taken
   | already_on_shelf
 
+const try_another = "Type `join NAME ROOM` to play in another."
+
 pub fn Refusal.message(self) -> Text {
   match self {
     :unknown_command => "that isn't a command. Type `help` for the list."
@@ -35,7 +38,8 @@ pub fn Refusal.message(self) -> Text {
     :bad_name => "a name is 1 to 12 letters or digits."
     :already_in_a_room => "you're already in a room."
     :name_taken => "that name is taken. If the seat is yours, type `join NAME ROOM CODE`."
-    :room_full => "that room is full."
+    :room_full => "that room is full. {try_another}"
+    :room_playing => "a game is already on in that room. {try_another}"
     :hamsters_peg => "the hamster's wheel takes up all of d4."
     :spot_taken => "there's already a gear there."
     :belt_length => "a belt joins pegs that are 2 or 3 steps apart, along rows and columns."

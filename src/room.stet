@@ -137,7 +137,7 @@ pub fn Room.join(
     return Arrival { notices: @to_all("{name} is back.") + [welcome], displaced }
   }
 
-  if @game is not none { fail Refusal.game_in_progress }
+  if @game is not none { fail Refusal.room_playing }
   if @members.size >= max_players { fail Refusal.room_full }
 
   @members.push(Member { name, code: fresh, client })

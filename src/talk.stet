@@ -9,6 +9,7 @@ import ./lobby { Shared }
 import ./outbox { ClientId }
 
 const max_line_size = 256
+const max_silence = 30m  // How long a seated player may go without sending a line.
 
 pub const options: listener.Options = listener.Options {
   shutdown_timeout: 4s,
@@ -28,6 +29,7 @@ fn disconnect(client: ClientId) {
 pub fn handle_connection(edit connection: listener.Connection, fixed_seed: Int?) {
   session = Session { client: shared_state.change(Shared, (state, _) => state.outboxes.open()) }
   tell(session.client, help.greeting)
+  var is_seated = false, last_line_at = Clock.monotonic()
 
   loop {
     waiting = shared_state.change(Shared, (state, _) => state.outboxes.collect(session.client))
@@ -35,11 +37,16 @@ pub fn handle_connection(edit connection: listener.Connection, fixed_seed: Int?)
     if waiting.is_last { return }
 
     connection.mark_idle()
-    line = connection.read_line_or(
-      max_line_size,
-      outbox.wakeup(session.client),
-      () => shared_state.read(Shared, state => state.outboxes.has_text(session.client)),
+    time_left = if is_seated { max_silence - (Clock.monotonic() - last_line_at) } else { forever }
+    line = tasks.limit_waits(
+      time_left,
+      () => connection.read_line_or(
+        max_line_size,
+        outbox.wakeup(session.client),
+        () => shared_state.read(Shared, state => state.outboxes.has_text(session.client)),
+      ),
     ) else continue
+    last_line_at = Clock.monotonic()
 
     // A line may still arrive after the seat was taken back, and it mustn't take the seat again.
     if shared_state.read(Shared, state => state.outboxes.is_ending(session.client)) { continue }
@@ -56,7 +63,11 @@ pub fn handle_connection(edit connection: listener.Connection, fixed_seed: Int?)
 
     match after {
       :carry_on => {}
-      :seated => connection.idle_timeout = forever  // A player may have a long wait for the others.
+      :seated => {
+        // The listener's own timeout would start again for part of a line.
+        connection.idle_timeout = forever
+        is_seated = true
+      }
       :hang_up => return connection.send("Bye.\n")
     }
   }
