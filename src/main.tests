@@ -271,6 +271,19 @@ test "a player can try a move, which changes nothing and is shown to nobody else
   })
 }
 
+test "trying something that isn't a move doesn't advise doing it" with scenarios {
+  with_server(() => {
+    play([("ann", "join ann"), ("ann", "start")])
+    for line in ["try quit", "try skip", "try look", "try try pass", "try xyzzy"] {
+      expect send("ann", line) == "No: `try` takes a move: pick, gear, belt, hang, pull or pass.\n"
+    }
+
+    expect send("ann", "try") == "No: write that as `try MOVE`.\n"
+    expect send("ann", "try gear") == "No: write that as `gear TEETH PEG [high]`.\n"
+    expect send("ann", "look").ends_with("Round 1/3, draft 1/3: ann to move.\n")
+  })
+}
+
 test "a player can't win back time by trying moves, being refused or looking" with scenarios {
   with_server(() => {
     _ = start_game()
