@@ -98,3 +98,20 @@ test "a move with a word too many, too few or wrong is refused, and not guessed 
   expect parse(line) fails :usage(_)
   expect parse("try {line}") fails :usage(_)
 }
+
+test "after `try`, a move is previewed or its form is given, and no other command is suggested" {
+  moves = ["pick", "gear", "belt", "hang", "pull", "pass"]
+  word = each(Verb.all.map(verb => copy verb.form.cut(' ').0) + ["xyzzy", "passes"])
+  rest = each("", "24", "ann", "pass", "van c4", "24 c4 high now")
+  parsed = parse("try {word} {rest}") catch refusal {
+    if moves.has(word) {
+      expect refusal.message().starts_with("write that as `{word}")
+    } else {
+      expect refusal.message() == "`try` takes a move: pick, gear, belt, hang, pull or pass."
+    }
+
+    return
+  }
+
+  expect moves.has(word) and parsed is some(:in_room(:preview(_)))
+}
