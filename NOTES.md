@@ -54,6 +54,6 @@ The `rules` command, in src/help.stet, gives the whole game. It and README.md le
 - Any whole line starts a player's 30 minutes again, even a blank or refused one. Part of a line
   doesn't, and nor does anything that they're sent.
 - A `join` that's refused for a full room or a running game suggests another room. A `start` doesn't.
-- `try` works only on your own turn.
+- `try` works only on your own turn, and only for the six moves. It never suggests another command.
 - A refusal begins with `No:`, and keeps the connection. A line over 256 bytes ends it, as does being
   64 KB behind in reading, or 15 minutes of silence before joining.

@@ -58,7 +58,9 @@ pub fn parse(line: [u8]) -> Command? {
     ["quit"] => :quit
     ["start"] => :in_room(:start)
     ["try"] => fail misuse("try")
-    ["try", ..] => :in_room(:preview(parse_move(words[1..]) else fail misuse(words[1])))
+    ["try", "pick" | "gear" | "belt" | "hang" | "pull" | "pass", ..] =>
+      :in_room(:preview(parse_move(words[1..]) else fail misuse(words[1])))
+    ["try", ..] => fail Refusal.not_a_move
     ["skip"] => :in_room(:skip)
     ["look"] => :in_room(:look)
     else => :in_room(:play(parse_move(words) else fail misuse(words[0])))

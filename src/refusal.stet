@@ -3,6 +3,7 @@
 pub type Refusal =
   | unknown_command
   | usage(Text)
+  | not_a_move
   | bad_name
   | not_in_a_room
   | already_in_a_room
@@ -33,6 +34,7 @@ pub fn Refusal.message(self) -> Text {
   match self {
     :unknown_command => "that isn't a command. Type `help` for the list."
     :usage(form) => "write that as `{form}`."
+    :not_a_move => "`try` takes a move: pick, gear, belt, hang, pull or pass."
     :not_in_a_room => "you aren't in a room. Type `join NAME` first."
     :game_in_progress => "a game is already on in that room."
     :bad_name => "a name is 1 to 12 letters or digits."
