@@ -1,20 +1,5 @@
 # Notes
 
-## Open questions
-SPEC.md is a short brief, so these were decided here. The owner may want them otherwise.
-
-- **Who rises when the cars ask for more work than the hamster has?** The least demanding cars go
-  first, and cars that ask for the same amount rise or stall together. So two cars that ask 8 each
-  leave all 12 unused, and hold up a third that asks 10. Ties could go by seat or by turn instead.
-- **How does a jam end?** It stalls every car for one run, and then the smallest gear whose loss
-  frees the hamster is stripped. Otherwise one jam would end the game for everyone. That gear may
-  be a bystander's, outside the loop. The part that made the jam could be lost instead.
-- **Does a disagreeing loop jam if the hamster doesn't drive it?** No. Nothing demands a motion of
-  it until it's connected.
-- **May a player who is away lose many turns at once?** Yes. One who has left, or has been silent
-  since a skip, can be passed for as fast as the others move, and a game whose last player drops out
-  is gone. Each turn, and an empty room, could wait a little for them instead.
-
 ## What must always hold
 1. Every speed is exact. Meshed gears turn opposite ways and belted gears the same way, in the ratio
    of their teeth, and nothing turns unless the hamster drives it.
@@ -31,7 +16,7 @@ SPEC.md is a short brief, so these were decided here. The owner may want them ot
     line, so by rule 7 a player who was skipped has the rest of their two minutes again.
 
 ## Other rules that a player would notice
-The `rules` command, in src/help.stet, gives the whole game. It and README.md leave these out:
+The `rules` command, in src/help.stet, gives the whole game. These are the finer points:
 - The first builder changes each round. The draft snakes, starting from the last builder.
 - A tray has three parts for each player and two over, which are discarded. Hands carry over.
 - Nothing can be put on the hamster's peg, and the hamster's gear is never stripped.
@@ -40,10 +25,15 @@ The `rules` command, in src/help.stet, gives the whole game. It and README.md le
 - A peg holds one car, which stays there if the gear under it goes.
 - A car asks for its full work even in the run that takes it to the shelf, and gets only what it
   uses. A falling car gives no work back.
+- The least demanding cars go first, and cars that tie rise or stall together. So two cars that ask
+  8 each leave all 12 work unused, and hold up a third that asks 10.
+- A jam lasts one run, and strips the smallest gear that frees the hamster, even a bystander's that's
+  outside the loop.
+- A loop that the hamster doesn't drive doesn't jam.
 - Equal top scores tie.
 - A name or a room is 1 to 12 ASCII letters or digits, and case is ignored. The default room is garage.
 - Nobody new can join a room during a game. A player who leaves passes each turn until they join
-  again, and a room that everyone has left is forgotten.
+  again. One who is away can lose many turns at once, and a game is gone when its last player leaves.
 - A code is 8 letters or digits, and case is ignored. Any other word is a wrong code, and with no
   seat of that name, any code is ignored. A connection that has a seat can't take another.
 - A seat ends when its player leaves between games, or is away when the game ends.

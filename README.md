@@ -21,6 +21,10 @@ whoever can watch the network can read it.
 A seated player who sends no line for 30 minutes is disconnected, and leaves like anyone who's cut
 off. A blank line is enough to stay.
 
+A game doesn't wait for someone who is away. Their turns are passed as fast as the others move, so
+they can lose many at once, and so can a player who has stayed silent since being skipped. When the
+last player leaves, the game is gone, and its seats and their codes with it.
+
 With `--seed 4`, which deals the same trays every time, this is a first game alone:
 
     join ann
