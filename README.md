@@ -127,4 +127,4 @@ If one of these failed, that command would be undone and its player disconnected
   connection, closing one whose seat was taken back, that the room hears of every line from a
   sleeper, and players who act at once. Random comings and goings are compared with a plain model,
   and one player then has to finish each game alone. test/play.py plays 50 games at once against the
-  built server.
+  built server, and takes a seat back in each.

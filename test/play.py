@@ -1,6 +1,6 @@
 #!/usr/bin/env python3
 # Runs the built server on real sockets: 50 rooms of four play at once, each using every part that
-# it drafts, while one client floods the server and never reads.
+# it drafts and taking a seat back partway, while one client floods the server and never reads.
 import os
 import re
 import socket
@@ -21,10 +21,24 @@ PEGS = sorted((c + r for c in "abcdefg" for r in "1234567"), key=lambda peg: dis
 class Player:
     def __init__(self, name, room):
         self.name = name
+        self.join = f"join {name} {room}"
+        self.heard = ""
+        self.connect()
+        reply = self.ask(self.join)
+        assert f"{name} joins {room}." in reply
+        self.code = re.search(r"Your seat code is ([a-z0-9]{8})\.", reply)[1]
+
+    def connect(self):
         self.socket = socket.create_connection(ADDRESS, timeout=60)
         self.lines = self.socket.makefile()
-        self.heard = ""
-        assert f"{name} joins {room}." in self.ask(f"join {name} {room}")
+
+    # Moves to a new connection, after a wrong code that fills the longest line.
+    def take_seat_back(self):
+        old_lines = self.lines
+        self.connect()
+        assert "No: that name is taken." in self.ask(f"{self.join} {self.code}".ljust(256, "x"))
+        assert self.ask(f"{self.join} {self.code}").startswith(f"{self.name} is back.")
+        assert old_lines.read().endswith("Your seat was taken back from another connection.\n")
 
     # Returns all that arrives up to the end of the reply, which a second, bad command marks.
     def ask(self, command):
@@ -52,7 +66,9 @@ def play(room):
     players = {name: Player(name, room) for name in NAMES}
     host = players["ann"]
     host.ask("start")
-    for _ in range(84):
+    for turn in range(84):
+        if turn == 40:
+            players["bob"].take_seat_back()
         picture = host.ask("look")
         player = players[re.search(r"(\w+) to move", picture)[1]]
         assert any("No:" not in player.ask(move) for move in player.moves(picture) + ["pass"])
