@@ -14,6 +14,9 @@
 9. While my seat lasts, my code always gets it back, and a seat never has two connections.
 10. Taking a seat back changes nothing in the game, and wins nobody more time. But a `join` is a
     line, so by rule 7 a player who was skipped has the rest of their two minutes again.
+11. A bot makes only moves that a person in its seat could make, and never holds up a game.
+12. An easy bot, or an easy stand-in, never jams the machine.
+13. No bot moves for me unless I've chosen a stand-in, and am away or being skipped.
 
 ## Other rules that a player would notice
 The `rules` command, in src/help.stet, gives the whole game. These are the finer points:
@@ -33,17 +36,30 @@ The `rules` command, in src/help.stet, gives the whole game. These are the finer
 - Equal top scores tie.
 - A name or a room is 1 to 12 ASCII letters or digits, and case is ignored. The default room is garage.
 - Nobody new can join a room during a game. A player who leaves passes each turn until they join
-  again. One who is away can lose many turns at once, and a game is gone when its last player leaves.
+  again, unless they have a stand-in. One who is away can lose many turns at once. A game and its
+  bots are gone when the last person leaves, whoever has a stand-in.
 - A code is 8 letters or digits, and case is ignored. Any other word is a wrong code, and with no
   seat of that name, any code is ignored. A connection that has a seat can't take another.
-- A seat ends when its player leaves between games, or is away when the game ends.
+- A person's seat ends when they leave between games, or are away when the game ends, and their
+  stand-in ends with it. A bot's lasts until it's dismissed.
 - A connection whose seat is taken back is told so and closed, and its remaining lines are ignored.
 - After two minutes, another player may `skip` a turn. Someone who was skipped can be skipped again
   at once, until they send any line, even one that's refused, or the game ends. The two minutes
   start again only with a new turn.
 - Any whole line starts a player's 30 minutes again, even a blank or refused one. Part of a line
   doesn't, and nor does anything that they're sent.
-- A `join` that's refused for a full room or a running game suggests another room. A `start` doesn't.
+- A `join` that's refused for a full room or a running game suggests another room. A `start`, a
+  `bot` or a `dismiss` doesn't.
 - `try` works only on your own turn, and only for the six moves. It never suggests another command.
+- `bot` is refused for a running game first, then for a name in use, and then for a full room. Both
+  `bot` and `dismiss` refuse a word that can't be a name as `join` does.
+- Nobody can join under a bot's name, whatever the code, even during a game.
+- A bot never passes in the draft. Its choice depends only on its level and the game so far, and
+  never on trays yet to be dealt, or on which of its rivals are bots.
+- A stand-in plays one turn for each skip, and the skip marks its player as any other does.
+- `hint` is refused just when `try pass` is, and never restarts the turn's clock. But it's a line,
+  so by rule 7 a player who was skipped has the rest of their two minutes again.
+- A bot's move or a hint takes a fifth of a second at most, and nonstop hints don't keep another room
+  waiting a second.
 - A refusal begins with `No:`, and keeps the connection. A line over 256 bytes ends it, as does being
   64 KB behind in reading, or 15 minutes of silence before joining.
