@@ -3,6 +3,7 @@ import ./board { Seat }
 import ./car { Report }
 import ./exact { Fraction }
 import ./game { Breakdown, Game, Move, Run }
+import ./peg
 import ./schedule { Turn }
 import ./train { Route }
 import ./view
@@ -55,7 +56,7 @@ fn run_lines(before: Game, after: Game, run: Run, names: [Text]) -> List<Text> {
 
 fn changed_axles(before: Game, after: Game) -> List<Text> {
   (was, now) = (view.drive_of(before), view.drive_of(after))
-  view.all_pegs()
+  peg.all()
     .filter(axle => was.speed(axle) != now.speed(axle))
     .map(axle => "  {axle.name()} is now {view.motion_text(now.speed(axle))}.")
 }

@@ -62,6 +62,11 @@ pub fn Fraction.is_negative(self) -> Bool {
   @is_less_than(whole(0))
 }
 
+// This is for a bot's guesses. The rules never use it.
+pub fn Fraction.roughly(self) -> F64 {
+  @grains.divide_to_float(whole(1).grains) else panic("a height fits in a float")
+}
+
 // Writes the fraction in lowest terms, as in "3" or "-16/3".
 pub fn Fraction.text(self) -> Text {
   common = @grains.magnitude.gcd(grains_per_whole)

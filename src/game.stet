@@ -30,7 +30,7 @@ pub type Game {
   pub readonly tray: List<Part>,
   pub readonly board: Board,
   pub readonly cars: List<Car>,
-  turns_taken: Size,
+  pub readonly turns_taken: Size,
   rng: random.Rng,
 }
   claim @hands.size == @players

@@ -1,6 +1,8 @@
-// Short ways for tests to name places on the board, and to set up a game.
-import ./board { Seat, Spot }
-import ./game { Game }
+// Short ways for tests to name places on the board, to set up a game and to make random moves.
+import random
+import ./board { Belt, Seat, Spot }
+import ./car { Model }
+import ./game { Game, Move }
 import ./peg { Peg }
 import ./tray { Part }
 
@@ -22,4 +24,23 @@ pub fn drafted_game() -> Game {
   var game = Game(2, 4)
   for (seat, part) in picks { _ = game.play(seat, :draft(part)) }
   game
+}
+
+// Near the hamster, so that gears meet and loops close.
+pub fn random_spot(edit rng: random.Rng) -> Spot {
+  peg = Peg { column: 2 + rng.below(4), row: 2 + rng.below(3) }
+  Spot { peg, level: if rng.below(3) == 0 { :high } else { :low } }
+}
+
+pub fn random_move(edit rng: random.Rng, game: Game) -> Move {
+  spot = random_spot(edit rng)
+  match rng.below(40) {
+    0 => :pass
+    1 => :pull_gear(spot)
+    2..=9 => :draft(rng.choice(game.tray) else panic("a tray has spare parts"))
+    10..=19 =>
+      :place_belt(Belt { from: spot.peg, to: random_spot(edit rng).peg, level: spot.level })
+    20..=29 => :hang(Model.all[rng.below(3)], spot.peg)
+    else => :place_gear([8, 12, 16, 24, 40][rng.below(5)], spot)
+  }
 }

@@ -5,6 +5,7 @@ import ./commentary
 import ./exact
 import ./game { Game, Move }
 import ./car { Car, Model }
+import ./helpers { random_move, random_spot }
 import ./peg { Peg }
 import ./view
 
@@ -68,25 +69,6 @@ fn expect_agreement(board: Board) {
   speeds = expected else panic("a jam was missed")
   expect drive.routes.size == speeds.size
   for axle, speed in speeds { expect drive.speed(axle)?.text() == speed.text() }
-}
-
-// Near the hamster, so that gears meet and loops close.
-fn random_spot(edit rng: random.Rng) -> Spot {
-  peg = Peg { column: 2 + rng.below(4), row: 2 + rng.below(3) }
-  Spot { peg, level: if rng.below(3) == 0 { :high } else { :low } }
-}
-
-fn random_move(edit rng: random.Rng, game: Game) -> Move {
-  spot = random_spot(edit rng)
-  match rng.below(40) {
-    0 => :pass
-    1 => :pull_gear(spot)
-    2..=9 => :draft(rng.choice(game.tray) else panic("a tray has spare parts"))
-    10..=19 =>
-      :place_belt(Belt { from: spot.peg, to: random_spot(edit rng).peg, level: spot.level })
-    20..=29 => :hang(Model.all[rng.below(3)], spot.peg)
-    else => :place_gear([8, 12, 16, 24, 40][rng.below(5)], spot)
-  }
 }
 
 test "speeds, jams and stripped gears match the model" (seed: Int) {

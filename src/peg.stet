@@ -22,6 +22,20 @@ pub fn Peg.distance(self, other: Peg) -> Int {
   (@column - other.column).abs() + (@row - other.row).abs()
 }
 
+// The pegs that are one step away.
+pub fn Peg.neighbors(self) -> [Peg] { neighbors_by_peg[@row][@column] }
+
+const neighbors_by_peg: List<List<List<Peg>>> = List.filled_by(board_size, row => {
+  List.filled_by(
+    board_size,
+    column => all().filter(other => other.distance(Peg { column, row }) == 1),
+  )
+})
+
+pub fn all() -> List<Peg> {
+  List.filled_by(board_size * board_size, i => Peg { column: i % board_size, row: i / board_size })
+}
+
 expect parse("d4") == hub
 expect parse(each("", "d", "h1", "a0", "a8", "a11", "é")) is none
 

@@ -10,10 +10,6 @@ import ./tray { Part }
 const cell_width = 9
 const legend = "Gears are low/high.  > clockwise, which lifts   < counterclockwise   * car"
 
-pub fn all_pegs() -> List<Peg> {
-  List.filled_by(board_size * board_size, i => Peg { column: i % board_size, row: i / board_size })
-}
-
 pub fn drive_of(game: Game) -> Drive {
   claim never panics except ["deep recursion"]
 
@@ -39,7 +35,7 @@ pub fn picture(game: Game, names: [Text]) -> Text {
   drive = drive_of(game)
   lines = grid(game, drive)
     + [legend]
-    + all_pegs().filter_map(axle => axle_line(game.board, drive, axle, names))
+    + peg.all().filter_map(axle => axle_line(game.board, drive, axle, names))
     + game.board.belts.map(belt => "  belt {belt.from.name()}-{belt.to.name()} {belt.level.name}")
     + List.filled_by(game.players, seat => player_lines(game, drive, seat, names[seat]))
   lines.join("\n")
