@@ -49,6 +49,9 @@ pub fn Sketch.score(self, seat: Seat) -> F64 {
 
 pub fn RoughCar.is_on_shelf(self) -> Bool { @height >= shelf }
 
+// Whether the car hangs on an axle that turns clockwise.
+pub fn Sketch.is_winching(self, toy: RoughCar) -> Bool { @demand(toy) > 0.0 }
+
 // Whether someone has every car on the shelf.
 pub fn Sketch.is_over(self) -> Bool {
   @cars.chunks(Model.all.size).any(own => own.all(toy => toy.is_on_shelf()))
