@@ -1,19 +1,23 @@
 import random
-import ./helpers { drafted_game, random_move }
+import ./board { Belt }
+import ./helpers { at, drafted_game, low, random_move }
 
-test "an easy bot gears up, and hangs a car that rises in the first round" {
+test "a bot gears up, and hangs a car that rises in the first round" {
+  skill = each(Skill.all)
   var game = drafted_game()
   for _ in 0..4 {
-    _ = game.play(0, choose(game))
+    _ = game.play(0, choose(game, skill))
     _ = game.play(1, :pass)
   }
 
   expect game.score(0).roughly() > 0.0
 }
 
-test "among players who move at random, a bot plans only what's allowed, and never jams" (
+test "among players who move at random, a bot plans only what's allowed, and an easy one never jams" (
   seed: Int,
+  skill: Skill,
 ) {
+  set_time_limit(120s)
   var rng = random.new(seed), game = Game(1 + seed.floor_mod(4), seed)
   bots_seat = rng.below(game.players)
   while game.turn() is some(turn) {
@@ -22,11 +26,48 @@ test "among players who move at random, a bot plans only what's allowed, and nev
       continue
     }
 
-    move = choose(game)
+    // This leaves out `choose`'s check, since the rules should never have to overrule a plan.
+    move = if turn.phase is :draft { choose(game, skill) } else { propose(game, turn.seat, skill) }
     expect (move is :draft(_)) == (turn.phase is :draft)
-
-    // The rules never have to overrule the planner.
-    if turn.phase is :build { expect move == plan.best_move(game, turn.seat) }
-    expect game.play(turn.seat, move)?.breakdown is none
+    expect game.play(turn.seat, move)?.breakdown is none or skill is :hard
   }
+}
+
+// Seat 1 has the game's last turn, and a belt. It leads by 10 2/3 to 8, but one more run would put
+// seat 0 ahead.
+fn last_turn() -> Game {
+  var game = Game(2, 4)
+  picks: List<Part> = [:gear(24), :gear(24), :gear(8), :gear(12), :belt]
+  for part in picks {
+    _ = game.play(game.turn()?.seat else panic("it's over"), :draft(part))
+  }
+
+  while game.turn() is some(turn) and game.turns_left().size > 8 { _ = game.play(turn.seat, :pass) }
+
+  moves: List<Move> = [
+    :place_gear(24, low("c4")),
+    :place_gear(24, low("c3")),
+    :place_gear(8, low("b4")),
+    :hang(:van, at("c3")),
+    :pass,
+    :place_gear(12, low("e4")),
+    :hang(:van, at("b4")),
+  ]
+  for i, move in moves { _ = game.play(i % 2, move) }
+  game
+}
+
+test "a hard bot jams the machine when that wins the game, and an easy one loses" {
+  skill = each(Skill.all)
+  var game = last_turn()
+  has_jammed = game.play(1, choose(game, skill))?.breakdown is not none
+  expect has_jammed == (skill is :hard)
+  expect game.leaders() == [if skill is :hard { 1 } else { 0 }]
+}
+
+test "the rules would overrule a move that's refused, or an easy bot's that jams" {
+  game = last_turn()
+  jam = Move.place_belt(Belt { from: at("b4"), to: at("e4"), level: :low })
+  expect may_play(game, 1, jam, :hard) and not may_play(game, 1, jam, :easy)
+  expect not may_play(game, 1, :pull_gear(low("b4")), each(Skill.all))
 }

@@ -30,7 +30,7 @@ pub type Game {
   pub readonly tray: List<Part>,
   pub readonly board: Board,
   pub readonly cars: List<Car>,
-  pub readonly turns_taken: Size,
+  turns_taken: Size,
   rng: random.Rng,
 }
   claim @hands.size == @players
@@ -73,6 +73,16 @@ pub fn Game.turn(self) -> Turn? {
   prove every seat in 0..@players { @cars[3 * seat].owner == seat }
   if @cars.any(car => @cars_of(car.owner).all(each => each.is_on_shelf())) { return none }
   schedule.turn_after(@turns_taken, @players)
+}
+
+// This turn and all that follow it, unless the game ends early.
+pub fn Game.turns_left(self) -> List<Turn> {
+  var turns = List<Turn>()
+  for taken in @turns_taken..schedule.turn_count(@players) {
+    turns.push(schedule.turn_after(taken, @players) else break)
+  }
+
+  turns
 }
 
 pub fn Game.cars_of(self, seat: Seat) -> List<Car> { @cars.filter(car => car.owner == seat) }

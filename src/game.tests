@@ -1,3 +1,4 @@
+import ./bot { Skill }
 import ./helpers { at, high, low }
 
 // A game whose first draft is over, and left the players with these parts.
@@ -123,5 +124,16 @@ test "hands carry over from round to round" {
   while game.turn() is not none {
     game.pass()
     expect game.hands == hands
+  }
+}
+
+test "a bot's choice doesn't depend on the trays that are yet to be dealt" (seed: Int, other: Int) {
+  set_time_limit(120s)
+  var game = Game(2, seed)
+  while game.turn() is some(turn) and turn.round < 2 {
+    skill = Skill.all[(seed.floor_mod(2) + turn.seat) % 2]
+    move = bot.choose(game, skill)
+    expect bot.choose(Game { ..game, rng: random.new(other) }, skill) == move
+    _ = game.play(turn.seat, move)
   }
 }

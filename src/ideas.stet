@@ -1,19 +1,33 @@
-// The building moves that a bot considers. It leaves out those that can do no good, and takes just
+// The moves that a bot considers. It leaves out those that can do no good, and takes just
 // one of several that come to the same thing.
 import ./board { Belt, Level, Spot, longest_belt }
 import ./game { Move }
 import ./peg { Peg, hub }
 import ./sketch { Sketch }
+import ./tray { Part }
 
 const pegs_from_hub: List<Peg> =
   peg.all().filter(axle => axle != hub).sorted_by(axle => axle.distance(hub))
 
-// Passing comes first, so that it wins a tie.
-pub fn moves(sketch: Sketch) -> List<Move> {
+// The tray's parts, with the most useful first.
+pub fn picks(tray: [Part]) -> List<Part> { tray.sorted_by(part => -liking(part)) }
+
+// Middling gears lift most, without asking more than the hamster has.
+table liking(part: Part) -> Int {
+  :gear(24) => 5
+  :gear(16) => 4
+  :gear(12) => 3
+  :gear(40) => 2
+  :gear(_)  => 1
+  :belt     => 0
+}
+
+// The building moves. Passing comes first, so that it wins a tie.
+pub fn moves(sketch: Sketch, wants_jams: Bool) -> List<Move> {
   var found: List<Move> = [:pass]
   add_hangs(edit found, sketch)
-  add_gears(edit found, sketch)
-  if sketch.hand.has(:belt) { add_belts(edit found, sketch) }
+  add_gears(edit found, sketch, wants_jams)
+  if sketch.hand.has(:belt) { add_belts(edit found, sketch, wants_jams) }
   for gear in sketch.board.gears {
     if gear.owner == sketch.seat { found.push(:pull_gear(gear.spot)) }
   }
@@ -67,7 +81,7 @@ fn setting_of(sketch: Sketch, spot: Spot) -> Setting {
   }
 }
 
-fn add_gears(edit found: List<Move>, sketch: Sketch) {
+fn add_gears(edit found: List<Move>, sketch: Sketch, wants_jams: Bool) {
   if sketch.hand.all(part => part is :belt) { return }
   var seen = List<Setting>()
   for axle in pegs_from_hub {
@@ -76,9 +90,15 @@ fn add_gears(edit found: List<Move>, sketch: Sketch) {
       if sketch.board.gear_at(spot) is not none { continue }
       setting = setting_of(sketch, spot)
       is_idle = setting.axle_speed == 0.0 and setting.passing == 0.0
-      if (is_idle and not sketch.hand.has(:belt)) or seen.has(setting) { continue }
+      if is_idle and not sketch.hand.has(:belt) { continue }
+      if setting.axle_speed != 0.0 and setting.passing != 0.0 {
+        // Each loop has its own gear to strip, so no two of these come to the same thing.
+        if not wants_jams { continue }
+      } else {
+        if seen.has(setting) { continue }
+        seen.push(setting)
+      }
 
-      seen.push(setting)
       for at, part in sketch.hand {
         if part is :gear(teeth) and not sketch.hand[..at].has(part) {
           found.push(:place_gear(teeth, spot))
@@ -88,13 +108,14 @@ fn add_gears(edit found: List<Move>, sketch: Sketch) {
   }
 }
 
-// Belts from a driven gear to an idle one.
-fn add_belts(edit found: List<Move>, sketch: Sketch) {
-  for a in sketch.board.gears {
-    for b in sketch.board.gears {
+// A belt from a driven gear either starts an idle one, or closes a loop.
+fn add_belts(edit found: List<Move>, sketch: Sketch, wants_jams: Bool) {
+  for i, a in sketch.board.gears {
+    for b in sketch.board.gears[i + 1..] {
       (from, to) = (a.spot.peg, b.spot.peg)
       if a.spot.level != b.spot.level or not (2 <= from.distance(to) <= longest_belt) { continue }
-      if sketch.speed(from) != 0.0 and sketch.speed(to) == 0.0 {
+      driven_ends = Int(sketch.speed(from) != 0.0) + Int(sketch.speed(to) != 0.0)
+      if driven_ends == 1 or (driven_ends == 2 and wants_jams) {
         found.push(:place_belt(Belt { from, to, level: a.spot.level }))
       }
     }

@@ -1,41 +1,55 @@
-// Looks ahead through a bot's own building turns, supposing that everyone else passes. After each
-// turn it keeps only the most promising lines of play, which is a beam search.
+// Looks ahead through one seat's building turns, supposing that everyone else passes. After each
+// turn it keeps only the most promising lines of play, which is a beam search. Its effort is set by
+// counts and not by the clock, so the same game always gets the same move.
 import ./board { Seat }
 import ./car { hamster_work, shelf_height }
-import ./game { Game, Move }
+import ./game { Move }
 import ./ideas
-import ./schedule
+import ./schedule { Turn }
 import ./sketch { Sketch }
 
 // A smaller gain than this is only rounding.
 const least_gain = 1e-6
 
-// How many lines to keep after each turn but the last.
-const widths: List<Size> = [8, 2]
+pub data Style {
+  widths: List<Size>,             // how many lines to keep after each turn but the last
+  winches_one_car: Bool = false,  // at a time
+  is_ruthless: Bool = false,      // It counts a rival's loss as a gain, and may jam.
+}
+
+// A first move, and the worth of the best line that was found to begin with it.
+pub data Plan { first: Move, worth: F64 }
 
 // `rank` adds a guess at what more the line could gain.
 data Line { first: Move, sketch: Sketch, rank: F64 }
 
-// Returns the first move of the best line.
-pub fn best_move(game: Game, seat: Seat) -> Move {
-  gaps = runs_between_turns(game, seat)
-  var lines: List<Line> = [Line { first: :pass, sketch: Sketch(game, seat), rank: 0.0 }]
-  var best = Move.pass, best_worth = -F64.infinity()
-  for depth, gap in gaps.first_items(widths.size + 1) {
+pub fn best_move(start: Sketch, turns: [Turn], style: Style) -> Move {
+  best(start, turns, style, 1).first()?.first else :pass
+}
+
+// Returns up to `count` plans for the first of these turns, with the best first. Of two that tie,
+// the shorter is better.
+pub fn best(start: Sketch, turns: [Turn], style: Style, count: Size) -> List<Plan> {
+  gaps = runs_between_turns(turns, start.seat)
+  var lines: List<Line> = [Line { first: :pass, sketch: start, rank: 0.0 }], plans = List<Plan>()
+  for depth, gap in gaps.first_items(style.widths.size + 1) {
     runs_left = gaps[depth + 1..].sum()
+
+    // The board will have changed too much by a later turn for a jam to be planned.
+    wants_jams = style.is_ruthless and depth == 0
     var kept = List<Line>()
     for line in lines {
-      for move in ideas.moves(line.sketch) {
-        if hangs_a_second_car(line.sketch, move) { continue }
+      for move in ideas.moves(line.sketch, wants_jams) {
+        if style.winches_one_car and hangs_a_second_car(line.sketch, move) { continue }
         var sketch = copy line.sketch
         has_jammed = sketch.play(move) catch _ { continue }
-        if has_jammed { continue }
+        if has_jammed and not wants_jams { continue }
         sketch.run(gap - 1)
 
         first = if depth == 0 { move } else { line.first }
-        worth = outlook(sketch, runs_left)
-        if worth > best_worth + least_gain { (best, best_worth) = (first, worth) }
-        if widths.get(depth) is some(width) and not sketch.is_over() {
+        worth = outlook(sketch, runs_left, style)
+        consider(edit plans, Plan { first, worth }, count)
+        if style.widths.get(depth) is some(width) and not sketch.is_over() {
           rank = worth + promise(sketch, runs_left)
           kept.insert(kept.partition_point(other => other.rank >= rank), Line {
             first,
@@ -51,10 +65,18 @@ pub fn best_move(game: Game, seat: Seat) -> Move {
     lines = kept
   }
 
-  best
+  plans
 }
 
-// An easy bot winches one car at a time. Otherwise it would shelve all three in nearly every game.
+// Keeps the `count` best plans, with just one for each first move.
+fn consider(edit plans: List<Plan>, plan: Plan, count: Size) {
+  at = plans.partition_point(other => other.worth + least_gain >= plan.worth)
+  if at >= count or plans[..at].any(other => other.first == plan.first) { return }
+  plans.retain(other => other.first != plan.first)
+  plans.insert(at, plan)
+  plans.truncate(count)
+}
+
 fn hangs_a_second_car(sketch: Sketch, move: Move) -> Bool {
   :hang(model, _) = move else return false
   sketch.cars.any(
@@ -63,10 +85,9 @@ fn hangs_a_second_car(sketch: Sketch, move: Move) -> Bool {
 }
 
 // For each building turn that the seat has left, the runs from then until its next, or the end.
-fn runs_between_turns(game: Game, seat: Seat) -> List<Size> {
+fn runs_between_turns(turns: [Turn], seat: Seat) -> List<Size> {
   var gaps = List<Size>()
-  for taken in game.turns_taken..schedule.turn_count(game.players) {
-    turn = schedule.turn_after(taken, game.players) else break
+  for turn in turns {
     if turn.phase is :draft { continue }
     if turn.seat == seat { gaps.push(1) } else if edit gaps.last() is some(gap) { gap += 1 }
   }
@@ -74,11 +95,11 @@ fn runs_between_turns(game: Game, seat: Seat) -> List<Size> {
   gaps
 }
 
-// The final score, if nobody moves again.
-fn outlook(sketch: Sketch, runs_left: Size) -> F64 {
+// How the seat would stand at the end, if nobody moved again.
+fn outlook(sketch: Sketch, runs_left: Size, style: Style) -> F64 {
   var ending = copy sketch
   ending.run(runs_left)
-  ending.score(sketch.seat)
+  if style.is_ruthless { ending.lead(sketch.seat) } else { ending.score(sketch.seat) }
 }
 
 // A winch scores nothing until a car hangs on it. Without this, a line that had just built one

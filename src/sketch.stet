@@ -18,9 +18,9 @@ type Speeds = [F64; peg_count]
 
 pub data RoughCar { owner: Seat, model: Model, winch: Peg?, height: F64 }
 
-// Only `seat` ever moves, and `hand` is its hand.
+// `seat` is the one that moves, and `hand` is its hand.
 pub type Sketch {
-  pub readonly seat: Seat,
+  pub seat: Seat,
   pub hand: List<Part>,
   pub readonly board: Board,
   pub readonly cars: List<RoughCar>,
@@ -45,6 +45,16 @@ pub fn Sketch.score(self, seat: Seat) -> F64 {
   }
 
   total
+}
+
+// The seat's score, less that of its best rival.
+pub fn Sketch.lead(self, seat: Seat) -> F64 {
+  var best = 0.0
+  for toy in @cars {
+    if toy.owner != seat { best = best.max_ignoring_nan(@score(toy.owner)) }
+  }
+
+  @score(seat) - best
 }
 
 pub fn RoughCar.is_on_shelf(self) -> Bool { @height >= shelf }

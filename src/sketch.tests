@@ -30,7 +30,7 @@ test "in a random game, a sketch does what the rules do with each move" (seed: I
 test "a sketch foresees how a game ends if everyone passes from now on" (seed: Int) {
   var rng = random.new(seed), game = Game(1 + seed.floor_mod(4), seed)
   until = rng.below(21 * game.players)
-  while game.turn() is some(turn) and game.turns_taken < until {
+  while game.turn() is some(turn) and game.turns_left().size > until {
     _ = game.play(turn.seat, random_move(edit rng, game)) catch _ { continue }
   }
 
