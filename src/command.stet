@@ -1,5 +1,6 @@
 // Reads the lines that players type.
 import ./board { Belt, Level, Spot }
+import ./bot { Skill }
 import ./car { Model }
 import ./game { Move }
 import ./peg
@@ -21,10 +22,19 @@ pub type Command =
   | quit
 
 // A command that needs a room.
-pub type Request = start | look | play(Move) | preview(Move) | skip
+pub type Request =
+  | start
+  | look
+  | play(Move)
+  | preview(Move)
+  | skip
+  | add_bot(Name, Skill)
+  | dismiss(Name)
 
 table Verb | form: Str                 | purpose: Str {
   join     | "join NAME [ROOM [CODE]]" | "sit down, or come back to your seat"
+  bot      | "bot NAME [easy|hard]"    | "seat a computer player, between games"
+  dismiss  | "dismiss NAME"            | "remove a computer player, between games"
   start    | "start"                   | "begin a game for the 1 to 4 players in the room"
   pick     | "pick TEETH|belt"         | "draft a part from the tray"
   gear     | "gear TEETH PEG [high]"   | "place a gear, as in `gear 24 c4`"
@@ -57,6 +67,10 @@ pub fn parse(line: [u8]) -> Command? {
     ["rules"] => :rules
     ["quit"] => :quit
     ["start"] => :in_room(:start)
+    ["bot", name] => :in_room(:add_bot(parse_name(name), :easy))
+    ["bot", name, skill] =>
+      :in_room(:add_bot(parse_name(name), Skill.from_name(skill) else fail misuse("bot")))
+    ["dismiss", name] => :in_room(:dismiss(parse_name(name)))
     ["try"] => fail misuse("try")
     ["try", "pick" | "gear" | "belt" | "hang" | "pull" | "pass", ..] =>
       :in_room(:preview(parse_move(words[1..]) else fail misuse(words[1])))

@@ -115,3 +115,10 @@ test "after `try`, a move is previewed or its form is given, and no other comman
 
   expect moves.has(word) and parsed is some(:in_room(:preview(_)))
 }
+
+expect parse("bot Rex") == :in_room(:add_bot("rex", :easy))
+expect parse("BOT rex HARD") == :in_room(:add_bot("rex", :hard))
+expect parse("bot hard") == :in_room(:add_bot("hard", :easy))
+expect parse(each("bot", "bot rex medium", "bot rex hard now")) fails :usage("bot NAME [easy|hard]")
+expect parse(each("dismiss", "dismiss rex now")) fails :usage("dismiss NAME")
+expect parse(each("bot z_d", "bot z_d hard", "dismiss z_d")) fails :bad_name

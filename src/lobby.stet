@@ -9,8 +9,8 @@ import ./seat_code
 
 pub shared port Shared = SharedState<Lobby>
 
-// A room lasts only while someone is connected to it, so the listener's limit on connections also
-// limits the rooms.
+// A room lasts only while someone is connected to it, whatever bots it has, so the listener's limit
+// on connections also limits the rooms.
 pub type Lobby {
   pub outboxes: Outboxes = Outboxes(),
   rooms: Table<Text, Room> = Table(),
@@ -57,6 +57,8 @@ pub fn Lobby.request(edit self, edit tx: Tx, client: ClientId, request: Request,
     :play(move) => room.play(client, move, now)
     :preview(move) => [Notice { client, lines: room.preview(client, move) }]
     :skip => room.skip(client, now)
+    :add_bot(name, skill) => room.add_bot(name, skill)
+    :dismiss(name) => room.dismiss(name)
   }
 
   @deliver(edit tx, notices)

@@ -9,6 +9,10 @@ pub type Refusal =
   | already_in_a_room
   | name_taken
   | room_full
+  | bots_name
+  | name_in_use
+  | no_seat_for_bot
+  | no_such_bot
   | room_playing
   | game_in_progress
   | hamsters_peg
@@ -42,6 +46,10 @@ pub fn Refusal.message(self) -> Text {
     :name_taken => "that name is taken. If the seat is yours, type `join NAME ROOM CODE`."
     :room_full => "that room is full. {try_another}"
     :room_playing => "a game is already on in that room. {try_another}"
+    :bots_name => "a bot has that name."
+    :name_in_use => "that name is taken."
+    :no_seat_for_bot => "that room is full."
+    :no_such_bot => "there's no bot of that name."
     :hamsters_peg => "the hamster's wheel takes up all of d4."
     :spot_taken => "there's already a gear there."
     :belt_length => "a belt joins pegs that are 2 or 3 steps apart, along rows and columns."

@@ -1,5 +1,6 @@
 // The players who share one hamster, and their game. Each change returns what they should be told.
 import ./board { Seat, max_players }
+import ./bot { Skill }
 import ./command { Name }
 import ./commentary
 import ./game { Game, Move }
@@ -13,7 +14,19 @@ const patience = 2m
 
 // A member's position is their seat. One who leaves a game keeps it, with no client, until the end.
 // One who was skipped can be skipped again at once, until they're next heard from.
-data Member { name: Name, code: SeatCode, client: ClientId?, was_skipped: Bool = false }
+data Member {
+  name: Name,
+  code: SeatCode?,  // A bot has none, so nobody can take its seat.
+  client: ClientId?,
+  skill: Skill? = none,  // of the bot that moves for this seat
+  was_skipped: Bool = false,
+}
+
+fn Member.is_bot(self) -> Bool { @code is none }
+
+fn Member.label(self) -> Text {
+  if @is_bot() and @skill is some(skill) { "{@name} ({skill.name} bot)" } else { @name }
+}
 
 pub data Notice { client: ClientId, lines: Text }
 
@@ -34,16 +47,21 @@ pub type Room {
     every j, b in @members { i == j or a.name != b.name }
   }
 
+  // A bot has a level, and nobody is ever connected to its seat.
+  claim every member in @members {
+    if member.is_bot() { member.skill is not none and member.client is none }
+  }
+
   // Everyone begins a game with their full time to think.
   claim if @game is none {
     every member in @members { not member.was_skipped }
   }
 
   // A seat keeps its code, and only `join` can put a client in it.
-  claim every pub method except [join] { @seats_come_from(old @members) }
+  claim every pub method except [join, add_bot] { @seats_come_from(old @members) }
 
-  // A seat ends only when its player has left, and there's no game on.
-  claim every pub method except [leave] { @keeps_seats(old @members, none) }
+  // A seat ends only when its person has left or its bot is dismissed, and there's no game on.
+  claim every pub method except [leave, dismiss] { @keeps_seats(old @members, none) }
 
 spec fn Room.seats_come_from(self, earlier: [Member]) -> Bool {
   every member in @members {
@@ -57,7 +75,7 @@ spec fn Room.seats_come_from(self, earlier: [Member]) -> Bool {
 
 spec fn Room.keeps_seats(self, earlier: [Member], leaver: ClientId?) -> Bool {
   every was in earlier {
-    (@game is none and (was.client is none or was.client == leaver))
+    (@game is none and not was.is_bot() and (was.client is none or was.client == leaver))
       or any member in @members { member.name == was.name }
   }
 }
@@ -99,7 +117,7 @@ pub fn Room.join(
   // A seat's code always takes it, and nothing else does. Whoever held it is the one displaced.
   claim every seat, member in old @members {
     if member.name == name {
-      succeeds == member.code.matches(offered)
+      succeeds == (member.code is some(code) and code.matches(offered))
         and if succeeds {
           @members == (old @members).with_item_at(seat, Member { name, code: member.code, client })
             and result.displaced == member.client
@@ -130,8 +148,9 @@ pub fn Room.join(
   claim if fails { identical(self, old self) }
 
   if edit @members.first_where(member => member.name == name) is some(member) {
-    if not member.code.matches(offered) { fail Refusal.name_taken }
-    Member { code, client: displaced, .. } = copy member
+    code = copy (member.code else fail Refusal.bots_name)
+    if not code.matches(offered) { fail Refusal.name_taken }
+    displaced = member.client
     member = Member { name, code, client }
     welcome = Notice { client, lines: "{@look()}\n{code.reminder(name, @name)}" }
     return Arrival { notices: @to_all("{name} is back.") + [welcome], displaced }
@@ -143,6 +162,23 @@ pub fn Room.join(
   @members.push(Member { name, code: fresh, client })
   welcome = Notice { client, lines: fresh.reminder(name, @name) }
   Arrival { notices: @to_all("{name} joins {@name}. {@roll_call()}") + [welcome], displaced: none }
+}
+
+pub fn Room.add_bot(edit self, name: Name, skill: Skill) -> List<Notice> {
+  if @game is not none { fail Refusal.game_in_progress }
+  if @members.any(member => member.name == name) { fail Refusal.name_in_use }
+  if @members.size >= max_players { fail Refusal.no_seat_for_bot }
+
+  @members.push(Member { name, code: none, client: none, skill })
+  @to_all("{name} joins {@name}. {@roll_call()}")
+}
+
+pub fn Room.dismiss(edit self, name: Name) -> List<Notice> {
+  if @game is not none { fail Refusal.game_in_progress }
+  seat = @members.find_where(member => member.name == name and member.is_bot())
+    else fail Refusal.no_such_bot
+  _ = @members.remove(seat)
+  @to_all("{name} leaves.")
 }
 
 pub fn Room.leave(edit self, client: ClientId, now: MonotonicTime) -> List<Notice> {
@@ -185,7 +221,7 @@ pub fn Room.start(edit self, seed: Int, now: MonotonicTime) -> List<Notice> {
 
   if @game is not none { fail Refusal.game_in_progress }
   @game = Game(@members.size, seed)
-  @to_all("The hamster is off! Playing: {@names().join(", ")}.") + @begin_turn(now)
+  @to_all("The hamster is off! Playing: {@roster()}.") + @begin_turn(now)
 }
 
 pub fn Room.play(edit self, client: ClientId, move: Move, now: MonotonicTime) -> List<Notice> {
@@ -281,7 +317,14 @@ fn Room.take_turn(edit self, seat: Seat, move: Move) -> List<Notice> {
   @to_all(commentary.turn_text(before, current, seat, move, run, names))
 }
 
-// Passes for absent players until it's the turn of one who's here, or the game is over.
+// Takes the turn of a seat that nobody is playing.
+fn Room.move_for(edit self, seat: Seat) -> List<Notice> {
+  current = @game else panic("a turn is part of a game")
+  move = if @members[seat].skill is some(skill) { bot.choose(current, skill) } else { :pass }
+  @take_turn(seat, move) catch _ { panic("whoever is to move can pass, or make a bot's move") }
+}
+
+// Moves for bots and absent players until it's the turn of someone who's here, or the game is over.
 fn Room.begin_turn(edit self, now: MonotonicTime) -> List<Notice> {
   claim @awaits_nobody_absent() and @turn_began == now
   claim every each: ClientId { @seats_held(each) == (old self).seats_held(each) }
@@ -290,7 +333,7 @@ fn Room.begin_turn(edit self, now: MonotonicTime) -> List<Notice> {
   @turn_began = now
   var notices = List<Notice>()
   while @seat_to_move() is some(seat) and @members[seat].client is none {
-    notices.append(@take_turn(seat, :pass) catch _ { panic("whoever is to move can pass") })
+    notices.append(@move_for(seat))
   }
 
   current = @game else panic("a turn is part of a game")
@@ -307,7 +350,7 @@ fn Room.finish(edit self, result: Str) -> List<Notice> {
   proved require @seat_to_move() is none
 
   @game = none
-  @members.retain(member => member.client is not none)
+  @members.retain(member => member.client is not none or member.is_bot())
   for edit member in @members { member.was_skipped = false }
   @to_all("{result} Type `start` for another game.")
 }
@@ -320,9 +363,9 @@ fn Room.seat_of(self, client: ClientId) -> Seat {
 
 fn Room.names(self) -> List<Text> { @members.map(member => member.name) }
 
-fn Room.roll_call(self) -> Text {
-  "Here: {@names().join(", ")}. Type `start` when everyone is in."
-}
+fn Room.roster(self) -> Text { @members.map(member => member.label()).join(", ") }
+
+fn Room.roll_call(self) -> Text { "Here: {@roster()}. Type `start` when everyone is in." }
 
 fn Room.to_all(self, lines: Str) -> List<Notice> {
   @members.filter_map(member => member.client).map(client => Notice { client, lines })
