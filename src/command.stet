@@ -30,6 +30,7 @@ pub type Request =
   | skip
   | add_bot(Name, Skill)
   | dismiss(Name)
+  | stand_in(Skill?)
 
 table Verb | form: Str                 | purpose: Str {
   join     | "join NAME [ROOM [CODE]]" | "sit down, or come back to your seat"
@@ -45,6 +46,7 @@ table Verb | form: Str                 | purpose: Str {
   preview  | "try MOVE"                | "see what a move would do, without making it"
   look     | "look"                    | "show the board"
   skip     | "skip"                    | "pass for someone who is keeping you waiting"
+  standin  | "standin easy|hard|off"   | "have a bot move when you're away or skipped"
   rules    | "rules"                   | "explain the game"
   help     | "help"                    | "show this list"
   quit     | "quit"                    | "leave"
@@ -71,6 +73,8 @@ pub fn parse(line: [u8]) -> Command? {
     ["bot", name, skill] =>
       :in_room(:add_bot(parse_name(name), Skill.from_name(skill) else fail misuse("bot")))
     ["dismiss", name] => :in_room(:dismiss(parse_name(name)))
+    ["standin", "off"] => :in_room(:stand_in(none))
+    ["standin", skill] => :in_room(:stand_in(Skill.from_name(skill) else fail misuse("standin")))
     ["try"] => fail misuse("try")
     ["try", "pick" | "gear" | "belt" | "hang" | "pull" | "pass", ..] =>
       :in_room(:preview(parse_move(words[1..]) else fail misuse(words[1])))

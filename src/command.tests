@@ -122,3 +122,7 @@ expect parse("bot hard") == :in_room(:add_bot("hard", :easy))
 expect parse(each("bot", "bot rex medium", "bot rex hard now")) fails :usage("bot NAME [easy|hard]")
 expect parse(each("dismiss", "dismiss rex now")) fails :usage("dismiss NAME")
 expect parse(each("bot z_d", "bot z_d hard", "dismiss z_d")) fails :bad_name
+
+expect parse("standin HARD") == :in_room(:stand_in(Skill.hard))
+expect parse("standin off") == :in_room(:stand_in(none))
+expect parse(each("standin", "standin on", "standin off now")) fails :usage("standin easy|hard|off")

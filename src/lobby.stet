@@ -59,6 +59,7 @@ pub fn Lobby.request(edit self, edit tx: Tx, client: ClientId, request: Request,
     :skip => room.skip(client, now)
     :add_bot(name, skill) => room.add_bot(name, skill)
     :dismiss(name) => room.dismiss(name)
+    :stand_in(skill) => [Notice { client, lines: room.choose_stand_in(client, skill) }]
   }
 
   @deliver(edit tx, notices)

@@ -816,3 +816,90 @@ test "of three who ask for the last seat at once, one gets it" with scenarios {
     expect send("ann", "look").count(", ") == 3
   })
 }
+
+test "a stand-in doesn't keep a room alive" with scenarios {
+  with_server(() => {
+    play([("ann", "join ann"), ("ann", "standin hard"), ("ann", "bot rex"), ("ann", "start")])
+    play([("ann", "quit")])
+    expect join("cy", "join cy") == "cy joins garage. Here: cy. {hint}\n"
+  })
+}
+
+const stand_in_takes_over = "ann leaves, and a bot will play until they join again.\n"
+
+test "a stand-in plays only while its player is away, and lasts when the seat is taken back"
+    with scenarios {
+  with_server(() => {
+    code = code_in(send("ann", "join ann"))
+    play([("bob", "join bob")])
+    expect send("ann", "standin hard") == "Your stand-in is hard.\n" and receive("bob") == ""
+    expect send("ann", "look") == "Here: ann, bob. {hint}\n"
+    play([("ann", "start"), ("bob", "pick 24")])
+    expect receive("bob") == ""
+
+    play([("ann", "quit")])
+    heard = receive("bob")
+    lines = heard.lines()
+    expect lines.size == 7 and heard.starts_with(stand_in_takes_over)
+    expect lines[1] == "A bot moves for ann." and lines[2].starts_with("ann picks ")
+    expect lines[3] == "A bot moves for ann." and lines[4].starts_with("ann picks ")
+    expect lines[6] == "Round 1/3, draft 2/3: your turn. Use pick or pass."
+
+    seen = send("second", "join ann garage {code}")
+    hand = (seen.cut_text("ann: score 0, hand ").1 else "").cut('\n').0.words().list()
+    picked = [lines[2], lines[4]].map(line => line.trim_suffix(".").cut_last(' ').1 else "")
+    expect hand.sorted() == picked.sorted()
+    expect send("bob", "pass\npass")
+      .ends_with("bob passes.\nRound 1/3, draft 3/3: waiting for ann.\n")
+
+    close("second")
+    expect receive("bob").starts_with("{stand_in_takes_over}A bot moves for ann.\nann picks ")
+  })
+}
+
+test "a stand-in plays one turn for each skip, until it's turned off" with scenarios {
+  with_server(() => {
+    play([("ann", "join ann"), ("bob", "join bob"), ("ann", "standin easy"), ("ann", "start")])
+    play([("bob", "pick 24")])
+    expect send("bob", "skip").ends_with(" seconds left to think.\n")
+    wait(2m)
+    _ = receive("ann")
+    told = "bob tires of waiting for ann.\nA bot moves for ann.\nann picks gear 24.\n"
+
+    // These lines skip the pause in `send`, so that the clock can be read to the second.
+    expect write_bytes("bob", "skip\n", 100ms).bytes()
+      == "{told}Round 1/3, draft 2/3: waiting for ann.\n"
+    heard = write_bytes("ann", "standin off\n", 100ms).bytes()
+    expect heard.starts_with(told)
+    expect heard.ends_with("your turn. Use pick or pass.\nYour stand-in is off.\n")
+    expect write_bytes("bob", "skip\n", 100ms).bytes()
+      == "No: they have 120 seconds left to think.\n"
+
+    wait(2m)
+    expect send("bob", "skip").starts_with("bob tires of waiting for ann.\nann passes.\n")
+  })
+}
+
+test "a skip marks a player who has a stand-in, as it does any other" with scenarios {
+  with_server(() => {
+    play([("ann", "join ann"), ("bob", "join bob"), ("ann", "standin easy"), ("ann", "start")])
+    play([("bob", "pick 24")])
+    wait(2m)
+    for _ in 0..2 {
+      expect send("bob", "skip").count("A bot moves for ann.\n") == 1
+    }
+  })
+}
+
+test "a stand-in ends with its seat" with scenarios {
+  with_server(() => {
+    play([("bob", "join bob"), ("ann", "join ann"), ("ann", "standin easy"), ("bob", "start")])
+    close("ann")
+    expect finish_alone("bob").contains("\nann wins!")
+    expect send("bob", "look") == "Here: bob. {hint}\n"
+
+    play([("second", "join ann"), ("bob", "start"), ("second", "quit")])
+    expect receive("bob")
+      .starts_with("ann leaves, and will pass each turn until they join again.\nann passes.\n")
+  })
+}

@@ -18,7 +18,7 @@ data Member {
   name: Name,
   code: SeatCode?,  // A bot has none, so nobody can take its seat.
   client: ClientId?,
-  skill: Skill? = none,  // of the bot that moves for this seat
+  skill: Skill? = none,  // a bot's own level, or that of a person's stand-in
   was_skipped: Bool = false,
 }
 
@@ -119,7 +119,8 @@ pub fn Room.join(
     if member.name == name {
       succeeds == (member.code is some(code) and code.matches(offered))
         and if succeeds {
-          @members == (old @members).with_item_at(seat, Member { name, code: member.code, client })
+          @members
+              == (old @members).with_item_at(seat, Member { ..member, client, was_skipped: false })
             and result.displaced == member.client
         }
     }
@@ -151,7 +152,7 @@ pub fn Room.join(
     code = copy (member.code else fail Refusal.bots_name)
     if not code.matches(offered) { fail Refusal.name_taken }
     displaced = member.client
-    member = Member { name, code, client }
+    member = Member { ..member, client, was_skipped: false }
     welcome = Notice { client, lines: "{@look()}\n{code.reminder(name, @name)}" }
     return Arrival { notices: @to_all("{name} is back.") + [welcome], displaced }
   }
@@ -181,6 +182,11 @@ pub fn Room.dismiss(edit self, name: Name) -> List<Notice> {
   @to_all("{name} leaves.")
 }
 
+pub fn Room.choose_stand_in(edit self, client: ClientId, skill: Skill?) -> Text {
+  @members[@seat_of(client)].skill = skill
+  "Your stand-in is {skill?.name else "off"}."
+}
+
 pub fn Room.leave(edit self, client: ClientId, now: MonotonicTime) -> List<Notice> {
   claim if (old self).awaits_nobody_absent() { @is_deserted() or @awaits_nobody_absent() }
   claim before Game.play(_, passer, move) {
@@ -208,7 +214,8 @@ pub fn Room.leave(edit self, client: ClientId, now: MonotonicTime) -> List<Notic
   }
 
   @members[seat].client = none
-  notices = @to_all("{@members[seat].name} leaves, and will pass each turn until they join again.")
+  meanwhile = if @members[seat].skill is none { "will pass each turn" } else { "a bot will play" }
+  notices = @to_all("{@members[seat].name} leaves, and {meanwhile} until they join again.")
   if @is_deserted() or @seat_to_move() != seat { notices } else { notices + @begin_turn(now) }
 }
 
@@ -253,7 +260,7 @@ pub fn Room.preview(self, client: ClientId, move: Move) -> Text {
   story.lines().map(line => "If so: {line}").join("\n")
 }
 
-// Passes for a player who is keeping the others waiting.
+// Passes, or has their stand-in move, for a player who is keeping the others waiting.
 pub fn Room.skip(edit self, client: ClientId, now: MonotonicTime) -> List<Notice> {
   claim if succeeds { @awaits_nobody_absent() and @turn_began == now }
   claim if fails { identical(self, old self) }
@@ -282,7 +289,7 @@ pub fn Room.skip(edit self, client: ClientId, now: MonotonicTime) -> List<Notice
 
   @members[sleeper].was_skipped = true
   var notices = @to_all("{@members[asker].name} tires of waiting for {@members[sleeper].name}.")
-  notices.append(@take_turn(sleeper, :pass))
+  notices.append(@move_for(sleeper))
   notices + @begin_turn(now)
 }
 
@@ -320,8 +327,14 @@ fn Room.take_turn(edit self, seat: Seat, move: Move) -> List<Notice> {
 // Takes the turn of a seat that nobody is playing.
 fn Room.move_for(edit self, seat: Seat) -> List<Notice> {
   current = @game else panic("a turn is part of a game")
-  move = if @members[seat].skill is some(skill) { bot.choose(current, skill) } else { :pass }
-  @take_turn(seat, move) catch _ { panic("whoever is to move can pass, or make a bot's move") }
+  member = @members[seat]
+  move = if member.skill is some(skill) { bot.choose(current, skill) } else { :pass }
+  var notices = List<Notice>()
+  if member.skill is not none and not member.is_bot() {
+    notices = @to_all("A bot moves for {member.name}.")
+  }
+
+  notices + (@take_turn(seat, move) catch _ { panic("the mover can pass, or do as a bot would") })
 }
 
 // Moves for bots and absent players until it's the turn of someone who's here, or the game is over.
