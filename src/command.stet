@@ -1,4 +1,4 @@
-// Reads the lines that players type.
+// Reads the lines that players type, and writes a move as one.
 import ./board { Belt, Level, Spot }
 import ./bot { Skill }
 import ./car { Model }
@@ -27,6 +27,7 @@ pub type Request =
   | look
   | play(Move)
   | preview(Move)
+  | hint
   | skip
   | add_bot(Name, Skill)
   | dismiss(Name)
@@ -44,6 +45,7 @@ table Verb | form: Str                 | purpose: Str {
   pull     | "pull PEG [high]"         | "take back one of your gears"
   pass     | "pass"                    | "do nothing this turn"
   preview  | "try MOVE"                | "see what a move would do, without making it"
+  hint     | "hint"                    | "see what a hard bot would play in your seat"
   look     | "look"                    | "show the board"
   skip     | "skip"                    | "pass for someone who is keeping you waiting"
   standin  | "standin easy|hard|off"   | "have a bot move when you're away or skipped"
@@ -79,6 +81,7 @@ pub fn parse(line: [u8]) -> Command? {
     ["try", "pick" | "gear" | "belt" | "hang" | "pull" | "pass", ..] =>
       :in_room(:preview(parse_move(words[1..]) else fail misuse(words[1])))
     ["try", ..] => fail Refusal.not_a_move
+    ["hint"] => :in_room(:hint)
     ["skip"] => :in_room(:skip)
     ["look"] => :in_room(:look)
     else => :in_room(:play(parse_move(words) else fail misuse(words[0])))
@@ -108,6 +111,22 @@ fn parse_move(words: [Str]) -> Move? {
     ["pass"] => :pass
     else => none
   }
+}
+
+// The line that a player would type to make this move.
+pub fn line_for(move: Move) -> Text {
+  match move {
+    :draft(part) => "pick {part.name()}"
+    :place_gear(teeth, spot) => "gear {teeth} {spot.peg.name()}{level_suffix(spot.level)}"
+    :place_belt(belt) => "belt {belt.from.name()} {belt.to.name()}{level_suffix(belt.level)}"
+    :pull_gear(spot) => "pull {spot.peg.name()}{level_suffix(spot.level)}"
+    :hang(model, axle) => "hang {model.name} {axle.name()}"
+    :pass => "pass"
+  }
+}
+
+fn level_suffix(level: Level) -> Str {
+  if level is :high { " high" } else { "" }
 }
 
 fn parse_teeth(word: Str) -> Teeth? { Teeth.of(try word.to_int()) }

@@ -70,6 +70,7 @@ test "any move reads back, to play or to try" (teeth: Teeth, belt: Belt, model: 
     :pass,
   ]
   for move in moves {
+    expect line_for(move) == spellings(move)[0]
     for line in spellings(move) {
       expect parse(line) == :in_room(:play(move))
       expect parse("TRY {line.upper_ascii()}") == :in_room(:preview(move))

@@ -56,6 +56,7 @@ pub fn Lobby.request(edit self, edit tx: Tx, client: ClientId, request: Request,
     :look => [Notice { client, lines: room.look() }]
     :play(move) => room.play(client, move, now)
     :preview(move) => [Notice { client, lines: room.preview(client, move) }]
+    :hint => [Notice { client, lines: room.hint(client) }]
     :skip => room.skip(client, now)
     :add_bot(name, skill) => room.add_bot(name, skill)
     :dismiss(name) => room.dismiss(name)

@@ -207,7 +207,19 @@ test "a sleeper who wakes can't be kept from moving by a skip that follows each 
 
 test "any line from a sleeper, in turn or out of it, gives them their two minutes back"
     with scenarios {
-  line = each("", "look", "help", "rules", "pass", "try pass", "skip", "start", "join bob", "jion")
+  line = each(
+    "",
+    "look",
+    "help",
+    "rules",
+    "pass",
+    "try pass",
+    "hint",
+    "skip",
+    "start",
+    "join bob",
+    "jion",
+  )
   is_own_turn = each(false, true)
   with_server(() => {
     _ = skip_bob()
@@ -252,6 +264,10 @@ test "two who skip at once cost the sleeper one turn, and the next player none" 
 test "a newcomer can read the commands and the rules" with scenarios {
   with_server(() => {
     expect send("ann", "help").contains("\nlook                     show the board\n")
+    for form in ["bot NAME [easy|hard]", "dismiss NAME", "standin easy|hard|off", "hint"] {
+      expect send("ann", "help").contains("\n{form} ")
+    }
+
     expect send("ann", "rules").contains("(kart 2, van 4, truck 8)")
   })
 }
@@ -288,7 +304,9 @@ test "a player can't win back time by trying moves, being refused or looking" wi
   with_server(() => {
     _ = start_game()
     wait(110s)
-    for line in ["try pick 8", "pick 16", "look", "skip", "start", "join bob"] {
+    for line in [
+      "try pick 8", "pick 16", "hint", "standin off", "look", "skip", "start", "join bob",
+    ] {
       _ = send("bob", line)
     }
 
@@ -835,7 +853,9 @@ test "a stand-in plays only while its player is away, and lasts when the seat is
     expect send("ann", "standin hard") == "Your stand-in is hard.\n" and receive("bob") == ""
     expect send("ann", "look") == "Here: ann, bob. {hint}\n"
     play([("ann", "start"), ("bob", "pick 24")])
-    expect receive("bob") == ""
+    hinted = hinted_line("ann")
+    expect hinted.starts_with("pick ") and hinted_line("ann") == hinted
+    expect receive("bob") == "" and send("bob", "hint") == "No: it isn't your turn.\n"
 
     play([("ann", "quit")])
     heard = receive("bob")
@@ -848,7 +868,7 @@ test "a stand-in plays only while its player is away, and lasts when the seat is
     seen = send("second", "join ann garage {code}")
     hand = (seen.cut_text("ann: score 0, hand ").1 else "").cut('\n').0.words().list()
     picked = [lines[2], lines[4]].map(line => line.trim_suffix(".").cut_last(' ').1 else "")
-    expect hand.sorted() == picked.sorted()
+    expect hand.sorted() == picked.sorted() and hinted == "pick {picked[0]}"
     expect send("bob", "pass\npass")
       .ends_with("bob passes.\nRound 1/3, draft 3/3: waiting for ann.\n")
 
@@ -901,5 +921,60 @@ test "a stand-in ends with its seat" with scenarios {
     play([("second", "join ann"), ("bob", "start"), ("second", "quit")])
     expect receive("bob")
       .starts_with("ann leaves, and will pass each turn until they join again.\nann passes.\n")
+  })
+}
+
+// Asks for a hint, and returns the line that it says to type.
+fn hinted_line(client: Str) -> Text {
+  reply = send(client, "hint")
+  line = reply.trim_prefix("Hint: `").trim_suffix("`\n")
+  expect reply == "Hint: `{line}`\n" and not line.contains("\n")
+  line
+}
+
+test "a player who follows every hint is never refused, and scores" with scenarios {
+  with_server(() => {
+    play([("ann", "join ann")])
+    expect send("ann", "hint") == "No: there's no game on. Type `start` when everyone is here.\n"
+    expect send("ann", "standin") == "No: write that as `standin easy|hard|off`.\n"
+
+    var reply = send("ann", "start")
+    while not reply.contains("Game over.") {
+      seen = send("ann", "look")
+      line = hinted_line("ann")
+      expect send("ann", "look") == seen
+      reply = send("ann", line)
+      expect reply.starts_with("ann ")
+    }
+
+    expect not reply.contains("Scores: ann 0.")
+  })
+}
+
+test "a hint is refused just as `try pass` is" with scenarios {
+  with_server(() => {
+    for (client, line) in [
+      ("bob", "join bob"),
+      ("ann", "join ann"),
+      ("ann", "start"),
+      ("bob", "look"),
+    ] {
+      refusal = send("bob", "try pass")
+      expect refusal.starts_with("No:") and send("bob", "hint") == refusal
+      play([(client, line)])
+    }
+  })
+}
+
+test "a hint never arrives after a skip has ended its turn" with scenarios {
+  with_server(() => {
+    _ = start_game()
+    _ = hinted_line("bob")
+    wait(2m)
+    lines = [("bob", "hint"), ("ann", "skip")]
+    replies = simulate(only: [], () => tasks.map(lines, ((client, line)) => send(client, line)))
+    after_skip = (replies[0] + receive("bob")).cut_text("bob passes.").1
+    expect after_skip?.contains("Hint:") != true
+    expect send("ann", hinted_line("ann")).starts_with("ann picks ")
   })
 }

@@ -38,6 +38,10 @@ pub type Room {
   members: List<Member> = [],
   game: Game? = none,
   turn_began: MonotonicTime,
+
+  // This turn's hint, once it's been asked for. Every room waits while a bot thinks, so asking
+  // again mustn't make it think again.
+  hinted: Move? = none,
 }
   claim @members.size <= max_players
   claim if @game is some(current) { current.players == @members.size }
@@ -260,6 +264,15 @@ pub fn Room.preview(self, client: ClientId, move: Move) -> Text {
   story.lines().map(line => "If so: {line}").join("\n")
 }
 
+pub fn Room.hint(edit self, client: ClientId) -> Text {
+  current = @game else fail Refusal.no_game
+  if @seat_to_move() != @seat_of(client) { fail Refusal.not_your_turn }
+
+  move = @hinted else bot.choose(current, :hard)
+  @hinted = move
+  "Hint: `{command.line_for(move)}`"
+}
+
 // Passes, or has their stand-in move, for a player who is keeping the others waiting.
 pub fn Room.skip(edit self, client: ClientId, now: MonotonicTime) -> List<Notice> {
   claim if succeeds { @awaits_nobody_absent() and @turn_began == now }
@@ -321,6 +334,7 @@ fn Room.take_turn(edit self, seat: Seat, move: Move) -> List<Notice> {
   edit current = @game else fail Refusal.no_game
   before = copy current
   run = current.play(seat, move)
+  @hinted = none
   @to_all(commentary.turn_text(before, current, seat, move, run, names))
 }
 
