@@ -978,3 +978,74 @@ test "a hint never arrives after a skip has ended its turn" with scenarios {
     expect send("ann", hinted_line("ann")).starts_with("ann picks ")
   })
 }
+
+// A plain model of one person at a table with bots.
+data Sitter { name: Text, code: Text, stand_in: Text = "off", is_here: Bool = true }
+
+// Checks who moved in what the host heard. `mover` typed a move, and `skipped` was skipped.
+fn check_movers(heard: Str, sitters: [Sitter], mover: Str, skipped: Str) {
+  expect not heard.contains("waiting for rex") and not heard.contains("JAM!")
+  lines = heard.lines()
+  for sitter in sitters {
+    verbs = ["picks", "puts", "belts", "pulls", "hangs", "passes"]
+    moves = lines.filter(line => verbs.any(verb => line.starts_with("{sitter.name} {verb}")))
+    by_bot = lines.count(line => line == "A bot moves for {sitter.name}.")
+    if sitter.is_here {
+      expect moves.size == Int(sitter.name == mover or sitter.name == skipped)
+    } else {
+      expect not heard.contains("waiting for {sitter.name}")
+    }
+
+    if sitter.stand_in == "off" or sitter.name == mover {
+      expect by_bot == 0 and moves.all(line => line == "{sitter.name} passes.")
+    } else {
+      expect by_bot == moves.size
+    }
+  }
+}
+
+test "whoever comes, goes or sleeps, a bot moves only for those who chose one and aren't playing" (
+  seed: Int,
+) with scenarios {
+  set_time_limit(120s)
+  with_server(() => {
+    var rng = random.new(seed), sitters = List<Sitter>()
+    for name in ["host", "ann", "bob"] {
+      sitters.push(Sitter { name, code: code_in(send(name, "join {name}")) })
+    }
+
+    play([("host", "bot rex"), ("host", "start")])
+
+    // The host never leaves, and thirty steps are too few to end the game.
+    for _ in 0..30 {
+      at = 1 + rng.below(2)
+      Sitter { name, code, is_here, .. } = copy sitters[at]
+      waited_for = send("host", "look").trim_suffix(" to move.\n").cut_last(' ').1 else ""
+      var heard = "", mover = "", skipped = ""
+      match rng.below(6) {
+        0 | 1 if is_here => {
+          sitters[at].stand_in = ["easy", "easy", "off"][rng.below(3)]
+          play([(name, "standin {sitters[at].stand_in}")])
+        }
+        0..=2 => {
+          if is_here { close(name) } else { play([(name, "join {name} garage {code}")]) }
+          sitters[at].is_here = not is_here
+        }
+        3 if waited_for != "host" => {
+          for each in sitters.filter(each => each.is_here) { _ = send(each.name, "") }
+          wait(2m)
+          (heard, skipped) = (send("host", "skip"), waited_for)
+        }
+        else => {
+          reply = send(waited_for, "pass")
+          if waited_for == "host" { heard = reply }
+          mover = waited_for
+        }
+      }
+
+      check_movers(heard + receive("host"), sitters, mover, skipped)
+    }
+
+    expect finish_alone("host").contains("Game over.")
+  })
+}
