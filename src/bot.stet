@@ -1,5 +1,6 @@
 // Chooses a bot's moves. Its guesswork only proposes them, and the game's own rules decide.
 import ./board { Seat }
+import ./exact { Fraction }
 import ./game { Game, Move }
 import ./ideas
 import ./plan { Style }
@@ -22,9 +23,25 @@ const hope = 0.5
 
 // Chooses for the seat whose turn it is.
 pub fn choose(game: Game, skill: Skill) -> Move {
-  turn = game.turn() else panic("a bot moves only in a game that's on")
+  // A bot always comes up with a move.
+  claim never panics except ["deep recursion", Fraction.roughly]
+  claim terminates
+
+  // It's one that a person in that seat could make.
+  claim if game.turn() is some(turn) { game.allows(turn.seat, result, turn.phase) }
+
+  // An easy bot never jams the machine.
+  claim if game.turn() is some(turn) and skill is :easy { game.keeps_turning(turn.seat, result) }
+
+  // No bot passes while there's a part to pick.
+  claim if game.turn()?.phase == :draft and not game.tray.is_empty() { result is :draft(_) }
+
+  // It can't look at a tray that's yet to be dealt.
+  claim never uses tray.deal
+
+  turn = game.turn() else return :pass
   if turn.phase is :draft {
-    return :draft(pick(game, turn.seat, skill) else panic("a tray has spare parts"))
+    return :draft(pick(game, turn.seat, skill) else return :pass)
   }
 
   move = propose(game, turn.seat, skill)
@@ -32,6 +49,9 @@ pub fn choose(game: Game, skill: Skill) -> Move {
 }
 
 fn pick(game: Game, seat: Seat, skill: Skill) -> Part? {
+  proved require seat < game.players
+  claim if result is some(part) { game.tray.has(part) } else { game.tray.is_empty() }
+
   var kinds = ideas.picks(game.tray)
   if skill is :easy { return kinds.first() }
 
@@ -41,6 +61,8 @@ fn pick(game: Game, seat: Seat, skill: Skill) -> Part? {
 }
 
 fn propose(game: Game, seat: Seat, skill: Skill) -> Move {
+  proved require seat < game.players
+
   (sketch, turns) = (Sketch(game, seat), game.turns_left())
   if skill is :easy { return plan.best_move(sketch, turns, easy_style) }
 
@@ -50,7 +72,8 @@ fn propose(game: Game, seat: Seat, skill: Skill) -> Move {
 }
 
 fn may_play(game: Game, seat: Seat, move: Move, skill: Skill) -> Bool {
-  var trial = copy game
-  run = trial.play(seat, move) catch _ { return false }
-  skill is :hard or run?.breakdown is none
+  proved require seat < game.players
+
+  jams = game.would_jam(seat, move) catch _ { return false }
+  skill is :hard or not jams
 }

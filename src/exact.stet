@@ -64,7 +64,7 @@ pub fn Fraction.is_negative(self) -> Bool {
 
 // This is for a bot's guesses. The rules never use it.
 pub fn Fraction.roughly(self) -> F64 {
-  @grains.divide_to_float(whole(1).grains) else panic("a height fits in a float")
+  @grains.divide_to_float(whole(1).grains) else panic("a height or a speed fits in a float")
 }
 
 // Writes the fraction in lowest terms, as in "3" or "-16/3".

@@ -77,6 +77,8 @@ pub fn Game.turn(self) -> Turn? {
 
 // This turn and all that follow it, unless the game ends early.
 pub fn Game.turns_left(self) -> List<Turn> {
+  claim every turn in result { turn.seat < @players }
+
   var turns = List<Turn>()
   for taken in @turns_taken..schedule.turn_count(@players) {
     turns.push(schedule.turn_after(taken, @players) else break)
@@ -162,6 +164,14 @@ pub fn Game.play(edit self, seat: Seat, move: Move) -> Run? {
     run.leaves(@board.layout(), after_move((old @board).layout(), seat, move))
   }
 
+  // So a move jams the machine if, and only if, it leaves a board that can't turn.
+  claim if succeeds {
+    (result?.breakdown is none) == (old self).keeps_turning(seat, move)
+  }
+
+  // A stripped gear was one of this game's players'.
+  claim if succeeds and result?.breakdown?.stripped.owner is some(owner) { owner < @players }
+
   // The reports lead from the cars as the move left them to the cars as they are now.
   claim if succeeds and result is some(run) { run.moves(old @cars, seat, move, @cars) }
 
@@ -192,6 +202,18 @@ pub fn Game.play(edit self, seat: Seat, move: Move) -> Run? {
   @turns_taken += 1
   if @turn() is some(next) and next.round != turn.round { @tray = tray.deal(edit @rng, @players) }
   run
+}
+
+// Tries a building move on a copy, without going on to the next turn or the next tray.
+pub fn Game.would_jam(self, seat: Seat, move: Move) -> Bool {
+  proved require seat < @players
+  claim never panics except ["deep recursion"]
+  claim terminates
+  claim succeeds == @allows(seat, move, :build)
+  claim if succeeds { result == not @keeps_turning(seat, move) }
+
+  var trial = copy self
+  trial.build(seat, move).breakdown is not none
 }
 
 fn Game.draft(edit self, seat: Seat, move: Move) {

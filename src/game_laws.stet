@@ -13,7 +13,7 @@ spec fn Game.someone_has_shelved_all(self) -> Bool {
   }
 }
 
-spec fn Game.allows(self, seat: Seat, move: Move, phase: Phase) -> Bool {
+pub spec fn Game.allows(self, seat: Seat, move: Move, phase: Phase) -> Bool {
   if move is :pass { return true }
   if (move is :draft(_)) != (phase is :draft) { return false }
 
@@ -94,6 +94,11 @@ spec fn after_move(layout: Layout, seat: Seat, move: Move) -> Layout {
     :pull_gear(spot) => layout.without(spot)
     :draft(_) | :hang(_, _) | :pass => layout
   }
+}
+
+// Whether the hamster can still run once the move is made.
+pub spec fn Game.keeps_turning(self, seat: Seat, move: Move) -> Bool {
+  after_move(@board.layout(), seat, move).turns()
 }
 
 // Whether this is what the run leaves of the board that was built.

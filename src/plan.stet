@@ -1,7 +1,6 @@
 // Looks ahead through one seat's building turns, supposing that everyone else passes. After each
 // turn it keeps only the most promising lines of play, which is a beam search. Its effort is set by
 // counts and not by the clock, so the same game always gets the same move.
-import ./board { Seat }
 import ./car { hamster_work, shelf_height }
 import ./game { Move }
 import ./ideas
@@ -30,10 +29,14 @@ pub fn best_move(start: Sketch, turns: [Turn], style: Style) -> Move {
 // Returns up to `count` plans for the first of these turns, with the best first. Of two that tie,
 // the shorter is better.
 pub fn best(start: Sketch, turns: [Turn], style: Style, count: Size) -> List<Plan> {
-  gaps = runs_between_turns(turns, start.seat)
+  builders = turns.filter(turn => turn.phase is :build).map(turn => turn.seat)
+  var to_come = builders[..]
   var lines: List<Line> = [Line { first: :pass, sketch: start, rank: 0.0 }], plans = List<Plan>()
-  for depth, gap in gaps.first_items(style.widths.size + 1) {
-    runs_left = gaps[depth + 1..].sum()
+  for depth in 0..=style.widths.size {
+    if to_come.is_empty() { break }
+    others_turns = to_come[1..].find(start.seat) else (to_come.size - 1)
+    to_come = to_come[1 + others_turns..]
+    runs_left = to_come.size
 
     // The board will have changed too much by a later turn for a jam to be planned.
     wants_jams = style.is_ruthless and depth == 0
@@ -44,7 +47,7 @@ pub fn best(start: Sketch, turns: [Turn], style: Style, count: Size) -> List<Pla
         var sketch = copy line.sketch
         has_jammed = sketch.play(move) catch _ { continue }
         if has_jammed and not wants_jams { continue }
-        sketch.run(gap - 1)
+        sketch.run(others_turns)
 
         first = if depth == 0 { move } else { line.first }
         worth = outlook(sketch, runs_left, style)
@@ -82,17 +85,6 @@ fn hangs_a_second_car(sketch: Sketch, move: Move) -> Bool {
   sketch.cars.any(
     toy => toy.owner == sketch.seat and toy.model != model and sketch.is_winching(toy)
   )
-}
-
-// For each building turn that the seat has left, the runs from then until its next, or the end.
-fn runs_between_turns(turns: [Turn], seat: Seat) -> List<Size> {
-  var gaps = List<Size>()
-  for turn in turns {
-    if turn.phase is :draft { continue }
-    if turn.seat == seat { gaps.push(1) } else if edit gaps.last() is some(gap) { gap += 1 }
-  }
-
-  gaps
 }
 
 // How the seat would stand at the end, if nobody moved again.

@@ -47,25 +47,41 @@ pub type Room {
   claim if @game is some(current) { current.players == @members.size }
 
   // A name finds one seat.
-  claim every i, a in @members {
-    every j, b in @members { i == j or a.name != b.name }
-  }
+  claim @has_distinct_names()
 
   // A bot has a level, and nobody is ever connected to its seat.
-  claim every member in @members {
-    if member.is_bot() { member.skill is not none and member.client is none }
-  }
+  claim @has_only_real_bots()
 
   // Everyone begins a game with their full time to think.
   claim if @game is none {
     every member in @members { not member.was_skipped }
   }
 
+  // A hint is never left over from an earlier turn.
+  claim if @hinted is some(move) {
+    @game is some(current) and current.turn() is not none and move == bot.choose(current, :hard)
+  }
+
+  // Only its own player gives a seat a stand-in, or changes it, and a bot keeps its level.
+  claim every pub method except [join, add_bot, choose_stand_in] { @skills_come_from(old @members) }
+
   // A seat keeps its code, and only `join` can put a client in it.
   claim every pub method except [join, add_bot] { @seats_come_from(old @members) }
 
   // A seat ends only when its person has left or its bot is dismissed, and there's no game on.
   claim every pub method except [leave, dismiss] { @keeps_seats(old @members, none) }
+
+spec fn Room.has_distinct_names(self) -> Bool {
+  every i, a in @members {
+    every j, b in @members { i == j or a.name != b.name }
+  }
+}
+
+spec fn Room.has_only_real_bots(self) -> Bool {
+  every member in @members {
+    if member.is_bot() { member.skill is not none and member.client is none }
+  }
+}
 
 spec fn Room.seats_come_from(self, earlier: [Member]) -> Bool {
   every member in @members {
@@ -74,6 +90,12 @@ spec fn Room.seats_come_from(self, earlier: [Member]) -> Bool {
         and was.code == member.code
         and (member.client is none or member.client == was.client)
     }
+  }
+}
+
+spec fn Room.skills_come_from(self, earlier: [Member]) -> Bool {
+  every member in @members {
+    any was in earlier { was.name == member.name and was.skill == member.skill }
   }
 }
 
@@ -88,6 +110,13 @@ spec fn Room.keeps_seats(self, earlier: [Member], leaver: ClientId?) -> Bool {
 spec fn Room.awaits_nobody_absent(self) -> Bool {
   current = @game else return true
   current.turn() is some(turn) and @is_here(turn.seat)
+}
+
+// Whether the room may make this move for a seat. It can only pass, unless the seat is a bot's or
+// has a stand-in, and an easy one mustn't jam the machine.
+spec fn Room.may_move_for(self, seat: Seat, current: Game, move: Move) -> Bool {
+  skill = @members.get(seat)?.skill else return move is :pass
+  skill is :hard or current.keeps_turning(seat, move)
 }
 
 spec fn Room.is_here(self, seat: Int) -> Bool { @members.get(seat)?.client is not none }
@@ -170,6 +199,20 @@ pub fn Room.join(
 }
 
 pub fn Room.add_bot(edit self, name: Name, skill: Skill) -> List<Notice> {
+  // A bot gets a free seat between games, under a new name, and nothing else changes.
+  claim succeeds
+    == (old @game is none
+      and (old @members).size < 4
+      and not (old @members).any(member => member.name == name))
+  claim @members
+    == if succeeds {
+      old @members + [Member { name, code: none, client: none, skill }]
+    } else {
+      old @members
+    }
+
+  claim identical(self, Room { ..old self, members: @members })
+
   if @game is not none { fail Refusal.game_in_progress }
   if @members.any(member => member.name == name) { fail Refusal.name_in_use }
   if @members.size >= max_players { fail Refusal.no_seat_for_bot }
@@ -179,6 +222,17 @@ pub fn Room.add_bot(edit self, name: Name, skill: Skill) -> List<Notice> {
 }
 
 pub fn Room.dismiss(edit self, name: Name) -> List<Notice> {
+  // Only a bot can be dismissed, and only between games.
+  claim succeeds
+    == (old @game is none and (old @members).any(member => member.name == name and member.is_bot()))
+  claim if succeeds {
+    any seat, member in old @members {
+      member.name == name and @members == (old @members).without(seat)
+    }
+  }
+
+  claim if fails { identical(self, old self) }
+
   if @game is not none { fail Refusal.game_in_progress }
   seat = @members.find_where(member => member.name == name and member.is_bot())
     else fail Refusal.no_such_bot
@@ -187,14 +241,23 @@ pub fn Room.dismiss(edit self, name: Name) -> List<Notice> {
 }
 
 pub fn Room.choose_stand_in(edit self, client: ClientId, skill: Skill?) -> Text {
+  // A client chooses for its own seat, and nothing else changes.
+  claim any seat, member in old @members {
+    member.client == client
+      and @members == (old @members).with_item_at(seat, Member { ..member, skill })
+  }
+
+  claim identical(self, Room { ..old self, members: @members })
+
   @members[@seat_of(client)].skill = skill
   "Your stand-in is {skill?.name else "off"}."
 }
 
 pub fn Room.leave(edit self, client: ClientId, now: MonotonicTime) -> List<Notice> {
   claim if (old self).awaits_nobody_absent() { @is_deserted() or @awaits_nobody_absent() }
-  claim before Game.play(_, passer, move) {
-    move is :pass and ((old self).is_seat_of(passer, client) or not (old self).is_here(passer))
+  claim before Game.play(current, mover, move) {
+    (old self).may_move_for(mover, current, move)
+      and ((old self).is_seat_of(mover, client) or not (old self).is_here(mover))
   }
 
   // The client gives up its seat, and nobody else does.
@@ -226,6 +289,10 @@ pub fn Room.leave(edit self, client: ClientId, now: MonotonicTime) -> List<Notic
 pub fn Room.start(edit self, seed: Int, now: MonotonicTime) -> List<Notice> {
   claim if succeeds { @awaits_nobody_absent() and @turn_began == now }
 
+  claim before Game.play(current, mover, move) {
+    (old self).may_move_for(mover, current, move) and not (old self).is_here(mover)
+  }
+
   // Nobody can wipe out a game by starting another.
   claim fails == (old @game is not none)
   claim if fails { identical(self, old self) }
@@ -238,10 +305,11 @@ pub fn Room.start(edit self, seed: Int, now: MonotonicTime) -> List<Notice> {
 pub fn Room.play(edit self, client: ClientId, move: Move, now: MonotonicTime) -> List<Notice> {
   claim if succeeds { @awaits_nobody_absent() and @turn_began == now }
 
-  // A client moves only for its own seat. Any other turn that's taken is an absent player's pass.
-  claim before Game.play(_, seat, played) {
+  // A client moves only for its own seat. Any other turn that's taken is a bot's, or an absent
+  // player's.
+  claim before Game.play(current, seat, played) {
     ((old self).is_seat_of(seat, client) and played == move)
-      or (played is :pass and not (old self).is_here(seat))
+      or ((old self).may_move_for(seat, current, played) and not (old self).is_here(seat))
   }
 
   // A move is taken only by playing it, and refused only by the game, if there is one.
@@ -265,6 +333,14 @@ pub fn Room.preview(self, client: ClientId, move: Move) -> Text {
 }
 
 pub fn Room.hint(edit self, client: ClientId) -> Text {
+  // A hint is a hard bot's move, and is only for the client whose turn it is.
+  claim if succeeds {
+    @hinted is not none and @seat_to_move() is some(seat) and @is_seat_of(seat, client)
+  }
+
+  // The game and its clock are left alone.
+  claim identical(self, Room { ..old self, hinted: @hinted })
+
   current = @game else fail Refusal.no_game
   if @seat_to_move() != @seat_of(client) { fail Refusal.not_your_turn }
 
@@ -277,8 +353,9 @@ pub fn Room.hint(edit self, client: ClientId) -> Text {
 pub fn Room.skip(edit self, client: ClientId, now: MonotonicTime) -> List<Notice> {
   claim if succeeds { @awaits_nobody_absent() and @turn_began == now }
   claim if fails { identical(self, old self) }
-  claim before Game.play(_, passer, move) {
-    move is :pass and ((old self).seat_to_move() == passer or not (old self).is_here(passer))
+  claim before Game.play(current, mover, move) {
+    (old self).may_move_for(mover, current, move)
+      and ((old self).seat_to_move() == mover or not (old self).is_here(mover))
   }
 
   // Two minutes are always enough, and less is enough only for someone who was skipped before.
@@ -334,6 +411,7 @@ fn Room.take_turn(edit self, seat: Seat, move: Move) -> List<Notice> {
   edit current = @game else fail Refusal.no_game
   before = copy current
   run = current.play(seat, move)
+  prove if run?.breakdown?.stripped.owner is some(owner) { owner < names.size }
   @hinted = none
   @to_all(commentary.turn_text(before, current, seat, move, run, names))
 }
@@ -356,6 +434,7 @@ fn Room.begin_turn(edit self, now: MonotonicTime) -> List<Notice> {
   claim @awaits_nobody_absent() and @turn_began == now
   claim every each: ClientId { @seats_held(each) == (old self).seats_held(each) }
   claim @seats_come_from(old @members) and @keeps_seats(old @members, none)
+  claim @skills_come_from(old @members)
 
   @turn_began = now
   var notices = List<Notice>()
@@ -375,6 +454,7 @@ fn Room.begin_turn(edit self, now: MonotonicTime) -> List<Notice> {
 
 fn Room.finish(edit self, result: Str) -> List<Notice> {
   proved require @seat_to_move() is none
+  claim @has_distinct_names() and @has_only_real_bots()
 
   @game = none
   @members.retain(member => member.client is not none or member.is_bot())

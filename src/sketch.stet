@@ -6,6 +6,7 @@ import ./car { Model, hamster_work, shelf_height, slip }
 import ./game { Game, Move }
 import ./peg { Peg, board_size, hub }
 import ./tray { Part }
+import ./view
 
 // Floats that are this close stand for the same fraction.
 const tolerance = 1e-9
@@ -28,11 +29,15 @@ pub type Sketch {
 }
 
 pub fn Sketch.new(game: Game, seat: Seat) -> Sketch {
+  proved require seat < game.players
+
   cars = game.cars.map(toy => {
     RoughCar { owner: toy.owner, model: toy.model, winch: toy.winch, height: toy.height.roughly() }
   })
 
-  speeds = speeds_of(game.board) else panic("a game's board turns")
+  exact_drive = view.drive_of(game)
+  var speeds = [0.0; peg_count]
+  for axle, route in exact_drive.routes { speeds[index_of(axle)] = route.speed().roughly() }
   Sketch { seat, hand: game.hands[seat], board: game.board, cars, speeds }
 }
 
@@ -167,7 +172,8 @@ fn speeds_of(board: Board) -> Speeds? {
 
   var speeds = [0.0; peg_count], pending: List<Peg> = [hub]
   speeds[index_of(hub)] = 1.0
-  while pending.pop() is some(axle) {
+  for _ in 0..peg_count {  // No axle is pending twice.
+    axle = pending.pop() else break
     for level in Level.all {
       passing = speeds[index_of(axle)] * teeth[Int(level)][index_of(axle)]
       if passing == 0.0 { continue }
