@@ -435,6 +435,7 @@ fn Room.begin_turn(edit self, now: MonotonicTime) -> List<Notice> {
   claim every each: ClientId { @seats_held(each) == (old self).seats_held(each) }
   claim @seats_come_from(old @members) and @keeps_seats(old @members, none)
   claim @skills_come_from(old @members)
+  claim @game is none or @members == old @members
 
   @turn_began = now
   var notices = List<Notice>()
@@ -455,6 +456,7 @@ fn Room.begin_turn(edit self, now: MonotonicTime) -> List<Notice> {
 fn Room.finish(edit self, result: Str) -> List<Notice> {
   proved require @seat_to_move() is none
   claim @has_distinct_names() and @has_only_real_bots()
+  claim every member in @members { not member.was_skipped }
 
   @game = none
   @members.retain(member => member.client is not none or member.is_bot())
