@@ -21,9 +21,10 @@ whoever can watch the network can read it.
 A seated player who sends no line for 30 minutes is disconnected, and leaves like anyone who's cut
 off. A blank line is enough to stay.
 
-A game doesn't wait for someone who is away. Their turns are passed as fast as the others move, so
-they can lose many at once, and so can a player who has stayed silent since being skipped. When the
-last player leaves, the game is gone, and its seats and their codes with it.
+A game doesn't wait for someone who is away. Unless they have a stand-in, their turns are passed as
+fast as the others move, so they can lose many at once, and so can a player who has stayed silent
+since being skipped. When the last person leaves, the game is gone, and its bots, its seats and
+their codes with it.
 
 With `--seed 4`, which deals the same trays every time, this is a first game alone:
 
@@ -47,6 +48,32 @@ The last line is answered with the run, and then the board:
 
 Next, `belt d4 b4` closes a loop that doesn't jam, since the belt and the gears both turn b4 at 4/3
 clockwise.
+
+## Bots
+- `bot NAME [easy|hard]` seats a rival between games, easy by default. It moves as soon as its turn
+  comes, and stays from game to game. `dismiss NAME` removes it, also between games.
+- `standin easy|hard|off` has a bot play each turn that you'd lose by being away or skipped. It
+  starts off, can be changed at any time, and lasts as long as your seat.
+- `hint`, on your own turn, tells you alone what a hard bot would play, as a line that you can type.
+
+An easy bot looks three of its own turns ahead, winches one car at a time, and never jams the
+machine. A hard bot plays for its lead over its best rival. It plays its most promising moves out to
+the end of the game, and jams or starves the others when that pays. Neither sees a tray before it's
+dealt, and the same game always gets the same move.
+
+test/bots.py measures them on seeds 1 to 100, with a person in the first seat who only passes:
+
+| Bots in the room | Result | Required |
+|-|-|-|
+| Easy alone | 114.7 points on average, of a possible 140 | 80 |
+| Hard alone | 139.3 points on average | 110 |
+| One of each, in both orders | Hard outscores easy in 199 of 200 games | 140 |
+
+A hard bot's move or a hint takes about 7 ms at a full table, and about 25 ms on the most crowded
+boards that were tried. Every room waits meanwhile. A hint is worked out once for each turn, so
+nonstop hints in ten rooms kept another waiting under 0.1 s. Moves are dearer: with rooms of three
+hard bots playing nonstop, another room waited up to 0.05 s for one such room, 0.3 s for ten and
+1.8 s for fifty.
 
 ## The rules in short
 - There are three rounds. In each, everyone picks three parts and then has four turns to build. The
@@ -87,14 +114,25 @@ These hold for every move that the game is given, in every state.
   memory, or out of stack in the library for big numbers. Nor does it panic to write a turn's
   results, a prompt, the board or the final score, apart from the one division that's named below.
 
+These hold for a bot's choice, in every game:
+- **Bots.** A bot's move is one that the rules allow its seat, and an easy bot's never jams the
+  machine. No bot passes in a draft while the tray has a part. Choosing deals no tray, always ends,
+  and never panics, with the exceptions above and the one conversion that's named below. A building
+  move is checked against the exact rules on every call, and is a pass if it fails that check.
+
 These hold for a room's calls that return:
-- **Rooms.** A client's move is made only for its own seat. Any other turn that's taken is a pass,
-  for a player who is absent or being skipped. While anyone is there, a game never waits on a player
-  who has left. A client that leaves gives up its own seat and no other. Joining, starting, and
-  leaving during another's turn don't touch a game that's on.
+- **Rooms.** A client's move is made only for its own seat. Any other turn that's taken is a bot's,
+  or that of a player who is absent or being skipped. It's a pass unless the seat is a bot's or has
+  a stand-in, and it doesn't jam unless that one is hard. While anyone is there, a game never waits
+  on a bot, or on a player who has left. A client that leaves gives up its own seat and no other.
+  Joining, starting, and leaving during another's turn don't touch a game that's on.
 - **Seats.** A seat's code always takes it, and nothing else puts a client in a seat that exists. A
-  seat has one client at most, and keeps its code. It ends only when its player has left and there's
-  no game on. Taking it back changes no other seat, nor the game, nor the turn's clock.
+  seat has one client at most, and keeps its code. It ends only when its person has left or its bot
+  is dismissed, and there's no game on. Taking it back changes no other seat, nor the game, nor the
+  turn's clock. Nobody can take a bot's seat, and only a bot can be dismissed.
+- **Stand-ins.** A person's new seat has no stand-in, and only its own client can change that.
+- **Hints.** A hint is given only on the asker's own turn. Its move is the hard bot's choice in the
+  game as it stands, and it changes neither the game nor the turn's clock.
 - **Codes.** A code is put into words only when someone joins, and the room then tells the others
   only who has come.
 - **Skipping.** Each turn starts the clock afresh. A player can be skipped after two minutes, and
@@ -111,6 +149,8 @@ If one of these failed, that command would be undone and its player disconnected
 - A room's own lookups of seats stay in range, and it never keeps a game that has ended.
 - Putting a fraction in lowest terms doesn't divide by zero. The library's greatest common divisor
   is tested but not proved.
+- A height or a speed can be converted to a float, for a bot to think with.
+- The game accepts the move that a room makes for a bot or an absent player.
 
 ## What's only tested
 - Reading commands. Generated moves are written out in each of their forms and read back.
@@ -122,6 +162,11 @@ If one of these failed, that command would be undone and its player disconnected
 - The order of the players within a lap, which laps are drafts, and what a tray is dealt.
 - That a room keeps its game and its players from one turn to the next, and that `try` matches the
   move.
+- How well and how fast the bots play, that a tray never runs out in a draft, and that a choice is
+  the same whatever is dealt later. In random games, a bot's rough copy of the rules is compared
+  with the exact ones, and its plans never need to be overruled.
+- That a stand-in does move whenever its player is away or skipped, and that a hint is refused in
+  the same words as `try pass`.
 - That a player is dropped 30 minutes after their last line, over random waits, lines and notices.
 - The lobby: which connection is in which room, that a code is drawn afresh and reaches the right
   connection, closing one whose seat was taken back, that the room hears of every line from a
