@@ -1,5 +1,11 @@
 # Notes
 
+## Open question
+- May a player say a seat code? `say` is meant to pass text on as it was typed, but by rule 8 nobody
+  else is ever sent my code. The rule wins for now, so such a message is refused. That catches only
+  the codes of the speaker's own room, written in one piece. If rule 8 isn't meant to cover what
+  players choose to tell each other, the refusal can go.
+
 ## What must always hold
 1. Every speed is exact. Meshed gears turn opposite ways and belted gears the same way, in the ratio
    of their teeth, and nothing turns unless the hamster drives it.
@@ -17,6 +23,9 @@
 11. A bot makes only moves that a person in its seat could make, and never holds up a game.
 12. An easy bot, or an easy stand-in, never jams the machine.
 13. No bot moves for me unless I've chosen a stand-in, and am away or being skipped.
+14. What I say reaches only my own room, and always as one line under my own name.
+15. Talking changes nothing in the game, and never restarts a turn's clock. But a `say` is a line,
+    so by rule 7 a player who was skipped has the rest of their two minutes again.
 
 ## Other rules that a player would notice
 The `rules` command, in src/help.stet, gives the whole game. These are the finer points:
@@ -60,6 +69,14 @@ The `rules` command, in src/help.stet, gives the whole game. These are the finer
 - `hint` is refused just when `try pass` is, and never restarts the turn's clock. But it's a line,
   so by rule 7 a player who was skipped has the rest of their two minutes again.
 - A bot's move or a hint takes a fifth of a second at most, and nonstop hints don't keep another room
-  waiting a second.
+  waiting a second. The longer waits that README.md gives for bots in many rooms are acceptable.
+- `say` is refused for no text first, then for text that isn't printable ASCII, for no seat, for
+  talking too fast, and last for a seat code. The others hear nothing of a refusal.
+- The blanks that are dropped from the ends of a message are those that part any command's words:
+  spaces, tabs, carriage returns and form feeds. Inside it, only spaces are allowed.
+- A message counts toward its seat's five until it's ten seconds old, and a refused one never does.
+  The count outlasts a game and a change of connection, but a new seat starts with none.
+- A message is refused if it would show the code of a seat in the room, in either case, to anyone
+  but that seat's player. So someone who is alone can say their own.
 - A refusal begins with `No:`, and keeps the connection. A line over 256 bytes ends it, as does being
   64 KB behind in reading, or 15 minutes of silence before joining.
