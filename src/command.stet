@@ -13,6 +13,9 @@ const default_room = "garage"
 pub type Name = Text
   where 1 <= it.size <= 12 and it.bytes.all(byte => byte is 'a'..='z' | '0'..='9')
 
+// Other players see a message too, so it mustn't be able to start a line or move their cursor.
+pub type Message = Text where it.size >= 1 and it.bytes.all(byte => byte is ' '..='~')
+
 // A code can be any word, since a malformed one is just a wrong one.
 pub type Command =
   | join(name: Name, room: Name, code: Text?)
@@ -32,6 +35,7 @@ pub type Request =
   | add_bot(Name, Skill)
   | dismiss(Name)
   | stand_in(Skill?)
+  | say(Message)
 
 table Verb | form: Str                 | purpose: Str {
   join     | "join NAME [ROOM [CODE]]" | "sit down, or come back to your seat"
@@ -49,6 +53,7 @@ table Verb | form: Str                 | purpose: Str {
   look     | "look"                    | "show the board"
   skip     | "skip"                    | "pass for someone who is keeping you waiting"
   standin  | "standin easy|hard|off"   | "have a bot move when you're away or skipped"
+  say      | "say TEXT"                | "talk to everyone in your room"
   rules    | "rules"                   | "explain the game"
   help     | "help"                    | "show this list"
   quit     | "quit"                    | "leave"
@@ -58,7 +63,7 @@ pub fn summary() -> Text {
   Verb.all.map(verb => "{verb.form.pad_end(25)}{verb.purpose}").join("\n")
 }
 
-// Returns none for a blank line. Upper and lower case mean the same.
+// Returns none for a blank line. Upper and lower case mean the same, except in a message.
 pub fn parse(line: [u8]) -> Command? {
   text = line.utf8_lossy().lower_ascii()
   words = text.words().list()
@@ -77,6 +82,8 @@ pub fn parse(line: [u8]) -> Command? {
     ["dismiss", name] => :in_room(:dismiss(parse_name(name)))
     ["standin", "off"] => :in_room(:stand_in(none))
     ["standin", skill] => :in_room(:stand_in(Skill.from_name(skill) else fail misuse("standin")))
+    ["say"] => fail misuse("say")
+    ["say", ..] => :in_room(:say(parse_message(line.trim()["say".size..])))
     ["try"] => fail misuse("try")
     ["try", "pick" | "gear" | "belt" | "hang" | "pull" | "pass", ..] =>
       :in_room(:preview(parse_move(words[1..]) else fail misuse(words[1])))
@@ -89,6 +96,10 @@ pub fn parse(line: [u8]) -> Command? {
 }
 
 fn parse_name(word: Str) -> Name { Name.of(word) else fail Refusal.bad_name }
+
+fn parse_message(typed: [u8]) -> Message {
+  Message.of(typed.trim().utf8_lossy()) else fail Refusal.not_plain_text
+}
 
 fn misuse(first_word: Str) -> Refusal {
   verb =

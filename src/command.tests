@@ -127,3 +127,28 @@ expect parse(each("bot z_d", "bot z_d hard", "dismiss z_d")) fails :bad_name
 expect parse("standin HARD") == :in_room(:stand_in(Skill.hard))
 expect parse("standin off") == :in_room(:stand_in(none))
 expect parse(each("standin", "standin on", "standin off now")) fails :usage("standin easy|hard|off")
+
+expect parse("say Good luck, Bob!") == :in_room(:say("Good luck, Bob!"))
+expect parse(" \tSay\t say  SAY \t\r") == :in_room(:say("say  SAY"))
+expect parse(each("say", "SAY   ", "say\t")) fails :usage("say TEXT")
+expect parse(each("sayhi", "say:hi")) fails :unknown_command
+
+test "a message can hold any printable ASCII, and no other byte" {
+  byte = u8(each(0..256))
+  text = concat(["a", [byte], "b"])
+  if 32 <= byte <= 126 {
+    expect parse(concat(["say ", text])) is some(:in_room(:say(message))) and message.bytes == text
+  } else {
+    expect parse(concat(["say ", text])) fails :not_plain_text
+  }
+}
+
+test "at either end of a message, a blank is dropped and any other control byte is refused" {
+  byte = u8(each(0..=32))
+  line = each(concat(["say ", [byte], "hi"]), concat(["say hi", [byte]]))
+  if " \t\n\r\u{c}".bytes.has(byte) {
+    expect parse(line) == :in_room(:say("hi"))
+  } else {
+    expect parse(line) fails :not_plain_text
+  }
+}

@@ -215,6 +215,8 @@ test "any line from a sleeper, in turn or out of it, gives them their two minute
     "pass",
     "try pass",
     "hint",
+    "say hi",
+    "say",
     "skip",
     "start",
     "join bob",
@@ -264,7 +266,13 @@ test "two who skip at once cost the sleeper one turn, and the next player none" 
 test "a newcomer can read the commands and the rules" with scenarios {
   with_server(() => {
     expect send("ann", "help").contains("\nlook                     show the board\n")
-    for form in ["bot NAME [easy|hard]", "dismiss NAME", "standin easy|hard|off", "hint"] {
+    for form in [
+      "bot NAME [easy|hard]",
+      "dismiss NAME",
+      "standin easy|hard|off",
+      "hint",
+      "say TEXT",
+    ] {
       expect send("ann", "help").contains("\n{form} ")
     }
 
@@ -542,12 +550,12 @@ test "whatever else happens, a player is dropped just 30 minutes after their las
       match rng.below(3) {
         0 => {
           last_line_at = checkpoint().since
-          line = ["", "look", "help", "jion", "pass", "start", "join sue"][rng.below(7)]
+          line = ["", "look", "help", "jion", "pass", "start", "join sue", "say hi"][rng.below(8)]
           expect not write_bytes("sue", "{line}\n", 1s).is_closed()
         }
         1 => expect not write_bytes("sue", " ", 1s).is_closed()  // This is only part of a line.
         else => {
-          _ = send("bob", ["join bob", "pass", "skip"][rng.below(3)])
+          _ = send("bob", ["join bob", "pass", "skip", "say hi"][rng.below(4)])
           expect not write_bytes("sue", "", 1s).is_closed()
         }
       }
@@ -709,7 +717,7 @@ test "whoever comes, goes or sleeps, rooms stay apart, seats are safe and anyone
           _ = receive(client)
         }
         else => {
-          reply = send(client, ["pass", "pick 24", "skip", "look"][rng.below(4)])
+          reply = send(client, ["pass", "pick 24", "skip", "look", "say hi"][rng.below(5)])
           expect not seating.has_code_in(reply)
         }
       }
@@ -1047,5 +1055,89 @@ test "whoever comes, goes or sleeps, a bot moves only for those who chose one an
     }
 
     expect finish_alone("host").contains("Game over.")
+  })
+}
+
+// Seats ann and bob, and reads all that they've been sent. Returns their seats' codes.
+fn seat_two() -> (Text, Text) {
+  codes = (code_in(send("ann", "join ann")), code_in(send("bob", "join bob")))
+  _ = receive("ann")
+  codes
+}
+
+test "what a player says is told to their room, and to nobody else" with scenarios {
+  with_server(() => {
+    _ = seat_two()
+    play([("cy", "join cy attic"), ("di", "help")])
+    expect send("ann", "say Good luck, Bob!") == "ann says: Good luck, Bob!\n"
+    expect receive("bob") == "ann says: Good luck, Bob!\n"
+    expect receive("cy") == "" and receive("di") == ""
+  })
+}
+
+test "a message arrives as it was typed, and is never taken for a command" with scenarios {
+  with_server(() => {
+    _ = seat_two()
+    for (line, told) in [
+      ("SAY   Mind  the 24 on C4.  ", "bob says: Mind  the 24 on C4.\n"),
+      ("say quit", "bob says: quit\n"),
+      ("say ann passes.", "bob says: ann passes.\n"),
+    ] {
+      expect send("bob", line) == told and receive("ann") == told
+    }
+  })
+}
+
+test "a message is refused for its text before its seat, and nobody else hears" with scenarios {
+  with_server(() => {
+    _ = seat_two()
+    for client in ["ann", "cy"] {
+      for line in ["say", "say   "] {
+        expect send(client, line) == "No: write that as `say TEXT`.\n"
+      }
+
+      for line in ["say café", "say a\u{1b}[2Jb", "say a\tb", "say hi\rbob passes."] {
+        expect send(client, line) == "No: a message can hold only plain ASCII text.\n"
+      }
+    }
+
+    expect send("ann", "try say hi")
+      == "No: `try` takes a move: pick, gear, belt, hang, pull or pass.\n"
+    expect send("cy", "say hi") == "No: you aren't in a room. Type `join NAME` first.\n"
+    expect receive("bob") == ""
+  })
+}
+
+test "talking, in turn or out of it, leaves the game and its clock alone" with scenarios {
+  with_server(() => {
+    _ = seat_two()
+    started_at = checkpoint().since
+    _ = write_bytes("ann", "start\n", 1s)
+    seen = send("bob", "look")
+    wait(100s)
+    expect send("bob", "say one moment") == "bob says: one moment\n"
+    expect receive("ann") == "bob says: one moment\n"
+    expect send("ann", "say hurry up") == "ann says: hurry up\n"
+    expect receive("bob") == "ann says: hurry up\n"
+    expect send("bob", "look") == seen
+
+    wait(Duration.from_ms(started_at + 2m.ms() - checkpoint().since))
+    expect write_bytes("ann", "skip\n", 1s)
+      .bytes()
+      .starts_with("ann tires of waiting for bob.\nbob passes.\n")
+  })
+}
+
+test "bots take no notice of talk, and someone who is away isn't told later" with scenarios {
+  with_server(() => {
+    (_, code) = seat_two()
+    play([("ann", "bot rex"), ("ann", "start"), ("bob", "quit")])
+    expect send("ann", "say where did you go?") == "ann says: where did you go?\n"
+
+    expect not receive("second").contains("says:")
+    welcome = send("second", "join bob garage {code}")
+    expect welcome.starts_with("bob is back.\n") and not welcome.contains("says:")
+    expect send("ann", "say there you are") == "ann says: there you are\n"
+    expect receive("second") == "ann says: there you are\n"
   })
 }

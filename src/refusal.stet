@@ -5,6 +5,7 @@ pub type Refusal =
   | usage(Text)
   | not_a_move
   | bad_name
+  | not_plain_text
   | not_in_a_room
   | already_in_a_room
   | name_taken
@@ -42,6 +43,7 @@ pub fn Refusal.message(self) -> Text {
     :not_in_a_room => "you aren't in a room. Type `join NAME` first."
     :game_in_progress => "a game is already on in that room."
     :bad_name => "a name is 1 to 12 letters or digits."
+    :not_plain_text => "a message can hold only plain ASCII text."
     :already_in_a_room => "you're already in a room."
     :name_taken => "that name is taken. If the seat is yours, type `join NAME ROOM CODE`."
     :room_full => "that room is full. {try_another}"

@@ -1,7 +1,7 @@
 // The players who share one hamster, and their game. Each change returns what they should be told.
 import ./board { Seat, max_players }
 import ./bot { Skill }
-import ./command { Name }
+import ./command { Message, Name }
 import ./commentary
 import ./game { Game, Move }
 import ./outbox { ClientId }
@@ -381,6 +381,10 @@ pub fn Room.skip(edit self, client: ClientId, now: MonotonicTime) -> List<Notice
   var notices = @to_all("{@members[asker].name} tires of waiting for {@members[sleeper].name}.")
   notices.append(@move_for(sleeper))
   notices + @begin_turn(now)
+}
+
+pub fn Room.say(self, client: ClientId, message: Message) -> List<Notice> {
+  @to_all("{@members[@seat_of(client)].name} says: {message}")
 }
 
 // Any line shows that a player is awake. If it took a move, an opponent who skipped them as each
