@@ -61,7 +61,7 @@ pub fn Lobby.request(edit self, edit tx: Tx, client: ClientId, request: Request,
     :add_bot(name, skill) => room.add_bot(name, skill)
     :dismiss(name) => room.dismiss(name)
     :stand_in(skill) => [Notice { client, lines: room.choose_stand_in(client, skill) }]
-    :say(message) => room.say(client, message)
+    :say(message) => room.say(client, message, now)
   }
 
   @deliver(edit tx, notices)

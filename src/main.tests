@@ -7,6 +7,7 @@ const hint = "Type `start` when everyone is in."
 const name_taken = "No: that name is taken. If the seat is yours, type `join NAME ROOM CODE`.\n"
 const try_another = "Type `join NAME ROOM` to play in another."
 const too_silent = "You were silent for too long.\n"
+const too_fast = "No: you're talking too fast.\n"
 const taken_back = "Your seat was taken back from another connection.\n"
 
 fn with_server(scenario: fn()) {
@@ -1139,5 +1140,84 @@ test "bots take no notice of talk, and someone who is away isn't told later" wit
     expect welcome.starts_with("bob is back.\n") and not welcome.contains("says:")
     expect send("ann", "say there you are") == "ann says: there you are\n"
     expect receive("second") == "ann says: there you are\n"
+  })
+}
+
+// The lines `say FIRST` to `say LAST`.
+fn say_numbers(first: Int, last: Int) -> Text {
+  List.filled_by(last - first + 1, i => "say {first + i}").join("\n")
+}
+
+// What a room is told when `name` says those numbers.
+fn numbers_from(name: Str, first: Int, last: Int) -> Text {
+  List.filled_by(last - first + 1, i => "{name} says: {first + i}\n").join("")
+}
+
+test "a seat can say five things in ten seconds, even from a new connection" with scenarios {
+  is_taken_back = each(false, true)
+  with_server(() => {
+    (code, _) = seat_two()
+    _ = receive("second")
+
+    // These lines skip the pause in `send`, so that the clock can be read to the second.
+    began_at = checkpoint().since
+    expect write_bytes("ann", "{say_numbers(1, 6)}\n", 1s).bytes()
+      == numbers_from("ann", 1, 5) + too_fast
+    expect write_bytes("bob", "say shh\n", 1s).bytes()
+      == numbers_from("ann", 1, 5) + "bob says: shh\n"
+
+    ann = if is_taken_back { "second" } else { "ann" }
+    if is_taken_back { play([(ann, "join ann garage {code}")]) }
+    _ = receive(ann)
+    _ = receive("bob")
+    wait(Duration.from_ms(began_at + 9s.ms() - checkpoint().since))
+    expect write_bytes(ann, "say 7\n", 1s).bytes() == too_fast
+
+    wait(3s)
+    expect write_bytes(ann, "{say_numbers(8, 12)}\n", 1s).bytes() == numbers_from("ann", 8, 12)
+    expect receive("bob") == numbers_from("ann", 8, 12)
+  })
+}
+
+test "a message that's refused for its text is refused for that first, and isn't counted"
+    with scenarios {
+  with_server(() => {
+    _ = seat_two()
+    refusals = "No: write that as `say TEXT`.\nNo: a message can hold only plain ASCII text.\n"
+    expect send("ann", "say\nsay é\n{say_numbers(1, 6)}\nsay\nsay é")
+      == refusals + numbers_from("ann", 1, 5) + too_fast + refusals
+  })
+}
+
+test "a seat's count outlasts a game, and stays with it when an earlier seat goes" with scenarios {
+  with_server(() => {
+    _ = seat_two()
+    play([("bob", say_numbers(1, 5)), ("ann", "quit")])
+    reply = send("bob", "start" + "\npass".repeat(21) + "\nsay 6")
+    expect reply.ends_with("Type `start` for another game.\n{too_fast}")
+  })
+}
+
+test "players who all talk at once are each heard five times, in one order for everyone"
+    with scenarios {
+  with_server(() => {
+    players = ["ann", "bob", "cy"]
+    for name in players { play([(name, "join {name}")]) }
+    for name in players { _ = receive(name) }
+    replies = simulate(
+      only: [],
+      () => tasks.map(players, name => write_bytes(name, "{say_numbers(1, 6)}\n", 1s)),
+    )
+
+    var transcripts = Set<Text>()
+    for i, name in players {
+      heard = replies[i].bytes().utf8_lossy() + receive(name)
+      expect heard.count(too_fast) == 1 and heard.lines().size == 16
+      own = heard.lines().filter(line => line.starts_with(name)).map(line => "{line}\n")
+      expect own.join("") == numbers_from(name, 1, 5)
+      transcripts.add(heard.replace(too_fast, ""))
+    }
+
+    expect transcripts.size == 1
   })
 }

@@ -1,4 +1,5 @@
 // The players who share one hamster, and their game. Each change returns what they should be told.
+import rate_limit { Window, WindowLimit }
 import ./board { Seat, max_players }
 import ./bot { Skill }
 import ./command { Message, Name }
@@ -12,6 +13,8 @@ import ./view
 // How long a player has to move before the others may skip their turn.
 const patience = 2m
 
+const talk_limit = WindowLimit { n: 5, per: 10s }  // for each seat
+
 // A member's position is their seat. One who leaves a game keeps it, with no client, until the end.
 // One who was skipped can be skipped again at once, until they're next heard from.
 data Member {
@@ -20,6 +23,7 @@ data Member {
   client: ClientId?,
   skill: Skill? = none,  // a bot's own level, or that of a person's stand-in
   was_skipped: Bool = false,
+  talk: Window = Window(),  // when the seat's latest messages were said
 }
 
 fn Member.is_bot(self) -> Bool { @code is none }
@@ -383,8 +387,12 @@ pub fn Room.skip(edit self, client: ClientId, now: MonotonicTime) -> List<Notice
   notices + @begin_turn(now)
 }
 
-pub fn Room.say(self, client: ClientId, message: Message) -> List<Notice> {
-  @to_all("{@members[@seat_of(client)].name} says: {message}")
+pub fn Room.say(edit self, client: ClientId, message: Message, now: MonotonicTime) -> List<Notice> {
+  seat = @seat_of(client)
+  if @members[seat].talk.remaining(talk_limit, now) == 0 { fail Refusal.talking_too_fast }
+
+  _ = @members[seat].talk.try_take(talk_limit, now)
+  @to_all("{@members[seat].name} says: {message}")
 }
 
 // Any line shows that a player is awake. If it took a move, an opponent who skipped them as each
