@@ -8,6 +8,7 @@ const name_taken = "No: that name is taken. If the seat is yours, type `join NAM
 const try_another = "Type `join NAME ROOM` to play in another."
 const too_silent = "You were silent for too long.\n"
 const too_fast = "No: you're talking too fast.\n"
+const holds_code = "No: a message can't hold a seat code.\n"
 const taken_back = "Your seat was taken back from another connection.\n"
 
 fn with_server(scenario: fn()) {
@@ -1219,5 +1220,40 @@ test "players who all talk at once are each heard five times, in one order for e
     }
 
     expect transcripts.size == 1
+  })
+}
+
+test "nobody is sent another's code, even in a message" with scenarios {
+  with_server(() => {
+    (anns, bobs) = seat_two()
+    play([("ann", "bot rex")])
+    _ = receive("bob")
+    for text in [
+      anns,
+      bobs,
+      anns.upper_ascii(),
+      "{anns} is mine",
+      "x{anns}x",
+      "join ann garage {anns}",
+      code_line("ann", "garage", anns).trim(),
+    ] {
+      expect send("ann", "say {text}") == holds_code
+    }
+
+    expect receive("bob") == ""
+
+    // Those weren't counted. Once a seat is talking too fast, it can't try guesses at a code.
+    expect send("ann", "say {anns[..7]}\n{say_numbers(2, 5)}\nsay {bobs}")
+      == "ann says: {anns[..7]}\n" + numbers_from("ann", 2, 5) + too_fast
+  })
+}
+
+test "someone who is alone can say their own code, but not that of a player who is away"
+    with scenarios {
+  with_server(() => {
+    (anns, bobs) = seat_two()
+    play([("ann", "bot rex"), ("ann", "start"), ("bob", "quit")])
+    expect send("ann", "say {anns}") == "ann says: {anns}\n"
+    expect send("ann", "say {bobs}") == holds_code
   })
 }

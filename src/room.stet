@@ -390,6 +390,7 @@ pub fn Room.skip(edit self, client: ClientId, now: MonotonicTime) -> List<Notice
 pub fn Room.say(edit self, client: ClientId, message: Message, now: MonotonicTime) -> List<Notice> {
   seat = @seat_of(client)
   if @members[seat].talk.remaining(talk_limit, now) == 0 { fail Refusal.talking_too_fast }
+  if @would_give_away_code(message) { fail Refusal.code_in_message }
 
   _ = @members[seat].talk.try_take(talk_limit, now)
   @to_all("{@members[seat].name} says: {message}")
@@ -474,6 +475,15 @@ fn Room.finish(edit self, result: Str) -> List<Notice> {
   @members.retain(member => member.client is not none or member.is_bot())
   for edit member in @members { member.was_skipped = false }
   @to_all("{result} Type `start` for another game.")
+}
+
+// Whether telling the room this text would show a seat's code to someone in another seat.
+fn Room.would_give_away_code(self, text: Str) -> Bool {
+  @members.any(owner => {
+    owner.code is some(code)
+      and code.appears_in(text)
+      and @members.any(other => other.name != owner.name and other.client is not none)
+  })
 }
 
 fn Room.seat_to_move(self) -> Seat? { @game?.turn()?.seat }

@@ -20,6 +20,16 @@ pub fn SeatCode.matches(self, offered: Str?) -> Bool {
   offered is some(word) and sha256.constant_time_eq(word, @text)
 }
 
+// Whether the code is anywhere in the text, in either case.
+pub fn SeatCode.appears_in(self, text: Str) -> Bool {
+  lower = text.bytes.lower_ascii()
+  for at in 0..=lower.size - @text.size {
+    if sha256.constant_time_eq(lower[at..at + @text.size], @text) { return true }
+  }
+
+  false
+}
+
 pub fn SeatCode.reminder(self, name: Str, room: Str) -> Text {
   "Your seat code is {@text}. If you're cut off, type `join {name} {room} {@text}`."
 }
