@@ -123,6 +123,15 @@ spec fn Room.may_move_for(self, seat: Seat, current: Game, move: Move) -> Bool {
   skill is :hard or current.keeps_turning(seat, move)
 }
 
+// Whether the text has a seat's code in it, while someone in another seat is there to read it.
+spec fn Room.shows_a_code(self, text: Str) -> Bool {
+  any reader in @members {
+    reader.client is not none and any owner in @members {
+      owner.name != reader.name and owner.code is some(code) and code.appears_in(text)
+    }
+  }
+}
+
 spec fn Room.is_here(self, seat: Int) -> Bool { @members.get(seat)?.client is not none }
 
 spec fn Room.is_seat_of(self, seat: Int, client: ClientId) -> Bool {
@@ -388,6 +397,39 @@ pub fn Room.skip(edit self, client: ClientId, now: MonotonicTime) -> List<Notice
 }
 
 pub fn Room.say(edit self, client: ClientId, message: Message, now: MonotonicTime) -> List<Notice> {
+  // Everyone who's connected here is told the message once, under the speaker's name, and nobody
+  // else is told anything.
+  claim if succeeds {
+    result.map(notice => notice.client) == (old @members).filter_map(member => member.client)
+      and any speaker in old @members {
+        speaker.client == client
+          and every notice in result { notice.lines == "{speaker.name} says: {message}" }
+      }
+  }
+
+  // Nobody can be sent a second line or a control character, or be shown another seat's code.
+  claim if succeeds {
+    every notice in result {
+      every byte in notice.lines.bytes { 32 <= byte <= 126 }
+    }
+  }
+
+  claim if succeeds { not (old self).shows_a_code(message) }
+
+  // Nothing else stops a seat from talking but its own count, which is all that changes.
+  claim any seat, speaker in old @members {
+    speaker.client == client
+      and succeeds
+        == (speaker.talk.remaining(WindowLimit { n: 5, per: 10s }, now) != 0
+          and not (old self).shows_a_code(message))
+      and @members
+        == (old @members).with_item_at(seat, Member { ..speaker, talk: @members[seat].talk })
+  }
+
+  // The game and its clock are left alone, and a refused message isn't counted.
+  claim identical(self, Room { ..old self, members: @members })
+  claim if fails { identical(self, old self) }
+
   seat = @seat_of(client)
   if @members[seat].talk.remaining(talk_limit, now) == 0 { fail Refusal.talking_too_fast }
   if @would_give_away_code(message) { fail Refusal.code_in_message }

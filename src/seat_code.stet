@@ -22,8 +22,12 @@ pub fn SeatCode.matches(self, offered: Str?) -> Bool {
 
 // Whether the code is anywhere in the text, in either case.
 pub fn SeatCode.appears_in(self, text: Str) -> Bool {
+  claim result == text.bytes.lower_ascii().contains(@text)
+
   lower = text.bytes.lower_ascii()
   for at in 0..=lower.size - @text.size {
+    invariant every earlier in 0..at { not appears_at(lower, @text, earlier) }
+
     if sha256.constant_time_eq(lower[at..at + @text.size], @text) { return true }
   }
 
