@@ -1,6 +1,7 @@
 #!/usr/bin/env python3
 # Runs the built server on real sockets: 50 rooms of four play at once, each using every part that
-# it drafts and taking a seat back partway, while one client floods the server and never reads.
+# it drafts, and taking a seat back and talking partway, while one client floods the server and never
+# reads.
 import os
 import re
 import socket
@@ -66,18 +67,24 @@ def play(room):
     players = {name: Player(name, room) for name in NAMES}
     host = players["ann"]
     host.ask("start")
+    message = f"Hello  {room}".ljust(256 - len("say "), "~")  # This fills the longest line.
+    told = f"ann says: {message}\n" * 5
     for turn in range(84):
         if turn == 40:
             players["bob"].take_seat_back()
+        if turn == 60:
+            reply = host.ask("\n".join([f"say {message}"] * 6))
+            assert reply.endswith(f"{told}No: you're talking too fast.\n"), reply
         picture = host.ask("look")
         player = players[re.search(r"(\w+) to move", picture)[1]]
         assert any("No:" not in player.ask(move) for move in player.moves(picture) + ["pass"])
 
     for player in players.values():
         player.ask("look")
+        assert told in player.heard and player.heard.count(" says: ") == 5
     results = {re.search(r"Game over.*", player.heard)[0] for player in players.values()}
     assert len(results) == 1, results
-    return host.heard
+    return host.heard.replace(told, "")
 
 
 def flood():
