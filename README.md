@@ -49,6 +49,16 @@ The last line is answered with the run, and then the board:
 Next, `belt d4 b4` closes a loop that doesn't jam, since the belt and the gears both turn b4 at 4/3
 clockwise.
 
+## Talking
+`say TEXT` tells everyone who's connected in your room, you too, one line such as
+`ann says: Good luck, Bob!`. It works between games and on anyone's turn, and changes nothing in the
+game. Someone who is away isn't told later.
+
+The text arrives as you typed it, less the blanks at either end. It can hold only printable ASCII
+and spaces, and the whole line has to fit in 256 bytes like any other. A seat can say five things in
+any ten seconds. A message that would show the code of a seat in your room to anyone but its player
+is refused.
+
 ## Bots
 - `bot NAME [easy|hard]` seats a rival between games, easy by default. It moves as soon as its turn
   comes, and stays from game to game. `dismiss NAME` removes it, also between games.
@@ -133,8 +143,14 @@ These hold for a room's calls that return:
 - **Stand-ins.** A person's new seat has no stand-in, and only its own client can change that.
 - **Hints.** A hint is given only on the asker's own turn. Its move is the hard bot's choice in the
   game as it stands, and it changes neither the game nor the turn's clock.
-- **Codes.** A code is put into words only when someone joins, and the room then tells the others
-  only who has come.
+- **Codes.** The server puts a code into words only when someone joins, and the room then tells the
+  others only who has come. No message is passed on if it holds the whole code of one of the room's
+  seats, in either case, while someone in another seat is connected.
+- **Talk.** A message goes once to each client in the room and to no other, as one line of printable
+  ASCII: the speaker's name, `says:` and the text. The room refuses it only for such a code, or
+  because that seat's count of messages is used up. That count is all that talking changes, so the
+  game and the turn's clock are left alone, and a refusal changes nothing. The counting itself is
+  only tested.
 - **Skipping.** Each turn starts the clock afresh. A player can be skipped after two minutes, and
   sooner only if they're marked as skipped before. A skip marks nobody else. The mark is gone once
   the room hears from them, they join again or the game ends. A refused move, and another player's
@@ -153,7 +169,8 @@ If one of these failed, that command would be undone and its player disconnected
 - The game accepts the move that a room makes for a bot or an absent player.
 
 ## What's only tested
-- Reading commands. Generated moves are written out in each of their forms and read back.
+- Reading commands. Generated moves are written out in each of their forms and read back, and every
+  byte is tried inside a message.
 - All the text that players see, including how fractions are written and which reason a refusal
   gives. In random games, the line for each car is compared with its heights, and its reason and
   the picture's speeds with a separate, slow model.
@@ -167,9 +184,11 @@ If one of these failed, that command would be undone and its player disconnected
   with the exact ones, and its plans never need to be overruled.
 - That a stand-in does move whenever its player is away or skipped, and that a hint is refused in
   the same words as `try pass`.
+- That a seat can say five things in any ten seconds and no more, which is compared with a plain
+  list of times, and that its count outlasts a game.
 - That a player is dropped 30 minutes after their last line, over random waits, lines and notices.
 - The lobby: which connection is in which room, that a code is drawn afresh and reaches the right
   connection, closing one whose seat was taken back, that the room hears of every line from a
   sleeper, and players who act at once. Random comings and goings are compared with a plain model,
   and one player then has to finish each game alone. test/play.py plays 50 games at once against the
-  built server, and takes a seat back in each.
+  built server, and takes a seat back and talks in each.
