@@ -97,71 +97,67 @@ hard bots playing nonstop, another room waited up to 0.05 s for one such room, 0
 - A car scores its weight (kart 2, van 4, truck 8) times its height, up to a safe shelf at 10.
 
 ## What's proved
-These hold for every move that the game is given, in every state.
+The proofs are about what happens inside a game and a room. The parts around them are only tested:
+reading what you type, finding your room, wording the answers and delivering them.
+
+In every game, for every move:
 - **Speeds.** When the machine turns, meshed gears go opposite ways and belted gears the same way,
   exactly in the ratio of their teeth, and only the axles that the hamster reaches turn. No speed is
   ever rounded.
-- **Jams.** A move jams the machine if, and only if, two routes from the hamster through the board's
-  gears then demand different motions of one axle. There's always a player's gear whose loss frees
-  it, one of the smallest such gears is stripped, and the board turns again after every move.
+- **Jams.** A move jams the machine if, and only if, two routes from the hamster then demand
+  different motions of one axle. There's always a player's gear whose loss frees it, one of the
+  smallest such gears is stripped, and the board turns again after every move.
 - **Work.** In any turn, the cars' weights times the heights that they gain add up to no more than
   the hamster's 12. A draft moves no car, and nor does a jam. Otherwise each car moves just as far as
-  the rules say, by the speeds of the game's own board, and none stalls for want of work while one
-  that asks as much or more rises.
-- **Reports.** A car's report says that it rose only if it did and whenever it did, and likewise
-  that it fell or stayed. The reason that it gives is the true one, and so are its amounts of work.
-- **Moves.** The game takes a move only from the seat whose turn it is, and then takes just the moves
-  that the rules allow. A refused move changes nothing. Apart from the run that follows, a move
-  changes only what it names: a pull takes one gear and its belts, and a moved car keeps its height.
-  Within a round, only a draft changes the tray.
-- **Parts.** Hands start empty. A drafted part goes from the tray to the hand, a played one leaves
-  the hand, a pulled one returns to it, and no hand changes in any other way. Only a draft adds to a
+  the rules say, and none stalls for want of work while one that asks as much or more rises.
+- **Reports.** The game records truly whether each car rose, fell or stayed, and why. For a car that
+  stalls for want of work, the amounts of work are right too.
+- **Moves.** Only the player whose turn it is can move, and they can make just the moves that the
+  rules allow. A refused move changes nothing. Apart from the run that follows, a move changes only
+  what it names: a pull takes one gear and its belts, and a moved car keeps its height. Within a
+  round, only a pick changes the tray.
+- **Parts.** Hands start empty. A picked part goes from the tray to the hand, a played one leaves
+  the hand, a pulled one returns to it, and no hand changes in any other way. Only a pick adds to a
   player's gears, or to the belts in play.
-- **The end.** Everyone has one turn in each lap. The game ends after 21 turns each, or as soon as
-  someone has shelved every car. A score is weight times height, and the winners are those whom
+- **The end.** Play goes in laps of one turn for each player. The game ends after 21 laps, or as soon
+  as someone has shelved every car. A score is weight times height, and the winners are those whom
   nobody outscores.
-- **No crash in the rules.** Playing a move never panics or hangs. That leaves out running out of
-  memory, or out of stack in the library for big numbers. Nor does it panic to write a turn's
-  results, a prompt, the board or the final score, apart from the one division that's named below.
-
-These hold for a bot's choice, in every game:
 - **Bots.** A bot's move is one that the rules allow its seat, and an easy bot's never jams the
-  machine. No bot passes in a draft while the tray has a part. Choosing deals no tray, always ends,
-  and never panics, with the exceptions above and the one conversion that's named below. A building
-  move is checked against the exact rules on every call, and is a pass if it fails that check.
+  machine. For a building move, that's checked on every call, and the bot passes if the check fails.
+  No bot passes in a draft while the tray has a part, or deals a tray to see what's coming.
+- **No crashes.** Playing a move, or choosing a bot's, never crashes or hangs. Writing out a turn's
+  results, a prompt, the board or the final score never crashes. That leaves out running out of
+  memory or stack, and the two steps of arithmetic under "What's checked as it runs".
 
-These hold for a room's calls that return:
-- **Rooms.** A client's move is made only for its own seat. Any other turn that's taken is a bot's,
-  or that of a player who is absent or being skipped. It's a pass unless the seat is a bot's or has
-  a stand-in, and it doesn't jam unless that one is hard. While anyone is there, a game never waits
-  on a bot, or on a player who has left. A client that leaves gives up its own seat and no other.
-  Joining, starting, and leaving during another's turn don't touch a game that's on.
-- **Seats.** A seat's code always takes it, and nothing else puts a client in a seat that exists. A
-  seat has one client at most, and keeps its code. It ends only when its person has left or its bot
-  is dismissed, and there's no game on. Taking it back changes no other seat, nor the game, nor the
-  turn's clock. Nobody can take a bot's seat, and only a bot can be dismissed.
-- **Stand-ins.** A person's new seat has no stand-in, and only its own client can change that.
-- **Hints.** A hint is given only on the asker's own turn. Its move is the hard bot's choice in the
-  game as it stands, and it changes neither the game nor the turn's clock.
-- **Codes.** The server puts a code into words only when someone joins, and the room then tells the
-  others only who has come. No message is passed on if it holds the whole code of one of the room's
-  seats, in either case, while someone in another seat is connected.
-- **Talk.** A message goes once to each client in the room and to no other, as one line of printable
-  ASCII: the speaker's name, `says:` and the text. The room refuses it only for such a code, or
-  because that seat's count of messages is used up. That count is all that talking changes, so the
-  game and the turn's clock are left alone, and a refusal changes nothing. The counting itself is
-  only tested.
-- **Skipping.** Each turn starts the clock afresh. A player can be skipped after two minutes, and
-  sooner only if they're marked as skipped before. A skip marks nobody else. The mark is gone once
-  the room hears from them, they join again or the game ends. A refused move, and another player's
-  leaving or joining, don't restart the clock.
-
-The proofs stop at the room. They take as given the line that was read and the room that it was sent
-to, and they cover the reports but not the words that those are put into.
+The rest hold while a room lasts. When its last person leaves or is cut off, the room is gone, with
+its game and all its seats, and no code brings them back.
+- **Turns.** Your move is made only for your own seat. The server moves only for a bot, or for a
+  player who is away or being skipped. For a player with no stand-in it only passes, and only a hard
+  bot or stand-in can jam. A game never waits on a bot, or on a player who has left. Joining,
+  starting, and leaving during another's turn don't touch a game that's on.
+- **Seats.** Your code always takes your seat back, and nothing else can take it. That changes no
+  other seat, nor the game. A seat has one connection at most, and keeps its code. Leaving gives up
+  only your own seat. A seat ends only between games, once its player has left or its bot has been
+  dismissed. Nobody can take a bot's seat, and only a bot can be dismissed.
+- **Stand-ins.** Only you can change your stand-in. That it starts off is only tested.
+- **Hints.** You get a hint only on your own turn, and it changes neither the game nor the turn's
+  clock. The move that's worked out for it is a hard bot's choice in the game as it stands.
+- **Codes.** The server writes out a code only in its answer to a `join`, and tells the others only
+  who has come. That the answer holds your own code and nobody else's is only tested. No `say` is
+  passed on if it would show someone the whole code of another seat in the room, in capitals or not.
+  Names aren't checked, so a code that's typed as a player's or a bot's name is shown to the room.
+- **Talk.** A message goes once to each person connected to the room and to nobody else, as one line
+  of printable ASCII: the speaker's name, `says:` and the text. The room refuses it only for holding
+  a code, or for talking too fast. Talking changes neither the game nor the turn's clock, and a
+  refused message isn't counted. Counting five in ten seconds is only tested.
+- **Skipping.** Each turn starts the clock afresh. A refused move, a seat taken back, or another
+  player's leaving doesn't restart it. You can be skipped after two minutes, and sooner only if
+  you're marked as asleep. A skip marks nobody but the player it skips, and the mark goes when they
+  send a line, join again or the game ends. That nothing but a skip marks you is only tested.
 
 ## What's checked as it runs
 If one of these failed, that command would be undone and its player disconnected:
-- A client that the lobby sends to a room has a seat there.
+- A connection whose command is sent to a room has a seat there.
 - A room's own lookups of seats stay in range, and it never keeps a game that has ended.
 - Putting a fraction in lowest terms doesn't divide by zero. The library's greatest common divisor
   is tested but not proved.
@@ -187,8 +183,9 @@ If one of these failed, that command would be undone and its player disconnected
 - That a seat can say five things in any ten seconds and no more, which is compared with a plain
   list of times, and that its count outlasts a game.
 - That a player is dropped 30 minutes after their last line, over random waits, lines and notices.
-- The lobby: which connection is in which room, that a code is drawn afresh and reaches the right
-  connection, closing one whose seat was taken back, that the room hears of every line from a
-  sleeper, and players who act at once. Random comings and goings are compared with a plain model,
-  and one player then has to finish each game alone. test/play.py plays 50 games at once against the
-  built server, and takes a seat back and talks in each.
+- Connections: which is in which room, that a room goes only when its last person has left, that a
+  code is drawn afresh and reaches the right connection, closing one whose seat was taken back, that
+  the room hears of every line from a sleeper, and players who act at once. Random comings and
+  goings are compared with a plain model, and one player then has to finish each game alone.
+  test/play.py plays 50 games at once against the built server, and takes a seat back and talks in
+  each.
