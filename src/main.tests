@@ -1,7 +1,7 @@
 // These tests run the real main on a simulated network and clock.
 import random
 import tasks
-import server/scenarios { checkpoint, close, send_sigterm, wait, write_bytes }
+import server/scenarios { checkpoint, close, send_sigterm, wait, write_bytes, write_bytes_until }
 
 const hint = "Type `start` when everyone is in."
 const name_taken = "No: that name is taken. If the seat is yours, type `join NAME ROOM CODE`.\n"
@@ -1255,5 +1255,67 @@ test "someone who is alone can say their own code, but not that of a player who 
     play([("ann", "bot rex"), ("ann", "start"), ("bob", "quit")])
     expect send("ann", "say {anns}") == "ann says: {anns}\n"
     expect send("ann", "say {bobs}") == holds_code
+  })
+}
+
+// Sends lines, and reads the replies until `last` comes or the server closes the connection.
+fn send_until(connection: Str, lines: Str, last: Str) -> Text {
+  reply = write_bytes_until(connection, "{lines}\n", 1m, reply => reply.bytes().contains(last))
+  reply.bytes().utf8_lossy()
+}
+
+// Draws lines for a flood. Each kind can tell a room something, and some are repeated many times.
+fn draw_flood(edit rng: random.Rng, most_repeats: Int) -> Text {
+  bot = "rex{rng.below(2)}".pad_end(12, 'x')
+  kinds: List<Text> = [
+    "bot {bot}\ndismiss {bot}\n".repeat(1 + rng.below(most_repeats)),
+    "say {"x".repeat(252)}\n".repeat(5),
+    "pass\nskip\n".repeat(1 + rng.below(most_repeats)),
+    "standin easy\n",
+    "",
+  ]
+  List.filled_by(3, _ => copy kinds[rng.below(kinds.size)]).join("")
+}
+
+// Reads until there's a second of silence, and expects that 125 KB a second would have kept up.
+fn keep_up(connection: Str) {
+  var behind = 0, read_at = checkpoint().since
+  while checkpoint().since - read_at < 1000 {
+    reply = write_bytes(connection, "", 10ms)
+    if reply.end is :gave_up { continue }
+    now = checkpoint().since
+    behind = max(behind + reply.bytes().size - 125 * (now - read_at), 0)
+    read_at = now
+    expect not reply.is_closed() and behind < 64_000
+  }
+}
+
+test "whatever a crowd of connections sends, someone who reads 125 KB a second keeps up" (seed: Int)
+    with scenarios {
+  set_time_limit(120s)
+
+  // A few connections send a lot, or many send a little.
+  (crowd, most_repeats) = each((4, 1000), (150, 5))
+  with_server(() => {
+    var rng = random.new(seed)
+    _ = join("ann", "join ann")
+    code = code_in(send("eve", "join eve"))
+    if rng.below(4) == 0 { play([("eve", "start")]) }
+
+    floods = List.filled_by(crowd, i => {
+      seat = if rng.below(4) == 0 { "eve garage {code}" } else { "rival{rng.below(i + 1)}" }
+      "join {seat}\n{draw_flood(edit rng, most_repeats)}quit"
+    })
+
+    gap = [0ms, 1ms, 1ms, 5ms][rng.below(4)]
+    _ = tasks.all(
+      () => keep_up("ann"),
+      () => tasks.map_index(crowd, i => {
+        wait(gap * i)
+        send_until("rival-{i}", floods[i], "Bye.")
+      }),
+    )
+
+    expect not send("ann", "look").starts_with("No:")
   })
 }
