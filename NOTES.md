@@ -1,6 +1,9 @@
 # Notes
 
-## Open question
+## Open questions
+- Does rule 16 cover a client that asks for replies faster than it reads them? With hundreds of KB of
+  its own replies unread, it can't be told from one that has stopped reading. So for now, 64 KB of
+  news on top of those drops it. The cure would be to slow everyone's own replies to 125 KB a second.
 - May a player say a seat code? `say` is meant to pass text on as it was typed, but by rule 8 nobody
   else is ever sent my code. The rule wins for now, so such a message is refused. That catches only
   the codes of the speaker's own room, written in one piece. If rule 8 isn't meant to cover what
@@ -26,6 +29,8 @@
 14. What I say reaches only my own room, and always as one line under my own name.
 15. Talking changes nothing in the game, and never restarts a turn's clock. But a `say` is a line,
     so by rule 7 a player who was skipped has the rest of their two minutes again.
+16. Nothing that another player sends can disconnect me while I read 125 KB a second, or cost me my
+    seat or my turn, unless they have my code.
 
 ## Other rules that a player would notice
 The `rules` command, in src/help.stet, gives the whole game. These are the finer points:
@@ -78,5 +83,8 @@ The `rules` command, in src/help.stet, gives the whole game. These are the finer
   The count outlasts a game and a change of connection, but a new seat starts with none.
 - A message is refused if it would show the code of a seat in the room, in either case, to anyone
   but that seat's player. So someone who is alone can say their own.
+- A flood is slowed and never refused, so that others make me be told at most 100 KB a second, after a
+  first burst. Only a seat that has just told the others something has to wait, and everyone who asks
+  for a new seat counts as one. Someone who is alone never waits, and nobody waits for a slow reader.
 - A refusal begins with `No:`, and keeps the connection. A line over 256 bytes ends it, as does being
   64 KB behind in reading, or 15 minutes of silence before joining.

@@ -21,6 +21,11 @@ whoever can watch the network can read it.
 A seated player who sends no line for 30 minutes is disconnected, and leaves like anyone who's cut
 off. A blank line is enough to stay.
 
+Nobody can flood you off the server. Commands that tell a room more than 100 KB a second are slowed
+down, on however many connections, so reading 125 KB a second keeps your seat. People who type by
+hand aren't delayed. A client that falls 64 KB behind, because it has stopped reading or has asked
+for far more than it can read, is disconnected and holds nobody up.
+
 A game doesn't wait for someone who is away. Unless they have a stand-in, their turns are passed as
 fast as the others move, so they can lose many at once, and so can a player who has stayed silent
 since being skipped. When the last person leaves, the game is gone, and its bots, its seats and
@@ -150,6 +155,9 @@ its game and all its seats, and no code brings them back.
   of printable ASCII: the speaker's name, `says:` and the text. The room refuses it only for holding
   a code, or for talking too fast. Talking changes neither the game nor the turn's clock, and a
   refused message isn't counted. Counting five in ten seconds is only tested.
+- **Floods.** When a seat is charged for what it told the others, it has to wait until a reader of
+  100 KB a second would be within 16 KB, and no other seat's wait changes. That every command is
+  charged and does wait, and that this keeps you connected, is only tested.
 - **Skipping.** Each turn starts the clock afresh. A refused move, a seat taken back, or another
   player's leaving doesn't restart it. You can be skipped after two minutes, and sooner only if
   you're marked as asleep. A skip marks nobody but the player it skips, and the mark goes when they
@@ -183,6 +191,9 @@ If one of these failed, that command would be undone and its player disconnected
 - That a seat can say five things in any ten seconds and no more, which is compared with a plain
   list of times, and that its count outlasts a game.
 - That a player is dropped 30 minutes after their last line, over random waits, lines and notices.
+- That a reader of 125 KB a second keeps up with random floods from up to 150 connections, that a
+  flood delays neither typing nor another seat's code, and that someone who stops reading is dropped.
+  test/flood.py floods a slow reader on real sockets.
 - Connections: which is in which room, that a room goes only when its last person has left, that a
   code is drawn afresh and reaches the right connection, closing one whose seat was taken back, that
   the room hears of every line from a sleeper, and players who act at once. Random comings and

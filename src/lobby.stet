@@ -3,6 +3,7 @@
 import shared_state { SharedState, Table, Tx, Visitor }
 import ./command { Name, Request }
 import ./outbox { ClientId, Outboxes }
+import ./pace { Pace, Sender }
 import ./refusal { Refusal }
 import ./room { Notice, Room }
 import ./seat_code
@@ -14,16 +15,21 @@ pub shared port Shared = SharedState<Lobby>
 pub type Lobby {
   pub outboxes: Outboxes = Outboxes(),
   rooms: Table<Text, Room> = Table(),
+  paces: Table<Text, Pace> = Table(),  // one for each room
   room_names: Table<ClientId, Text> = Table(),
 }
 
 fn Lobby.visit_tables(edit self, edit visitor: Visitor) {
   @outboxes.visit(edit visitor)
   @rooms.visit(edit visitor)
+  @paces.visit(edit visitor)
   @room_names.visit(edit visitor)
 }
 
 pub fn new() -> SharedState<Lobby> { shared_state.new(Lobby {}, Lobby.visit_tables) }
+
+// Whether a command was obeyed, or has to be given again after a wait.
+pub type Attempt = done | too_soon(Duration)
 
 pub fn Lobby.join(
   edit self,
@@ -32,25 +38,41 @@ pub fn Lobby.join(
   name: Name,
   room_name: Name,
   code: Str?,
-) {
+) -> Attempt {
   if @room_names.has(client) { fail Refusal.already_in_a_room }
-  edit room = @rooms.get_or_insert(room_name, Room(room_name, Clock.monotonic()))
+  now = Clock.monotonic()
+  edit room = @rooms.get_or_insert(room_name, Room(room_name, now))
+  sender = room.sender_joining_as(name)
+  if @paces.get_or_insert(room_name, Pace(now)).delay(sender, now) is some(delay) {
+    return :too_soon(delay)
+  }
+
   arrival = room.join(client, name, code, seat_code.draw())
   @room_names.put(client, room_name)
-  @deliver(edit tx, arrival.notices)
+  @deliver(edit tx, room_name, client, sender, arrival.notices)
 
   // It's out of the room before it closes, so its closing isn't a leaving.
   if arrival.displaced is some(holder) {
     @room_names.remove(holder)
     @outboxes.hang_up(edit tx, holder, "Your seat was taken back from another connection.")
   }
+
+  :done
 }
 
 // `seed` is for the game that the request may start.
-pub fn Lobby.request(edit self, edit tx: Tx, client: ClientId, request: Request, seed: Int) {
-  room_name = @room_names.get(client) else fail Refusal.not_in_a_room
+pub fn Lobby.request(
+  edit self,
+  edit tx: Tx,
+  client: ClientId,
+  request: Request,
+  seed: Int,
+) -> Attempt {
+  room_name = copy (@room_names.get(client) else fail Refusal.not_in_a_room)
   edit room = @rooms.at_to_edit(room_name)
-  now = Clock.monotonic()
+  (sender, now) = (room.sender_of(client), Clock.monotonic())
+  if @paces.at(room_name).delay(sender, now) is some(delay) { return :too_soon(delay) }
+
   notices: List<Notice> = match request {
     :start => room.start(seed, now)
     :look => [Notice { client, lines: room.look() }]
@@ -64,7 +86,8 @@ pub fn Lobby.request(edit self, edit tx: Tx, client: ClientId, request: Request,
     :say(message) => room.say(client, message, now)
   }
 
-  @deliver(edit tx, notices)
+  @deliver(edit tx, room_name, client, sender, notices)
+  :done
 }
 
 pub fn Lobby.hear_from(edit self, client: ClientId) {
@@ -79,11 +102,33 @@ pub fn Lobby.disconnect(edit self, edit tx: Tx, client: ClientId) {
   @room_names.remove(client)
 
   edit room = @rooms.at_to_edit(room_name)
+  sender = room.sender_of(client)
   notices = room.leave(client, Clock.monotonic())
-  if room.is_deserted() { @rooms.remove(room_name) }
-  @deliver(edit tx, notices)
+  if room.is_deserted() {
+    @rooms.remove(room_name)
+    @paces.remove(room_name)
+    return
+  }
+
+  @deliver(edit tx, room_name, client, sender, notices)
 }
 
-fn Lobby.deliver(edit self, edit tx: Tx, notices: [Notice]) {
-  for notice in notices { @outboxes.tell(edit tx, notice.client, notice.lines) }
+// Queues what `client` has caused, and charges it for all but its own replies.
+fn Lobby.deliver(
+  edit self,
+  edit tx: Tx,
+  room_name: Str,
+  client: ClientId,
+  sender: Sender,
+  notices: [Notice],
+) {
+  var sizes = Map<ClientId, Int>()
+  for notice in notices {
+    @outboxes.tell(edit tx, notice.client, notice.lines)
+    if notice.client != client {
+      sizes.get_or_insert(notice.client, 0) += notice.lines.size + 1
+    }
+  }
+
+  @paces.at_to_edit(room_name).charge(sender, sizes.values().max() else 0, Clock.monotonic())
 }

@@ -1319,3 +1319,75 @@ test "whatever a crowd of connections sends, someone who reads 125 KB a second k
     expect not send("ann", "look").starts_with("No:")
   })
 }
+
+// Tells the sender's room about 100 KB, and returns once it's all been obeyed.
+fn flood_with_bots(connection: Str) {
+  reply = send_until(connection, "bot rex\ndismiss rex\n".repeat(1000) + "help", "show this list")
+  expect reply.count("rex leaves.") == 1000 and reply.contains("show this list")
+}
+
+fn is_answered_at_once(connection: Str, line: Str, answer: Str) -> Bool {
+  reply = write_bytes_until(connection, "{line}\n", 5ms, reply => reply.bytes().contains(answer))
+  reply.bytes().contains(answer)
+}
+
+test "a flood doesn't delay someone who types by hand" with scenarios {
+  with_server(() => {
+    play([("ann", "join ann"), ("eve", "join eve")])
+    _ = tasks.all(
+      () => flood_with_bots("eve"),
+      () => for i in 0..3 {
+        wait(100ms)
+        expect is_answered_at_once("ann", "say {i}", "ann says: {i}\n")
+      },
+    )
+  })
+}
+
+test "a crowd with a seat's code all get that seat, and delay nobody who asks for another"
+    with scenarios {
+  with_server(() => {
+    (anns, bobs) = seat_two()
+    _ = receive("second")
+    _ = tasks.all(
+      () => tasks.map_index(2000, i => {
+        expect send_until("bob-{i}", "join bob garage {bobs}", "Your seat code")
+          .contains("bob is back.\n")
+      }),
+      () => {
+        wait(20ms)
+        expect is_answered_at_once("second", "join ann garage {anns}", "ann is back.\n")
+      },
+    )
+  })
+}
+
+test "someone who stops reading is dropped, and a flood takes no longer for them" with scenarios {
+  with_server(() => {
+    _ = seat_two()
+    play([("eve", "join eve")])
+
+    // The first 64 KB that ann doesn't read wait in the network.
+    began_at = checkpoint().since
+    _ = tasks.all(
+      () => keep_up("bob"),
+      () => {
+        for _ in 0..2 { flood_with_bots("eve") }
+        expect checkpoint().since - began_at < 2200
+      },
+    )
+
+    heard = last_words("ann")
+    expect heard.ends_with("\nYou fell too far behind.\n") and heard.size < 140_000
+    expect receive("bob") == "ann leaves.\n"
+  })
+}
+
+test "someone who is alone is never slowed" with scenarios {
+  with_server(() => {
+    play([("eve", "join eve")])
+    began_at = checkpoint().since
+    flood_with_bots("eve")
+    expect checkpoint().since - began_at < 200
+  })
+}

@@ -6,6 +6,7 @@ import ./command { Message, Name }
 import ./commentary
 import ./game { Game, Move }
 import ./outbox { ClientId }
+import ./pace { Sender }
 import ./refusal { Refusal }
 import ./seat_code { SeatCode }
 import ./view
@@ -148,6 +149,12 @@ pub fn Room.is_deserted(self) -> Bool {
   claim result == every seat in 0..@members.size { not @is_here(seat) }
 
   @members.all(member => member.client is none)
+}
+
+pub fn Room.sender_of(self, client: ClientId) -> Sender { :seat(@members[@seat_of(client)].name) }
+
+pub fn Room.sender_joining_as(self, name: Name) -> Sender {
+  if @members.any(member => member.name == name) { :seat(name) } else { :newcomer }
 }
 
 // `offered` is the code that the client gave, and `fresh` is for the seat that it may be given.

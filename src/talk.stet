@@ -5,8 +5,9 @@ import tasks
 import server/listener
 import ./command
 import ./help
-import ./lobby { Shared }
+import ./lobby { Attempt, Shared }
 import ./outbox { ClientId }
+import ./refusal { Refusal }
 
 const max_line_size = 256
 const max_silence = 30m  // How long a seated player may go without sending a line.
@@ -56,7 +57,7 @@ pub fn handle_connection(edit connection: listener.Connection, fixed_seed: Int?)
 
     // People make typos, so a bad line doesn't close the connection. The listener itself turns
     // away a browser that a web page has pointed here.
-    after = obey(session.client, line, fixed_seed) catch refusal {
+    after = obey(edit connection, session.client, line, fixed_seed) catch Refusal(refusal) {
       tell(session.client, "No: {refusal.message()}")
       continue
     }
@@ -75,16 +76,33 @@ pub fn handle_connection(edit connection: listener.Connection, fixed_seed: Int?)
 
 type AfterLine = carry_on | seated | hang_up
 
-fn obey(client: ClientId, line: [u8], fixed_seed: Int?) -> AfterLine {
+fn obey(
+  edit connection: listener.Connection,
+  client: ClientId,
+  line: [u8],
+  fixed_seed: Int?,
+) -> AfterLine {
   parsed = command.parse(line) else return :carry_on
   match parsed {
     :join(name, room, code) => {
-      shared_state.change(Shared, (state, tx) => state.join(edit tx, client, name, room, code))
+      at_room_pace(
+        edit connection,
+        () => shared_state.change(
+          Shared,
+          (state, tx) => state.join(edit tx, client, name, room, code),
+        ),
+      )
       return :seated
     }
     :in_room(request) => {
       seed = fixed_seed else Random.below(Int.max_value())
-      shared_state.change(Shared, (state, tx) => state.request(edit tx, client, request, seed))
+      at_room_pace(
+        edit connection,
+        () => shared_state.change(
+          Shared,
+          (state, tx) => state.request(edit tx, client, request, seed),
+        ),
+      )
     }
     :help => tell(client, command.summary())
     :rules => tell(client, help.rules())
@@ -92,6 +110,14 @@ fn obey(client: ClientId, line: [u8], fixed_seed: Int?) -> AfterLine {
   }
 
   :carry_on
+}
+
+// Repeats the attempt until it's obeyed or refused.
+fn at_room_pace(edit connection: listener.Connection, attempt: fn() -> Attempt fails Refusal) {
+  while attempt() is :too_soon(delay) {
+    connection.flush()
+    if tasks.sleep(delay) is not :woke { fail listener.EndReason.draining }
+  }
 }
 
 fn tell(client: ClientId, lines: Str) {
