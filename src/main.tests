@@ -8,6 +8,7 @@ const name_taken = "No: that name is taken. If the seat is yours, type `join NAM
 const try_another = "Type `join NAME ROOM` to play in another."
 const too_silent = "You were silent for too long.\n"
 const too_fast = "No: you're talking too fast.\n"
+const too_long = "No: that line is too long.\n"
 const holds_code = "No: a message can't hold a seat code.\n"
 const taken_back = "Your seat was taken back from another connection.\n"
 
@@ -57,11 +58,11 @@ test "of six who join at once, four get seats" with scenarios {
   })
 }
 
-test "a typo keeps the connection, and an overlong line ends it" with scenarios {
+test "with no seat, a typo keeps the connection, and an overlong line ends it" with scenarios {
   with_server(() => {
     expect send("ann", "jion ann").starts_with("No: that isn't a command.")
     reply = write_bytes("ann", "{"x".repeat(257)}\n", 1s)
-    expect reply.bytes() == "That line was too long.\n"
+    expect reply.bytes() == "That line was too long.\n" and reply.is_closed()
   })
 }
 
@@ -1389,5 +1390,30 @@ test "someone who is alone is never slowed" with scenarios {
     began_at = checkpoint().since
     flood_with_bots("eve")
     expect checkpoint().since - began_at < 200
+  })
+}
+
+test "a player's overlong line is refused once, and costs them nothing" with scenarios {
+  with_server(() => {
+    play([("ann", "join ann"), ("ann", "bot rex"), ("ann", "start")])
+    seen = send("ann", "look")
+    expect send("ann", "say {"x".repeat(252)}") == "ann says: {"x".repeat(252)}\n"
+    for line in ["say {"x".repeat(253)}", "{" ".repeat(300)}pass", "x".repeat(1_000_000)] {
+      expect send("ann", line) == too_long
+    }
+
+    expect send("ann", "look") == seen and seen.ends_with(": ann to move.\n")
+    expect send("ann", "quit") == "Bye.\n"
+  })
+}
+
+test "a player hears the room in the middle of an overlong line" with scenarios {
+  with_server(() => {
+    _ = seat_two()
+    expect write_bytes("ann", "x".repeat(300), 1s).bytes() == ""
+    expect send("bob", "say hello") == "bob says: hello\n"
+    expect receive("ann") == "bob says: hello\n"
+    expect send("ann", "") == too_long
+    expect receive("ann") == "" and receive("bob") == ""
   })
 }
