@@ -224,6 +224,7 @@ test "any line from a sleeper, in turn or out of it, gives them their two minute
     "start",
     "join bob",
     "jion",
+    "x".repeat(257),
   )
   is_own_turn = each(false, true)
   with_server(() => {
@@ -553,10 +554,14 @@ test "whatever else happens, a player is dropped just 30 minutes after their las
       match rng.below(3) {
         0 => {
           last_line_at = checkpoint().since
-          line = ["", "look", "help", "jion", "pass", "start", "join sue", "say hi"][rng.below(8)]
+          word = ["", "look", "help", "jion", "pass", "start", "join sue", "say hi"][rng.below(8)]
+          line = word.pad_end([0, 0, 300][rng.below(3)])
           expect not write_bytes("sue", "{line}\n", 1s).is_closed()
         }
-        1 => expect not write_bytes("sue", " ", 1s).is_closed()  // This is only part of a line.
+        1 => {
+          part_of_line = " ".repeat([1, 300][rng.below(2)])
+          expect not write_bytes("sue", part_of_line, 1s).is_closed()
+        }
         else => {
           _ = send("bob", ["join bob", "pass", "skip", "say hi"][rng.below(4)])
           expect not write_bytes("sue", "", 1s).is_closed()
@@ -1415,5 +1420,39 @@ test "a player hears the room in the middle of an overlong line" with scenarios 
     expect receive("ann") == "bob says: hello\n"
     expect send("ann", "") == too_long
     expect receive("ann") == "" and receive("bob") == ""
+  })
+}
+
+test "a line of any size, in any pieces, is obeyed whole or refused once, and the next is obeyed" (
+  seed: Int,
+) with scenarios {
+  with_server(() => {
+    var rng = random.new(seed)
+    _ = start_game()
+    _ = receive("bob")
+    seen = send("ann", "look")
+
+    for _ in 0..4 {
+      // Wherever the server cut this line, a piece of it could pass for a command.
+      size = [250 + rng.below(12), 506 + rng.below(12), 257 + rng.below(70_000)][rng.below(3)]
+      word = ["pass", "quit", "say hi", "GET / HTTP/1.1", "\rpass", "é"][rng.below(6)]
+      at = [0, size - word.size, rng.below(size - word.size)][rng.below(3)]
+      content = if size <= 256 {
+        "look".pad_start(size)
+      } else {
+        " ".repeat(at) + word + " ".repeat(size - word.size - at)
+      }
+
+      line = concat([content, ["\n", "\r\n"][rng.below(2)]])
+
+      // Until the line ends, bob hears only what ann says.
+      cut = [line.size - 1, min(256, line.size - 1), rng.below(line.size)][rng.below(3)]
+      expect write_bytes("bob", line[..cut], 3s).bytes() == ""
+      expect send("ann", "say hm") == "ann says: hm\n" and receive("bob") == "ann says: hm\n"
+
+      reply = write_bytes("bob", concat([line[cut..], "look\n"]), 1s)
+      expect reply.bytes().utf8_lossy() == (if size > 256 { too_long } else { seen }) + seen
+      expect not reply.is_closed() and receive("ann") == ""
+    }
   })
 }
