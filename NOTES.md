@@ -86,5 +86,7 @@ The `rules` command, in src/help.stet, gives the whole game. These are the finer
 - A flood is slowed and never refused, so that others make me be told at most 100 KB a second, after a
   first burst. Only a seat that has just told the others something has to wait, and everyone who asks
   for a new seat counts as one. Someone who is alone never waits, and nobody waits for a slow reader.
-- A refusal begins with `No:`, and keeps the connection. A line over 256 bytes ends it, as does being
-  64 KB behind in reading, or 15 minutes of silence before joining.
+- A seated player's line of over 256 bytes is refused once, when it ends, and none of it is obeyed.
+  They hear the room meanwhile.
+- A refusal begins with `No:`, and keeps the connection. Being 64 KB behind in reading ends it. Before
+  joining, so does a line over 256 bytes, or 15 minutes of silence.

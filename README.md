@@ -19,7 +19,8 @@ holds it. Anyone who has the code can do that. It travels unencrypted, like ever
 whoever can watch the network can read it.
 
 A seated player who sends no line for 30 minutes is disconnected, and leaves like anyone who's cut
-off. A blank line is enough to stay.
+off. A blank line is enough to stay. A line of over 256 bytes is refused, and closes the connection
+only if it has no seat.
 
 Nobody can flood you off the server. Commands that tell a room more than 100 KB a second are slowed
 down, on however many connections, so reading 125 KB a second keeps your seat. People who type by
@@ -174,7 +175,8 @@ If one of these failed, that command would be undone and its player disconnected
 
 ## What's only tested
 - Reading commands. Generated moves are written out in each of their forms and read back, and every
-  byte is tried inside a message.
+  byte is tried inside a message. Lines of random sizes, split at random, are obeyed whole or
+  refused once.
 - All the text that players see, including how fractions are written and which reason a refusal
   gives. In random games, the line for each car is compared with its heights, and its reason and
   the picture's speeds with a separate, slow model.

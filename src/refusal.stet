@@ -1,6 +1,7 @@
 // Every reason for which a player's command can be refused. The command then has no effect.
 
 pub type Refusal =
+  | line_too_long
   | unknown_command
   | usage(Text)
   | not_a_move
@@ -39,6 +40,7 @@ const try_another = "Type `join NAME ROOM` to play in another."
 
 pub fn Refusal.message(self) -> Text {
   match self {
+    :line_too_long => "that line is too long."
     :unknown_command => "that isn't a command. Type `help` for the list."
     :usage(form) => "write that as `{form}`."
     :not_a_move => "`try` takes a move: pick, gear, belt, hang, pull or pass."

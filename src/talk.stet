@@ -31,6 +31,7 @@ pub fn handle_connection(edit connection: listener.Connection, fixed_seed: Int?)
   session = Session { client: shared_state.change(Shared, (state, _) => state.outboxes.open()) }
   tell(session.client, help.greeting)
   var is_seated = false, last_line_at = Clock.monotonic()
+  var is_overlong = false  // whether the start of the line that's arriving has been thrown away
 
   loop {
     waiting = shared_state.change(Shared, (state, _) => state.outboxes.collect(session.client))
@@ -39,15 +40,25 @@ pub fn handle_connection(edit connection: listener.Connection, fixed_seed: Int?)
 
     connection.mark_idle()
     time_left = if is_seated { max_silence - (Clock.monotonic() - last_line_at) } else { forever }
-    line = tasks.limit_waits(
+    arrived = tasks.limit_waits(
       time_left,
       () => connection.read_line_or(
         max_line_size,
         outbox.wakeup(session.client),
         () => shared_state.read(Shared, state => state.outboxes.has_text(session.client)),
       ),
-    ) else continue
+    ) catch :too_long {
+      if not is_seated { fail listener.EndReason.too_long }
+
+      // `skip_line` would wait for the line's end, and send nothing until then.
+      connection.skip(connection.buffered().find_or_end('\n'))
+      is_overlong = true
+      continue
+    }
+
+    line = arrived else continue
     last_line_at = Clock.monotonic()
+    was_overlong = replace(edit is_overlong, false)
 
     // A line may still arrive after the seat was taken back, and it mustn't take the seat again.
     if shared_state.read(Shared, state => state.outboxes.is_ending(session.client)) { continue }
@@ -57,7 +68,10 @@ pub fn handle_connection(edit connection: listener.Connection, fixed_seed: Int?)
 
     // People make typos, so a bad line doesn't close the connection. The listener itself turns
     // away a browser that a web page has pointed here.
-    after = obey(edit connection, session.client, line, fixed_seed) catch Refusal(refusal) {
+    after = {
+      if was_overlong { fail Refusal.line_too_long }
+      obey(edit connection, session.client, line, fixed_seed)
+    } catch Refusal(refusal) {
       tell(session.client, "No: {refusal.message()}")
       continue
     }

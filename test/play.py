@@ -1,7 +1,7 @@
 #!/usr/bin/env python3
 # Runs the built server on real sockets: 50 rooms of four play at once, each using every part that
-# it drafts, and taking a seat back and talking partway, while one client floods the server and never
-# reads.
+# it drafts, and partway taking a seat back, sending a huge line and talking, while one client floods
+# the server and never reads.
 import os
 import re
 import socket
@@ -72,6 +72,9 @@ def play(room):
     for turn in range(84):
         if turn == 40:
             players["bob"].take_seat_back()
+        if turn == 50:
+            reply = host.ask("x" * 1_000_000)
+            assert reply.endswith("No: that line is too long.\n") and reply.count("No:") == 1
         if turn == 60:
             reply = host.ask("\n".join([f"say {message}"] * 6))
             assert reply.endswith(f"{told}No: you're talking too fast.\n"), reply
