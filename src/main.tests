@@ -1456,3 +1456,34 @@ test "a line of any size, in any pieces, is obeyed whole or refused once, and th
     }
   })
 }
+
+test "a name can't hold a seat code, even for someone who is alone" with scenarios {
+  with_server(() => {
+    refusal = "No: a name can't hold a seat code.\n"
+    code = code_in(send("ann", "join ann"))
+    expect send("ann", "bot {code}") == refusal
+
+    bobs = code_in(send("bob", "join bob"))
+    expect send("ann", "bot xx{code.upper_ascii()}xx hard") == refusal
+    for line in ["join {code}", "join {code} garage", "join {bobs}1234", "join 1234{bobs}"] {
+      expect send("cy", line) == refusal
+    }
+
+    expect receive("bob") == "" and send("bob", "look") == "Here: ann, bob. {hint}\n"
+    expect join("cy", "join cy") == "cy joins garage. Here: ann, bob, cy. {hint}\n"
+    play([("ann", "start")])
+    expect send("di", "join {code} garage")
+      == "No: a game is already on in that room. {try_another}\n"
+    expect send("ann", "bot {code}") == "No: a game is already on in that room.\n"
+  })
+}
+
+test "a name is refused for a full room before a code, and only for its own room's whole codes"
+    with scenarios {
+  with_server(() => {
+    (code, _) = seat_two()
+    play([("ann", "bot {code[..7]}"), ("ann", "bot rex"), ("cy", "join {code} shed")])
+    expect send("ann", "bot {code}") == "No: that room is full.\n"
+    expect send("di", "join {code}") == "No: that room is full. {try_another}\n"
+  })
+}
