@@ -73,6 +73,9 @@ pub type Room {
   // A seat keeps its code, and only `join` can put a client in it.
   claim every pub method except [join, add_bot] { @seats_come_from(old @members) }
 
+  // Everyone is shown the names, so none that's added holds the code of a seat that's here.
+  claim every pub method { @adds_no_name_with_a_code(old @members) }
+
   // A seat ends only when its person has left or its bot is dismissed, and there's no game on.
   claim every pub method except [leave, dismiss] { @keeps_seats(old @members, none) }
 
@@ -102,6 +105,16 @@ spec fn Room.skills_come_from(self, earlier: [Member]) -> Bool {
   every member in @members {
     any was in earlier { was.name == member.name and was.skill == member.skill }
   }
+}
+
+spec fn Room.adds_no_name_with_a_code(self, earlier: [Member]) -> Bool {
+  every member in @members {
+    (any was in earlier { was.name == member.name }) or not has_a_code_of(earlier, member.name)
+  }
+}
+
+spec fn has_a_code_of(members: [Member], text: Str) -> Bool {
+  any owner in members { owner.code is some(code) and code.appears_in(text) }
 }
 
 spec fn Room.keeps_seats(self, earlier: [Member], leaver: ClientId?) -> Bool {
