@@ -1,13 +1,9 @@
 # Notes
 
-## Open questions
+## Open question
 - Does rule 16 cover a client that asks for replies faster than it reads them? With hundreds of KB of
   its own replies unread, it can't be told from one that has stopped reading. So for now, 64 KB of
   news on top of those drops it. The cure would be to slow everyone's own replies to 125 KB a second.
-- May a player say a seat code? `say` is meant to pass text on as it was typed, but by rule 8 nobody
-  else is ever sent my code. The rule wins for now, so such a message is refused. That catches only
-  the codes of the speaker's own room, written in one piece. If rule 8 isn't meant to cover what
-  players choose to tell each other, the refusal can go.
 
 ## What must always hold
 1. Every speed is exact. Meshed gears turn opposite ways and belted gears the same way, in the ratio
@@ -19,7 +15,8 @@
 6. A jam, or a player who leaves or falls asleep, never stops the others from finishing the game.
 7. I have two minutes for each turn, unless I've left, or have been silent since I was skipped in
    this game.
-8. Nobody takes my seat without my code, and nobody else is ever sent my code.
+8. Nobody takes my seat without my code, and nobody else is ever sent my code, even as a name or in a
+   message. But of what players type, only a code of that room, written in one piece, is caught.
 9. While my seat lasts, my code always gets it back, and a seat never has two connections.
 10. Taking a seat back changes nothing in the game, and wins nobody more time. But a `join` is a
     line, so by rule 7 a player who was skipped has the rest of their two minutes again.
@@ -67,6 +64,8 @@ The `rules` command, in src/help.stet, gives the whole game. These are the finer
 - `try` works only on your own turn, and only for the six moves. It never suggests another command.
 - `bot` is refused for a running game first, then for a name in use, and then for a full room. Both
   `bot` and `dismiss` refuse a word that can't be a name as `join` does.
+- A new player's or bot's name is refused if it holds the code of a seat in that room, in either case,
+  even for someone who is alone. That comes after every other refusal, and the others hear nothing.
 - Nobody can join under a bot's name, whatever the code, even during a game.
 - A bot never passes in the draft. Its choice depends only on its level and the game so far, and
   never on trays yet to be dealt, or on which of its rivals are bots.

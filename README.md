@@ -18,6 +18,10 @@ If you're cut off, `join NAME ROOM CODE` takes the seat back, and closes any con
 holds it. Anyone who has the code can do that. It travels unencrypted, like everything else, so
 whoever can watch the network can read it.
 
+A new player's or bot's name is refused if it holds a seat code, and so is a message that would show
+one. Both checks catch only a code of that room, written in one piece, in capitals or not. A code
+with a space in it, or one from another room, gets through.
+
 A seated player who sends no line for 30 minutes is disconnected, and leaves like anyone who's cut
 off. A blank line is enough to stay. A line of over 256 bytes is refused, and closes the connection
 only if it has no seat.
@@ -151,7 +155,7 @@ its game and all its seats, and no code brings them back.
 - **Codes.** The server writes out a code only in its answer to a `join`, and tells the others only
   who has come. That the answer holds your own code and nobody else's is only tested. No `say` is
   passed on if it would show someone the whole code of another seat in the room, in capitals or not.
-  Names aren't checked, so a code that's typed as a player's or a bot's name is shown to the room.
+  No new player's or bot's name holds the whole code of a seat that's in the room, in capitals or not.
 - **Talk.** A message goes once to each person connected to the room and to nobody else, as one line
   of printable ASCII: the speaker's name, `says:` and the text. The room refuses it only for holding
   a code, or for talking too fast. Talking changes neither the game nor the turn's clock, and a

@@ -9,6 +9,7 @@ pub type Refusal =
   | not_plain_text
   | talking_too_fast
   | code_in_message
+  | code_in_name
   | not_in_a_room
   | already_in_a_room
   | name_taken
@@ -50,6 +51,7 @@ pub fn Refusal.message(self) -> Text {
     :not_plain_text => "a message can hold only plain ASCII text."
     :talking_too_fast => "you're talking too fast."
     :code_in_message => "a message can't hold a seat code."
+    :code_in_name => "a name can't hold a seat code."
     :already_in_a_room => "you're already in a room."
     :name_taken => "that name is taken. If the seat is yours, type `join NAME ROOM CODE`."
     :room_full => "that room is full. {try_another}"

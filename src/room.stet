@@ -192,9 +192,11 @@ pub fn Room.join(
     }
   }
 
-  // Any other name gets a new seat with a new code, whatever was offered, if there's room for it.
+  // Any other name gets a new seat with a new code, whatever was offered, if there's room for it
+  // and it gives no code away.
   claim if not (old @members).any(member => member.name == name) {
-    succeeds == (old @game is none and (old @members).size < 4)
+    succeeds
+        == (old @game is none and (old @members).size < 4 and not has_a_code_of(old @members, name))
       and if succeeds {
         @members == old @members + [Member { name, code: fresh, client }]
           and result.displaced is none
@@ -225,6 +227,7 @@ pub fn Room.join(
 
   if @game is not none { fail Refusal.room_playing }
   if @members.size >= max_players { fail Refusal.room_full }
+  if @finds_a_code_in(name) { fail Refusal.code_in_name }
 
   @members.push(Member { name, code: fresh, client })
   welcome = Notice { client, lines: fresh.reminder(name, @name) }
@@ -232,11 +235,13 @@ pub fn Room.join(
 }
 
 pub fn Room.add_bot(edit self, name: Name, skill: Skill) -> List<Notice> {
-  // A bot gets a free seat between games, under a new name, and nothing else changes.
+  // A bot gets a free seat between games, under a new name with no code in it, and nothing else
+  // changes.
   claim succeeds
     == (old @game is none
       and (old @members).size < 4
-      and not (old @members).any(member => member.name == name))
+      and not (old @members).any(member => member.name == name)
+      and not has_a_code_of(old @members, name))
   claim @members
     == if succeeds {
       old @members + [Member { name, code: none, client: none, skill }]
@@ -249,6 +254,7 @@ pub fn Room.add_bot(edit self, name: Name, skill: Skill) -> List<Notice> {
   if @game is not none { fail Refusal.game_in_progress }
   if @members.any(member => member.name == name) { fail Refusal.name_in_use }
   if @members.size >= max_players { fail Refusal.no_seat_for_bot }
+  if @finds_a_code_in(name) { fail Refusal.code_in_name }
 
   @members.push(Member { name, code: none, client: none, skill })
   @to_all("{name} joins {@name}. {@roll_call()}")
@@ -537,6 +543,11 @@ fn Room.finish(edit self, result: Str) -> List<Notice> {
   @members.retain(member => member.client is not none or member.is_bot())
   for edit member in @members { member.was_skipped = false }
   @to_all("{result} Type `start` for another game.")
+}
+
+// A name is shown to whoever joins later too, so it doesn't matter who is here to read it.
+fn Room.finds_a_code_in(self, name: Name) -> Bool {
+  @members.any(owner => owner.code is some(code) and code.appears_in(name))
 }
 
 // Whether telling the room this text would show a seat's code to someone in another seat.
