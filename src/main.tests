@@ -1487,3 +1487,28 @@ test "a name is refused for a full room before a code, and only for its own room
     expect send("di", "join {code}") == "No: that room is full. {try_another}\n"
   })
 }
+
+test "a hard bot takes a win on the game's last move" with scenarios {
+  scenarios.run(main, settings: ["--listen", "127.0.0.1:8090", "--seed", "13"], () => {
+    play([("ann", "join ann"), ("ann", "bot bob hard"), ("ann", "bot cy hard"), ("ann", "start")])
+    expect finish_alone("ann")
+      .contains("Game over. Scores: ann 0, bob 34 2/3, cy 27 1/5.\nbob wins!")
+  })
+}
+
+test "the last hint gives the best score" with scenarios {
+  with_server(() => {
+    for line in [
+      "join ann", "start", "pick 24", "pick 12", "pick 8", "gear 24 c3", "gear 12 e5",
+      "hang truck e5",
+    ] {
+      play([("ann", line)])
+    }
+
+    for _ in 0..14 { play([("ann", "pass")]) }
+    line = hinted_line("ann")
+    expect line == "gear 8 e4" or line == "gear 8 d5"
+    reply = send("ann", line)
+    expect reply.contains("ann's truck rose to 1 1/3.\nGame over. Scores: ann 10 2/3.\n")
+  })
+}
