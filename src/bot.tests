@@ -1,6 +1,8 @@
 import random
-import ./board { Belt }
+import ./board { Belt, Level, Spot }
+import ./car { Model }
 import ./helpers { at, drafted_game, low, random_move }
+import ./peg
 
 test "a bot gears up, and hangs a car that rises in the first round" {
   skill = each(Skill.all)
@@ -70,4 +72,52 @@ test "the rules would overrule a move that's refused, or an easy bot's that jams
   jam = Move.place_belt(Belt { from: at("b4"), to: at("e4"), level: :low })
   expect may_play(game, 1, jam, :hard) and not may_play(game, 1, jam, :easy)
   expect not may_play(game, 1, :pull_gear(low("b4")), each(Skill.all))
+}
+
+// Everything that a player could type on a building turn, whether or not it's allowed.
+fn typeable_moves() -> List<Move> {
+  var moves: List<Move> = [:pass]
+  for axle in peg.all() {
+    for model in Model.all { moves.push(:hang(model, axle)) }
+    for level in Level.all {
+      spot = Spot { peg: axle, level }
+      moves.push(:pull_gear(spot))
+      for teeth in [8, 12, 16, 24, 40] { moves.push(:place_gear(teeth, spot)) }
+      for to in peg.all() { moves.push(:place_belt(Belt { from: axle, to, level })) }
+    }
+  }
+
+  moves
+}
+
+// The seat's score less that of its best rival, if it has one.
+fn margin(game: Game, seat: Seat) -> Fraction {
+  var least = game.score(seat)
+  for rival in 0..game.players {
+    gap = game.score(seat).plus(game.score(rival).times(-1))
+    if rival != seat and gap.is_less_than(least) { least = gap }
+  }
+
+  least
+}
+
+test "on the last turn of a random game, no move ends further ahead than a hard bot's" (seed: Int) {
+  set_time_limit(120s)
+  var rng = random.new(seed), game = Game(1 + seed.floor_mod(4), seed)
+
+  // An easy bot's moves get cars rising, and random ones leave idle gears and loops to be closed.
+  while game.turn() is some(turn) and game.turns_left().size > 1 {
+    is_planned = turn.phase is :draft or rng.below(20) == 0
+    move = if is_planned { choose(game, :easy) } else { random_move(edit rng, game) }
+    _ = game.play(turn.seat, move) catch _ { none }
+  }
+
+  seat = game.turn()?.seat else return
+  var chosen = copy game, trial = copy game
+  _ = chosen.play(seat, choose(game, :hard))
+  for move in typeable_moves() {
+    _ = trial.play(seat, move) catch _ { continue }
+    expect not margin(chosen, seat).is_less_than(margin(trial, seat))
+    trial = copy game
+  }
 }
