@@ -28,6 +28,9 @@
     so by rule 7 a player who was skipped has the rest of their two minutes again.
 16. Nothing that another player sends can disconnect me while I read 125 KB a second, or cost me my
     seat or my turn, unless they have my code.
+17. On the last turn of the last lap, no legal move beats that of a hard bot, a hard stand-in or a
+    hint. So it takes a win if there is one. Best means the best lead over the best rival, or the
+    best score for someone who plays alone.
 
 ## Other rules that a player would notice
 The `rules` command, in src/help.stet, gives the whole game. These are the finer points:

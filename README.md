@@ -78,8 +78,9 @@ is refused.
 
 An easy bot looks three of its own turns ahead, winches one car at a time, and never jams the
 machine. A hard bot plays for its lead over its best rival. It plays its most promising moves out to
-the end of the game, and jams or starves the others when that pays. Neither sees a tray before it's
-dealt, and the same game always gets the same move.
+the end of the game, and jams or starves the others when that pays. On the game's last turn it tries
+every move, so it takes a win if there is one. Neither sees a tray before it's dealt, and the same
+game always gets the same move.
 
 test/bots.py measures them on seeds 1 to 100, with a person in the first seat who only passes:
 
@@ -89,7 +90,7 @@ test/bots.py measures them on seeds 1 to 100, with a person in the first seat wh
 | Hard alone | 139.3 points on average | 110 |
 | One of each, in both orders | Hard outscores easy in 199 of 200 games | 140 |
 
-A hard bot's move or a hint takes about 7 ms at a full table, and about 25 ms on the most crowded
+A hard bot's move or a hint takes about 7 ms at a full table, and about 40 ms on the most crowded
 boards that were tried. Every room waits meanwhile. A hint is worked out once for each turn, so
 nonstop hints in ten rooms kept another waiting under 0.1 s. Moves are dearer: with rooms of three
 hard bots playing nonstop, another room waited up to 0.05 s for one such room, 0.3 s for ten and

@@ -3,6 +3,7 @@ import ./board { Seat }
 import ./exact { Fraction }
 import ./game { Game, Move }
 import ./ideas
+import ./last_move
 import ./plan { Style }
 import ./rehearsal
 import ./sketch { Sketch }
@@ -65,6 +66,7 @@ fn propose(game: Game, seat: Seat, skill: Skill) -> Move {
 
   (sketch, turns) = (Sketch(game, seat), game.turns_left())
   if skill is :easy { return plan.best_move(sketch, turns, easy_style) }
+  if turns.size == 1 { return last_move.best(game, seat) }
 
   plans = plan.best(sketch, turns, hard_style, shortlist)
   chosen = plans.max_by(each => rehearsal.lead_after(each.first, game, sketch) + hope * each.worth)

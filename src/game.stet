@@ -98,6 +98,16 @@ pub fn Game.score(self, seat: Seat) -> Fraction {
   total
 }
 
+// The seat's score less that of its best rival, or just its score if it plays alone.
+fn Game.lead(self, seat: Seat) -> Fraction {
+  var best = exact.whole(0)
+  for rival in 0..@players {
+    if rival != seat and best.is_less_than(@score(rival)) { best = @score(rival) }
+  }
+
+  @score(seat).plus(best.times(-1))
+}
+
 // The seats that nobody outscores.
 pub fn Game.leaders(self) -> List<Seat> {
   claim every seat: Seat {
@@ -214,6 +224,19 @@ pub fn Game.would_jam(self, seat: Seat, move: Move) -> Bool {
 
   var trial = copy self
   trial.build(seat, move).breakdown is not none
+}
+
+// Tries a building move in the same way, and returns the seat's lead after it, or none if it's
+// refused.
+pub fn Game.lead_after(self, seat: Seat, move: Move) -> Fraction? {
+  proved require seat < @players
+  claim never panics except ["deep recursion"]
+  claim terminates
+  claim (result is not none) == @allows(seat, move, :build)
+
+  var trial = copy self
+  _ = trial.build(seat, move) catch _ { return none }
+  trial.lead(seat)
 }
 
 fn Game.draft(edit self, seat: Seat, move: Move) {

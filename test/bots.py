@@ -23,29 +23,33 @@ def server(seed):
         process.wait()
 
 
-class Ann:
-    def __init__(self, address, room, levels):
+class Player:
+    def __init__(self, address, room, levels, name="ann"):
         self.socket = socket.create_connection(address, timeout=60)
         self.lines = self.socket.makefile()
-        self.ask(f"join ann {room}", "Your seat code")
+        self.ask(f"join {name} {room}", "Your seat code")
         for i, level in enumerate(levels):
             self.ask(f"bot {level}{i} {level}", "joins")
 
     # Returns the reply up to the line that matches `last`, and the seconds that it took.
     def ask(self, command, last="your turn|Type `start` for"):
-        began, text = time.monotonic(), ""
+        began = time.monotonic()
         self.socket.sendall(f"{command}\n".encode())
+        return self.hear(last), time.monotonic() - began
+
+    def hear(self, last):
+        text = ""
         while True:
             line = self.lines.readline()
-            assert line and not line.startswith("No:"), (command, line)
+            assert line and not line.startswith("No:"), line
             text += line
             if re.search(last, line):
-                return text, time.monotonic() - began
+                return text
 
 
 # Returns each bot's score, when ann only passes.
 def scores(address, levels):
-    ann = Ann(address, "".join(levels), levels)
+    ann = Player(address, "".join(levels), levels)
     heard, _ = ann.ask("start")
     while "Game over." not in heard:
         heard += ann.ask("pass")[0]
@@ -77,7 +81,7 @@ def check_scores():
 # Ann follows her hints against three hard bots. Returns the time that each hint took, and each
 # bot's move, on average over those in one reply.
 def thinking_times(address, room):
-    ann = Ann(address, room, ["hard"] * 3)
+    ann = Player(address, room, ["hard"] * 3)
     command, times = "start", []
     while True:
         reply, seconds = ann.ask(command)
@@ -89,13 +93,41 @@ def thinking_times(address, room):
         command = hint.split("`")[1]
 
 
+# Four people fill the board with gears around the hamster, and bob keeps a belt, so that his hint on
+# the game's last turn has hundreds of loops to try. Returns the time that it took.
+def crowded_hint_time(address, room):
+    players = {name: Player(address, room, [], name) for name in ["ann", "bob", "cy", "di"]}
+    pegs = [column + row for column in "abcdefg" for row in "1234567"]
+    pegs.sort(key=lambda peg: abs(ord(peg[0]) - ord("d")) + abs(int(peg[1]) - 4))
+    free, hands = iter(pegs[1:]), {name: [] for name in players}
+    command, mover = "start", "ann"
+    while True:
+        players[mover].socket.sendall(f"{command}\n".encode())
+        prompts = {name: each.hear("your turn|waiting for") for name, each in players.items()}
+        mover = next(name for name in players if "your turn" in prompts[name])
+        hand, prompt = hands[mover], prompts[mover]
+        if "Round 3/3, build 4/4" in prompt and mover == "bob":
+            assert "belt" in hand
+            return players[mover].ask("hint", "Hint")[1]
+        if tray := re.search(r"Tray: (.*?)\.", prompt):
+            wants_belt = mover == "bob" and "belt" not in hand
+            hand.append(max(tray[1].split(), key=lambda part: (part == "belt") == wants_belt))
+            command = f"pick {hand[-1]}"
+        elif gears := [part for part in hand if part != "belt"]:
+            hand.remove(gears[0])
+            command = f"gear {gears[0]} {next(free)}"
+        else:
+            command = "pass"
+
+
 def check_speed():
     slowest = 0
     for seed in range(1, 4):
         with server(seed) as address:
             # It's the same game twice, so the quicker of two times leaves out the machine's pauses.
             first, second = thinking_times(address, "first"), thinking_times(address, "second")
-            slowest = max(slowest, *map(min, first, second))
+            crowded = min(crowded_hint_time(address, room) for room in ["third", "fourth"])
+            slowest = max(slowest, crowded, *map(min, first, second))
 
     print(f"the slowest move or hint took {slowest * 1000:.0f} ms")
     assert slowest <= 0.2
@@ -111,8 +143,8 @@ def check_flood():
                 assert ann.lines.readline().startswith("Hint: ")
 
     with server(4) as address, ThreadPoolExecutor(10) as pool:
-        bystander = Ann(address, "quiet", [])
-        flooders = [Ann(address, f"room{i}", ["hard"] * 3) for i in range(10)]
+        bystander = Player(address, "quiet", [])
+        flooders = [Player(address, f"room{i}", ["hard"] * 3) for i in range(10)]
         for ann in flooders:
             ann.ask("start")
 
