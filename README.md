@@ -136,6 +136,9 @@ In every game, for every move:
 - **Bots.** A bot's move is one that the rules allow its seat, and an easy bot's never jams the
   machine. For a building move, that's checked on every call, and the bot passes if the check fails.
   No bot passes in a draft while the tray has a part, or deals a tray to see what's coming.
+- **The last move.** On the last turn of the last lap, no move that the rules allow gives a better
+  lead over the best rival than a hard bot's, or a better score to someone who plays alone. That's
+  proved with each belt named from one of its ends. That the other end does the same is only tested.
 - **No crashes.** Playing a move, or choosing a bot's, never crashes or hangs. Writing out a turn's
   results, a prompt, the board or the final score never crashes. That leaves out running out of
   memory or stack, and the two steps of arithmetic under "What's checked as it runs".
@@ -192,7 +195,8 @@ If one of these failed, that command would be undone and its player disconnected
   move.
 - How well and how fast the bots play, that a tray never runs out in a draft, and that a choice is
   the same whatever is dealt later. In random games, a bot's rough copy of the rules is compared
-  with the exact ones, and its plans never need to be overruled.
+  with the exact ones, its plans never need to be overruled, and a hard bot's last move is compared
+  with every move that can be typed.
 - That a stand-in does move whenever its player is away or skipped, and that a hint is refused in
   the same words as `try pass`.
 - That a seat can say five things in any ten seconds and no more, which is compared with a plain

@@ -34,6 +34,11 @@ pub fn choose(game: Game, skill: Skill) -> Move {
   // An easy bot never jams the machine.
   claim if game.turn() is some(turn) and skill is :easy { game.keeps_turning(turn.seat, result) }
 
+  // When nothing is left to come, no move beats a hard bot's.
+  claim if game.turn() is some(turn) and skill is :hard and game.turns_left().size == 1 {
+    last_move.is_unbeaten(result, game, turn.seat)
+  }
+
   // No bot passes while there's a part to pick.
   claim if game.turn()?.phase == :draft and not game.tray.is_empty() { result is :draft(_) }
 

@@ -78,6 +78,7 @@ pub fn Game.turn(self) -> Turn? {
 // This turn and all that follow it, unless the game ends early.
 pub fn Game.turns_left(self) -> List<Turn> {
   claim every turn in result { turn.seat < @players }
+  claim result.size == max(21 * @players - @turns_taken, 0)
 
   var turns = List<Turn>()
   for taken in @turns_taken..schedule.turn_count(@players) {
@@ -100,6 +101,8 @@ pub fn Game.score(self, seat: Seat) -> Fraction {
 
 // The seat's score less that of its best rival, or just its score if it plays alone.
 fn Game.lead(self, seat: Seat) -> Fraction {
+  claim @is_lead_of(seat, result.value())
+
   var best = exact.whole(0)
   for rival in 0..@players {
     if rival != seat and best.is_less_than(@score(rival)) { best = @score(rival) }
@@ -192,6 +195,11 @@ pub fn Game.play(edit self, seat: Seat, move: Move) -> Run? {
     } else {
       every report in run.reports { report.is_right_in_a_jam() }
     }
+  }
+
+  // Trying a building move foretells the lead that playing it gives.
+  claim if succeeds and result is not none {
+    (old self).lead_after(seat, move) is some(lead) and @is_lead_of(seat, lead.value())
   }
 
   // Whatever the move, the cars together gain no more than the hamster's 12 work.

@@ -5,6 +5,12 @@ spec fn Game.score_of(self, seat: Seat) -> Int {
   @cars.filter(toy => toy.owner == seat).sum(toy => toy.model.weight * toy.height.value())
 }
 
+spec fn Game.is_lead_of(self, seat: Seat, lead: Int) -> Bool {
+  to_beat = @score_of(seat) - lead
+  (every rival in 0..@players { rival == seat or @score_of(rival) <= to_beat })
+    and (to_beat == 0 or any rival in 0..@players { rival != seat and @score_of(rival) == to_beat })
+}
+
 spec fn Game.someone_has_shelved_all(self) -> Bool {
   any seat in 0..@players {
     every toy in @cars {
