@@ -1512,3 +1512,20 @@ test "the last hint gives the best score" with scenarios {
     expect reply.contains("ann's truck rose to 1 1/3.\nGame over. Scores: ann 10 2/3.\n")
   })
 }
+
+test "a jam's routes show which pegs they reach by high gears, as the rules explain"
+    with scenarios {
+  with_server(() => {
+    _ = send("ann", "join ann\nstart\npick 24\npick 12\npick 8\ngear 24 c4\ngear 12 b4")
+    _ = send("ann", "gear 8 c4 high\npass\npick 40\npass\npass")
+    told = [
+      "JAM! Two routes disagree about b4:",
+      "  d4-c4-b4 demands 4/3 cw.",
+      "  d4-c4-b4(high) demands 2/15 cw.",
+      "Crunch! ann's gear 8 on c4 high is stripped.",
+    ]
+    expect send("ann", "try gear 40 b4 high").contains(told.map(line => "If so: {line}\n").join(""))
+    expect send("ann", "gear 40 b4 high").contains(told.join("\n"))
+    for mark in ["-", "=", "(high)"] { expect send("ann", "rules").contains("`{mark}`") }
+  })
+}
