@@ -5,7 +5,7 @@ import ./commentary
 import ./exact
 import ./game { Game, Move }
 import ./car { Car, Model }
-import ./helpers { random_move, random_spot }
+import ./helpers { at, random_move, random_spot }
 import ./peg { Peg }
 import ./view
 
@@ -34,6 +34,10 @@ fn Speed.ratio(self) -> (Int, Int) {
 fn Speed.text(self) -> Text {
   (top, bottom) = @ratio()
   if bottom == 1 { "{top}" } else { "{top}/{bottom}" }
+}
+
+fn Speed.motion(self) -> Text {
+  "{Speed { ..self, sign: 1 }.text()} {if @sign > 0 { "cw" } else { "ccw" }}"
 }
 
 // Each driven axle's speed, or none for a jam.
@@ -224,11 +228,50 @@ test "in a random game, players are told just what the cars did, and can be show
     }
 
     for gear in game.board.gears {
-      motion = speeds.get(gear.spot.peg).map(speed => {
-        "{Speed { ..speed, sign: 1 }.text()} {if speed.sign > 0 { "cw" } else { "ccw" }}"
-      })
-
+      motion = speeds.get(gear.spot.peg)?.motion()
       expect picture.contains("\n  {gear.spot.peg.name()}  {motion else "idle"} ")
+    }
+  }
+}
+
+// Follows a route such as "d4-c4=a4(high)" on the board, as a player would, and returns its speed.
+fn follow(route: Str, board: Board) -> Speed {
+  var speed = Speed { sign: 1 }, from = at(route[..2]), rest = route[2..]
+  while not rest.is_empty() {
+    (mark, to) = (rest[..1], at(rest[1..3]))
+    level: Level = if rest[3..].starts_with("(high)") { :high } else { :low }
+    rest = rest[3..].trim_prefix("(high)")
+
+    is_belted = board.belts.has(Belt { from, to, level })
+      or board.belts.has(Belt { from: to, to: from, level })
+    expect if mark == "-" { from.distance(to) == 1 } else { mark == "=" and is_belted }
+    driver = board.gear_at(Spot { peg: from, level }) else panic("{route} leaves by a missing gear")
+    driven = board.gear_at(Spot { peg: to, level }) else panic("{route} reaches a missing gear")
+    speed = speed.through(if mark == "-" { -1 } else { 1 }, driver.teeth, driven.teeth)
+    from = to
+  }
+
+  speed
+}
+
+test "in a random game, following a jam's routes as they're written gives their speeds" (
+  seed: Int,
+) {
+  var rng = random.new(seed), game = Game(4, seed)
+  while game.turn() is some(turn) {
+    (before, move) = (copy game, random_move(edit rng, game))
+    run = game.play(turn.seat, move) catch _ { continue }
+    if run?.breakdown is none { continue }
+
+    var built = copy before.board
+    if move is :place_gear(teeth, spot) { built.add_gear(spot, teeth, turn.seat) }
+    if move is :place_belt(belt) { built.add_belt(belt) }
+
+    lines = commentary.turn_text(before, game, turn.seat, move, run, names).lines()
+    routes = lines[2..4].map(line => line.trim().cut(' ').0)
+    expect routes[0] != routes[1]
+    for i, route in routes {
+      expect lines[2 + i] == "  {route} demands {follow(route, built).motion()}."
     }
   }
 }
