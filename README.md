@@ -105,6 +105,8 @@ hard bots playing nonstop, another room waited up to 0.05 s for one such room, 0
 - A car asks for its weight times its speed, and the hamster has 12 work for each run. The cars that
   ask least go first, and the rest stall.
 - A jam stalls every car for a run, and strips the smallest gear whose loss frees the hamster.
+  It's told as two routes such as `d4-c4=a4(high)`, where `-` is a mesh, `=` is a belt, and `(high)`
+  follows a peg that's reached by high gears.
 - A car scores its weight (kart 2, van 4, truck 8) times its height, up to a safe shelf at 10.
 
 ## What's proved
@@ -187,7 +189,8 @@ If one of these failed, that command would be undone and its player disconnected
   refused once.
 - All the text that players see, including how fractions are written and which reason a refusal
   gives. In random games, the line for each car is compared with its heights, and its reason and
-  the picture's speeds with a separate, slow model.
+  the picture's speeds with a separate, slow model. A jam's routes are followed on the board from
+  their text.
 - That the oldest is stripped, of several gears that are as small. Random boards are compared with
   that model, for speeds and jams too.
 - The order of the players within a lap, which laps are drafts, and what a tray is dealt.

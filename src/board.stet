@@ -102,7 +102,14 @@ fn Board.couples(self, a: Spot, b: Spot, coupling: Coupling) -> Bool {
 }
 
 fn link_between(a: Gear, b: Gear, coupling: Coupling) -> Link {
-  Link { from: a.spot.peg, from_teeth: a.teeth, to: b.spot.peg, to_teeth: b.teeth, coupling }
+  Link {
+    from: a.spot.peg,
+    from_teeth: a.teeth,
+    to: b.spot.peg,
+    to_teeth: b.teeth,
+    level: a.spot.level,
+    coupling,
+  }
 }
 
 fn Board.links_from(self, a: Gear, coupling: Coupling) -> List<Link> {

@@ -62,6 +62,7 @@ spec fn Layout.has_link(self, link: Link) -> Bool {
         and link.from_teeth == a.teeth
         and link.to == b.spot.peg
         and link.to_teeth == b.teeth
+        and link.level == a.spot.level
     }
   }
 }

@@ -5,11 +5,20 @@ import ./train { Link, Teeth }
 fn machine() -> Motion {
   belted: List<(Text, Teeth)> = [("a1", 8), ("a2", 16), ("a3", 16), ("a4", 24), ("a5", 40)]
   links = belted.map(((axle, to_teeth)) => {
-    Link { from: at("d4"), from_teeth: 16, to: at(axle), to_teeth, coupling: :belt }
+    Link { from: at("d4"), from_teeth: 16, to: at(axle), to_teeth, level: :low, coupling: :belt }
   })
 
   train.solve(
-    links + [Link { from: at("d4"), from_teeth: 16, to: at("c4"), to_teeth: 8, coupling: :mesh }]
+    links + [
+      Link {
+        from: at("d4"),
+        from_teeth: 16,
+        to: at("c4"),
+        to_teeth: 8,
+        level: :low,
+        coupling: :mesh,
+      },
+    ]
   )
 }
 

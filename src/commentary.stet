@@ -107,10 +107,12 @@ fn jam_lines(breakdown: Breakdown) -> List<Text> {
   ]
 }
 
-// As in "d4-c4=a4", where - is a mesh and = is a belt.
+// As in "d4-c4=a4(high)", where - is a mesh and = is a belt, and a4 is reached by high gears.
 fn route_line(route: Route) -> Text {
   steps = route.steps.map(step => {
-    "{if step.link.coupling is :mesh { "-" } else { "=" }}{step.link.to.name()}"
+    mark = if step.link.coupling is :mesh { "-" } else { "=" }
+    level = if step.link.level is :high { "(high)" } else { "" }
+    "{mark}{step.link.to.name()}{level}"
   })
 
   "  d4{steps.join("")} demands {view.motion_text(route.speed())}."

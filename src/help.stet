@@ -28,6 +28,8 @@ pub fn rules() -> Text {
     JAMS       A loop that demands two motions of one axle stalls every car for a run. Then the
                smallest gear whose loss frees the hamster is stripped, or the oldest of several.
                A gear that's stripped or pulled takes its belts with it.
+               In a jam's route, such as d4-c4=a4(high), `-` is a mesh and `=` is a belt.
+               A peg with `(high)` after it is reached by high gears, and any other by low ones.
     THE END    The top score wins, after the last round or once someone has shelved every car.
     TO BEGIN   A gear beside the hamster turns backward. Add a second, or use a belt.
     """

@@ -2,6 +2,7 @@
 // A speed is in turns for each run of the hamster. Clockwise is positive.
 part train_proofs
 
+import ./board { Level }
 import ./exact { Fraction }
 import ./peg { Peg, hub }
 
@@ -9,7 +10,14 @@ pub type Teeth = Int where it is 8 | 12 | 16 | 24 | 40
 pub type Coupling = mesh | belt
 
 // One gear can drive another. A pair of gears has a link in each direction.
-pub data Link { from: Peg, from_teeth: Teeth, to: Peg, to_teeth: Teeth, coupling: Coupling }
+pub data Link {
+  from: Peg,
+  from_teeth: Teeth,
+  to: Peg,
+  to_teeth: Teeth,
+  level: Level,
+  coupling: Coupling,
+}
 
 // Two coupled gears pass the same number of teeth: in opposite directions if they mesh, and in the
 // same direction if they share a belt.

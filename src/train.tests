@@ -2,8 +2,8 @@ import ./helpers { at }
 
 fn pair(a: Str, a_teeth: Teeth, coupling: Coupling, b: Str, b_teeth: Teeth) -> List<Link> {
   [
-    Link { from: at(a), from_teeth: a_teeth, to: at(b), to_teeth: b_teeth, coupling },
-    Link { from: at(b), from_teeth: b_teeth, to: at(a), to_teeth: a_teeth, coupling },
+    Link { from: at(a), from_teeth: a_teeth, to: at(b), to_teeth: b_teeth, level: :low, coupling },
+    Link { from: at(b), from_teeth: b_teeth, to: at(a), to_teeth: a_teeth, level: :low, coupling },
   ]
 }
 
