@@ -1,9 +1,10 @@
 # Notes
 
 ## Open question
-- Does rule 16 cover a client that asks for replies faster than it reads them? With hundreds of KB of
-  its own replies unread, it can't be told from one that has stopped reading. So for now, 64 KB of
-  news on top of those drops it. The cure would be to slow everyone's own replies to 125 KB a second.
+- Does rule 16 cover a client that asks for replies faster than it reads them? Once its own replies
+  have filled the network's buffers, it looks for seconds like one that has stopped reading. So for
+  now, 64 KB of news on top of those drops it. Slowing everyone's own replies to 125 KB a second
+  would end that.
 
 ## What must always hold
 1. Every speed is exact. Meshed gears turn opposite ways and belted gears the same way, in the ratio
@@ -15,8 +16,8 @@
 6. A jam, or a player who leaves or falls asleep, never stops the others from finishing the game.
 7. I have two minutes for each turn, unless I've left, or have been silent since I was skipped in
    this game.
-8. Nobody takes my seat without my code, and nobody else is ever sent my code, even as a name or in a
-   message. But of what players type, only a code of that room, written in one piece, is caught.
+8. Nobody takes my seat without my code, and nobody else is ever sent my code, even as a name or in
+   a message. But of what players type, only a code of that room, written in one piece, is caught.
 9. While my seat lasts, my code always gets it back, and a seat never has two connections.
 10. Taking a seat back changes nothing in the game, and wins nobody more time. But a `join` is a
     line, so by rule 7 a player who was skipped has the rest of their two minutes again.
@@ -67,8 +68,9 @@ The `rules` command, in src/help.stet, gives the whole game. These are the finer
 - `try` works only on your own turn, and only for the six moves. It never suggests another command.
 - `bot` is refused for a running game first, then for a name in use, and then for a full room. Both
   `bot` and `dismiss` refuse a word that can't be a name as `join` does.
-- A new player's or bot's name is refused if it holds the code of a seat in that room, in either case,
-  even for someone who is alone. That comes after every other refusal, and the others hear nothing.
+- A new player's or bot's name is refused if it holds the code of a seat in that room, in either
+  case, even for someone who is alone. That comes after every other refusal, and the others hear
+  nothing.
 - Nobody can join under a bot's name, whatever the code, even during a game.
 - A bot never passes in the draft. Its choice depends only on its level and the game so far, and
   never on trays yet to be dealt, or on which of its rivals are bots.
@@ -85,10 +87,11 @@ The `rules` command, in src/help.stet, gives the whole game. These are the finer
   The count outlasts a game and a change of connection, but a new seat starts with none.
 - A message is refused if it would show the code of a seat in the room, in either case, to anyone
   but that seat's player. So someone who is alone can say their own.
-- A flood is slowed and never refused, so that others make me be told at most 100 KB a second, after a
-  first burst. Only a seat that has just told the others something has to wait, and everyone who asks
-  for a new seat counts as one. Someone who is alone never waits, and nobody waits for a slow reader.
+- A flood is slowed and never refused, so that after a first burst the others' commands send me at
+  most 100 KB a second. Only a seat that has just told the others something has to wait, and all who
+  ask for a new seat count as one. What nobody else hears isn't counted, and nobody waits for a slow
+  reader.
 - A seated player's line of over 256 bytes is refused once, when it ends, and none of it is obeyed.
   They hear the room meanwhile.
-- A refusal begins with `No:`, and keeps the connection. Being 64 KB behind in reading ends it. Before
-  joining, so does a line over 256 bytes, or 15 minutes of silence.
+- A refusal begins with `No:`, and keeps the connection. Being 64 KB behind in reading ends it.
+  Before joining, so does a line over 256 bytes, or 15 minutes of silence.

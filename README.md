@@ -161,14 +161,15 @@ its game and all its seats, and no code brings them back.
 - **Codes.** The server writes out a code only in its answer to a `join`, and tells the others only
   who has come. That the answer holds your own code and nobody else's is only tested. No `say` is
   passed on if it would show someone the whole code of another seat in the room, in capitals or not.
-  No new player's or bot's name holds the whole code of a seat that's in the room, in capitals or not.
+  No new player's or bot's name holds the whole code of a seat that's already in the room, in
+  capitals or not.
 - **Talk.** A message goes once to each person connected to the room and to nobody else, as one line
   of printable ASCII: the speaker's name, `says:` and the text. The room refuses it only for holding
   a code, or for talking too fast. Talking changes neither the game nor the turn's clock, and a
   refused message isn't counted. Counting five in ten seconds is only tested.
-- **Floods.** When a seat is charged for what it told the others, it has to wait until a reader of
-  100 KB a second would be within 16 KB, and no other seat's wait changes. That every command is
-  charged and does wait, and that this keeps you connected, is only tested.
+- **Floods.** When a seat is charged for what it told the others, its wait is set to last until a
+  reader of 100 KB a second would be within 16 KB, and no other seat's wait changes. That every
+  command is charged and does wait, and that this keeps you connected, is only tested.
 - **Skipping.** Each turn starts the clock afresh. A refused move, a seat taken back, or another
   player's leaving doesn't restart it. You can be skipped after two minutes, and sooner only if
   you're marked as asleep. A skip marks nobody but the player it skips, and the mark goes when they
@@ -176,7 +177,8 @@ its game and all its seats, and no code brings them back.
 
 ## What's checked as it runs
 If one of these failed, that command would be undone and its player disconnected:
-- A connection whose command is sent to a room has a seat there.
+- A connection whose command is sent to a room has a seat there, and the room has its count
+  for slowing floods.
 - A room's own lookups of seats stay in range, and it never keeps a game that has ended.
 - Putting a fraction in lowest terms doesn't divide by zero. The library's greatest common divisor
   is tested but not proved.

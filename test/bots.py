@@ -93,8 +93,8 @@ def thinking_times(address, room):
         command = hint.split("`")[1]
 
 
-# Four people fill the board with gears around the hamster, and bob keeps a belt, so that his hint on
-# the game's last turn has hundreds of loops to try. Returns the time that it took.
+# Four people fill the board with gears around the hamster, and bob keeps a belt, so that his hint
+# on the game's last turn has hundreds of loops to try. Returns the time that it took.
 def crowded_hint_time(address, room):
     players = {name: Player(address, room, [], name) for name in ["ann", "bob", "cy", "di"]}
     pegs = [column + row for column in "abcdefg" for row in "1234567"]

@@ -1,7 +1,7 @@
 #!/usr/bin/env python3
 # Runs the built server on real sockets: 50 rooms of four play at once, each using every part that
-# it drafts, and partway taking a seat back, sending a huge line and talking, while one client floods
-# the server and never reads.
+# it drafts, and partway taking a seat back, sending a huge line and talking, while one client
+# floods the server and never reads.
 import os
 import re
 import socket
