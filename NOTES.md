@@ -1,11 +1,5 @@
 # Notes
 
-## Open question
-- Does rule 16 cover a client that asks for replies faster than it reads them? Once its own replies
-  have filled the network's buffers, it looks for seconds like one that has stopped reading. So for
-  now, 64 KB of news on top of those drops it. Slowing everyone's own replies to 125 KB a second
-  would end that.
-
 ## What must always hold
 1. Every speed is exact. Meshed gears turn opposite ways and belted gears the same way, in the ratio
    of their teeth, and nothing turns unless the hamster drives it.
@@ -28,7 +22,9 @@
 15. Talking changes nothing in the game, and never restarts a turn's clock. But a `say` is a line,
     so by rule 7 a player who was skipped has the rest of their two minutes again.
 16. Nothing that another player sends can disconnect me while I read 125 KB a second, or cost me my
-    seat or my turn, unless they have my code.
+    seat or my turn, unless they have my code. That doesn't cover a client that asks for far more
+    than it reads. In a flood, one that sends `rules` 3,000 times at once can be dropped, while one
+    that sends it 100 times stays.
 17. On the last turn of the last lap, no legal move beats that of a hard bot, a hard stand-in or a
     hint. So it takes a win if there is one. Best means the best lead over the best rival, or the
     best score for someone who plays alone.
