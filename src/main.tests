@@ -33,6 +33,22 @@ fn join(connection: Str, line: Str) -> Text {
   reply
 }
 
+// Seats these players in the garage, each on a connection of their own name, and reads all that
+// they've been sent. Returns each one's seat code.
+fn seat(names: [Str]) -> ignorable Map<Text, Text> {
+  var codes = Map<Text, Text>()
+  for name in names { codes[name] = code_in(send(name, "join {name}")) }
+  for name in names { _ = receive(name) }
+  codes
+}
+
+// Seats the players, and has the first start their game. It's then the last one's pick.
+fn start_game(names: [Str]) -> ignorable Map<Text, Text> {
+  codes = seat(names)
+  play([(names[0], "start")])
+  codes
+}
+
 test "a room hears who comes and goes, and other rooms don't" with scenarios {
   with_server(() => {
     expect receive("ann").starts_with("One Hamster, Many Cars.")
@@ -69,7 +85,7 @@ test "with no seat, a typo keeps the connection, and an overlong line ends it" w
 test "a client who never joins is dropped after 15 minutes of silence, and a player isn't"
     with scenarios {
   with_server(() => {
-    _ = send("ann", "join ann")
+    seat(["ann"])
     _ = receive("bob")
     wait(15m - 2s)
     expect receive("bob") == ""
@@ -81,20 +97,12 @@ test "a client who never joins is dropped after 15 minutes of silence, and a pla
 
 test "a shutdown doesn't wait for an idle player" with scenarios {
   with_server(() => {
-    _ = send("ann", "join ann")
+    seat(["ann"])
     since = checkpoint()
     send_sigterm()
     expect since.exit_codes() == [0]
     expect checkpoint().at - since.at < 1000
   })
-}
-
-// Seats ann and bob, and starts their game. It's then bob's pick. Returns his seat's code.
-fn start_game() -> Text {
-  _ = send("ann", "join ann")
-  code = code_in(send("bob", "join bob"))
-  _ = send("ann", "start")
-  code
 }
 
 // Sends each line for its player, and expects none to be refused.
@@ -110,7 +118,7 @@ fn draft() {
 test "two players draft, build and play to the end" with scenarios {
   with_server(() => {
     expect send("ann", "pass") == "No: you aren't in a room. Type `join NAME` first.\n"
-    _ = start_game()
+    start_game(["ann", "bob"])
     expect receive("bob").ends_with(
       "Tray: 8 12 24 24 24 40 belt belt. Hand: empty.\nRound 1/3, draft 1/3: your turn. Use pick or pass.\n"
     )
@@ -134,7 +142,7 @@ test "two players draft, build and play to the end" with scenarios {
 
 test "players who all pick at once only ever pick in turn" with scenarios {
   with_server(() => {
-    _ = start_game()
+    start_game(["ann", "bob"])
     _ = simulate(only: [], () => tasks.map(["ann", "bob"], player => send(player, "pick 40")))
 
     // There's one 40, and bob is first whichever line arrives first.
@@ -146,7 +154,7 @@ test "players who all pick at once only ever pick in turn" with scenarios {
 
 test "a room that everyone has left starts afresh" with scenarios {
   with_server(() => {
-    _ = start_game()
+    start_game(["ann", "bob"])
     close("ann")
     close("bob")
     expect join("cy", "join cy") == "cy joins garage. Here: cy. {hint}\n"
@@ -155,7 +163,7 @@ test "a room that everyone has left starts afresh" with scenarios {
 
 test "a player who drops out passes, and can come back to their seat" with scenarios {
   with_server(() => {
-    code = start_game()
+    code = start_game(["ann", "bob"])["bob"]
     play([("bob", "pick 40"), ("ann", "pick 24"), ("ann", "pick 12")])
     close("bob")
     expect receive("ann").contains(
@@ -171,7 +179,7 @@ test "a player who drops out passes, and can come back to their seat" with scena
 
 test "a sleeper can be skipped after two minutes, and then at once until they wake" with scenarios {
   with_server(() => {
-    _ = start_game()
+    start_game(["ann", "bob"])
     wait(110s)
     expect send("ann", "skip").ends_with(" seconds left to think.\n")
     expect send("bob", "skip") == "No: it's your own turn. Use `pass`.\n"
@@ -192,7 +200,7 @@ test "a sleeper can be skipped after two minutes, and then at once until they wa
 // Starts a game in which bob sleeps through his first pick. It's then ann's, twice, and then his.
 // Returns his seat's code.
 fn skip_bob() -> Text {
-  code = start_game()
+  code = start_game(["ann", "bob"])["bob"]
   wait(2m)
   play([("ann", "skip")])
   code
@@ -260,7 +268,7 @@ test "someone who slept through one game has their two minutes in the next" with
 
 test "two who skip at once cost the sleeper one turn, and the next player none" with scenarios {
   with_server(() => {
-    play([("ann", "join ann"), ("bob", "join bob"), ("cy", "join cy"), ("ann", "start")])
+    start_game(["ann", "bob", "cy"])
     wait(2m)
     _ = simulate(only: [], () => tasks.map(["ann", "bob"], player => send(player, "skip")))
     expect send("ann", "look").ends_with("Round 1/3, draft 1/3: bob to move.\n")
@@ -286,7 +294,7 @@ test "a newcomer can read the commands and the rules" with scenarios {
 
 test "a player can try a move, which changes nothing and is shown to nobody else" with scenarios {
   with_server(() => {
-    _ = start_game()
+    start_game(["ann", "bob"])
     draft()
     seen = send("bob", "look")
     expect send("ann", "try gear 24 c4")
@@ -301,7 +309,7 @@ test "a player can try a move, which changes nothing and is shown to nobody else
 
 test "trying something that isn't a move doesn't advise doing it" with scenarios {
   with_server(() => {
-    play([("ann", "join ann"), ("ann", "start")])
+    start_game(["ann"])
     for line in ["try quit", "try skip", "try look", "try try pass", "try xyzzy"] {
       expect send("ann", line) == "No: `try` takes a move: pick, gear, belt, hang, pull or pass.\n"
     }
@@ -314,7 +322,7 @@ test "trying something that isn't a move doesn't advise doing it" with scenarios
 
 test "a player can't win back time by trying moves, being refused or looking" with scenarios {
   with_server(() => {
-    _ = start_game()
+    start_game(["ann", "bob"])
     wait(110s)
     for line in [
       "try pick 8", "pick 16", "hint", "standin off", "look", "skip", "start", "join bob",
@@ -329,9 +337,7 @@ test "a player can't win back time by trying moves, being refused or looking" wi
 
 test "a player who leaves and comes back wins a sleeper no time" with scenarios {
   with_server(() => {
-    _ = send("ann", "join ann")
-    code = code_in(send("bob", "join bob"))
-    play([("cy", "join cy"), ("ann", "start")])
+    code = start_game(["ann", "bob", "cy"])["bob"]
     wait(110s)
     play([("bob", "quit"), ("bob-again", "join bob garage {code}")])
     wait(10s)
@@ -341,7 +347,7 @@ test "a player who leaves and comes back wins a sleeper no time" with scenarios 
 
 test "a player who leaves late in their turn hands the next a full two minutes" with scenarios {
   with_server(() => {
-    play([("ann", "join ann"), ("bob", "join bob"), ("cy", "join cy"), ("ann", "start")])
+    start_game(["ann", "bob", "cy"])
     wait(110s)
     close("cy")
     wait(110s)
@@ -353,7 +359,7 @@ test "a player who leaves late in their turn hands the next a full two minutes" 
 
 test "a player who drops out as another skips them costs nobody else a turn" with scenarios {
   with_server(() => {
-    _ = start_game()
+    start_game(["ann", "bob"])
     wait(2m)
     _ = simulate(only: [], () => tasks.map_index(2, i => {
       if i == 0 { close("bob") } else { _ = send("ann", "skip") }
@@ -367,7 +373,7 @@ test "of three who claim a seat at once, one of those with its code is left hold
     with scenarios {
   was_cut_off = each(false, true)
   with_server(() => {
-    code = start_game()
+    code = start_game(["ann", "bob"])["bob"]
     if was_cut_off { close("bob") }
     _ = receive("ann")
     claims = [
@@ -407,7 +413,7 @@ fn last_words(connection: Str) -> Text {
 
 test "an opponent can't take the seat of a player who was cut off" with scenarios {
   with_server(() => {
-    _ = start_game()
+    start_game(["ann", "bob"])
     close("ann")
     expect send("bob-again", "join ann") == name_taken
   })
@@ -428,8 +434,8 @@ test "each seat has a code of its own, which the seed doesn't decide" with scena
 
 test "only its code takes a seat back, whether it's empty or held" with scenarios {
   with_server(() => {
-    (anns, bobs) = (code_in(send("ann", "join ann")), code_in(send("bob", "join bob")))
-    _ = send("ann", "start")
+    codes = start_game(["ann", "bob"])
+    (anns, bobs) = (codes["ann"], codes["bob"])
     close("ann")
     board = send("bob", "look")
     expect send("second", "join ann") == name_taken
@@ -455,8 +461,8 @@ test "only its code takes a seat back, whether it's empty or held" with scenario
 test "a connection whose seat is taken back can do nothing more with it" with scenarios {
   last_line = each("pick 40", "quit", "join bob garage CODE")
   with_server(() => {
-    code = code_in(send("bob", "join bob"))
-    play([("ann", "join ann"), ("bob", "start"), ("ann", "pick 8")])
+    code = start_game(["bob", "ann"])["bob"]
+    play([("ann", "pick 8")])
     _ = receive("bob")
     _ = receive("second")
 
@@ -482,7 +488,7 @@ test "a connection whose seat is taken back can do nothing more with it" with sc
 test "a code takes its seat back between games, and lasts from one game to the next"
     with scenarios {
   with_server(() => {
-    code = code_in(send("ann", "join ann"))
+    code = seat(["ann"])["ann"]
     welcome = "ann is back.\nHere: ann. {hint}\n{code_line("ann", "garage", code)}"
     expect send("second", "join ann garage {code}") == welcome
     expect last_words("ann") == taken_back
@@ -495,8 +501,8 @@ test "a code takes its seat back between games, and lasts from one game to the n
 
 test "a code ends with its seat" with scenarios {
   with_server(() => {
-    code = code_in(send("ann", "join ann"))
-    play([("ann", "start"), ("ann", "quit")])
+    code = start_game(["ann"])["ann"]
+    play([("ann", "quit")])
     reply = send("second", "join ann garage {code}")
     expect reply
       == "ann joins garage. Here: ann. {hint}\n{code_line("ann", "garage", code_in(reply))}"
@@ -506,7 +512,7 @@ test "a code ends with its seat" with scenarios {
 
 test "a player who walks away from a game blocks its room for only 30 minutes" with scenarios {
   with_server(() => {
-    play([("sue", "join sue"), ("sue", "start")])
+    start_game(["sue"])
     wait(29m)
     refusal = send("cy", "join cy")
     wait(1m)
@@ -518,8 +524,7 @@ test "a player who walks away from a game blocks its room for only 30 minutes" w
 
 test "being sent things doesn't keep a silent player, and a blank line does" with scenarios {
   with_server(() => {
-    code = code_in(send("ann", "join ann"))
-    play([("bob", "join bob"), ("ann", "start")])
+    code = start_game(["ann", "bob"])["ann"]
     wait(20m)
     _ = send("bob", "pick 24")
     wait(10m)
@@ -545,7 +550,7 @@ test "whatever else happens, a player is dropped just 30 minutes after their las
     _ = receive("sue")
     var last_line_at = checkpoint().since
     _ = write_bytes("sue", "join sue\n", 1s)
-    if rng.below(2) == 0 { play([("bob", "join bob"), ("bob", "start")]) }
+    if rng.below(2) == 0 { start_game(["bob"]) }
 
     for _ in 0..rng.below(8) {
       left_ms = last_line_at + 30m.ms() - checkpoint().since
@@ -579,8 +584,7 @@ test "whatever else happens, a player is dropped just 30 minutes after their las
 test "players whose 30 minutes end together are each told why" with scenarios {
   with_server(() => {
     players = ["ann", "bob", "cy", "di"]
-    for name in players { _ = join(name, "join {name}") }
-    play([("ann", "start")])
+    start_game(players)
     _ = tasks.map(players, name => write_bytes(name, "\n", 1s))
     wait(30m - 2s)
 
@@ -763,7 +767,7 @@ test "without a seed, games aren't all dealt the same tray" with scenarios {
 
 test "a bot takes a seat and a name, which nobody can join under" with scenarios {
   with_server(() => {
-    code = code_in(send("ann", "join ann"))
+    code = seat(["ann"])["ann"]
     expect send("ann", "bot rex") == "rex joins garage. Here: ann, rex (easy bot). {hint}\n"
     expect send("ann", "bot REX hard") == "No: that name is taken.\n"
     expect send("ann", "bot ann") == "No: that name is taken.\n"
@@ -780,7 +784,8 @@ test "a bot takes a seat and a name, which nobody can join under" with scenarios
 
 test "bots fill a room, and anyone in it can dismiss one" with scenarios {
   with_server(() => {
-    play([("ann", "join ann"), ("ann", "bot rex"), ("ann", "bot max hard")])
+    seat(["ann"])
+    play([("ann", "bot rex"), ("ann", "bot max hard")])
     expect join("bob", "join bob")
       == "bob joins garage. Here: ann, rex (easy bot), max (hard bot), bob. {hint}\n"
     expect send("bob", "bot zed") == "No: that room is full.\n"
@@ -832,7 +837,8 @@ test "a bot moves at once, can win, stays for the next game and always plays the
 test "bots don't keep a room alive" with scenarios {
   is_playing = each(false, true)
   with_server(() => {
-    play([("ann", "join ann"), ("ann", "bot rex")])
+    seat(["ann"])
+    play([("ann", "bot rex")])
     if is_playing { play([("ann", "start")]) }
     close("ann")
     expect join("cy", "join rex") == "rex joins garage. Here: rex. {hint}\n"
@@ -841,7 +847,8 @@ test "bots don't keep a room alive" with scenarios {
 
 test "of three who ask for the last seat at once, one gets it" with scenarios {
   with_server(() => {
-    play([("ann", "join ann"), ("bob", "join bob"), ("ann", "bot rex")])
+    seat(["ann", "bob"])
+    play([("ann", "bot rex")])
     _ = receive("bob")
     _ = receive("cy")
     lines = [("ann", "bot max"), ("bob", "bot zed hard"), ("cy", "join cy")]
@@ -853,7 +860,8 @@ test "of three who ask for the last seat at once, one gets it" with scenarios {
 
 test "a stand-in doesn't keep a room alive" with scenarios {
   with_server(() => {
-    play([("ann", "join ann"), ("ann", "standin hard"), ("ann", "bot rex"), ("ann", "start")])
+    seat(["ann"])
+    play([("ann", "standin hard"), ("ann", "bot rex"), ("ann", "start")])
     play([("ann", "quit")])
     expect join("cy", "join cy") == "cy joins garage. Here: cy. {hint}\n"
   })
@@ -864,8 +872,7 @@ const stand_in_takes_over = "ann leaves, and a bot will play until they join aga
 test "a stand-in plays only while its player is away, and lasts when the seat is taken back"
     with scenarios {
   with_server(() => {
-    code = code_in(send("ann", "join ann"))
-    play([("bob", "join bob")])
+    code = seat(["ann", "bob"])["ann"]
     expect send("ann", "standin hard") == "Your stand-in is hard.\n" and receive("bob") == ""
     expect send("ann", "look") == "Here: ann, bob. {hint}\n"
     play([("ann", "start"), ("bob", "pick 24")])
@@ -895,7 +902,8 @@ test "a stand-in plays only while its player is away, and lasts when the seat is
 
 test "a stand-in plays one turn for each skip, until it's turned off" with scenarios {
   with_server(() => {
-    play([("ann", "join ann"), ("bob", "join bob"), ("ann", "standin easy"), ("ann", "start")])
+    seat(["ann", "bob"])
+    play([("ann", "standin easy"), ("ann", "start")])
     play([("bob", "pick 24")])
     expect send("bob", "skip").ends_with(" seconds left to think.\n")
     wait(2m)
@@ -918,7 +926,8 @@ test "a stand-in plays one turn for each skip, until it's turned off" with scena
 
 test "a skip marks a player who has a stand-in, as it does any other" with scenarios {
   with_server(() => {
-    play([("ann", "join ann"), ("bob", "join bob"), ("ann", "standin easy"), ("ann", "start")])
+    seat(["ann", "bob"])
+    play([("ann", "standin easy"), ("ann", "start")])
     play([("bob", "pick 24")])
     wait(2m)
     for _ in 0..2 {
@@ -929,7 +938,8 @@ test "a skip marks a player who has a stand-in, as it does any other" with scena
 
 test "a stand-in ends with its seat" with scenarios {
   with_server(() => {
-    play([("bob", "join bob"), ("ann", "join ann"), ("ann", "standin easy"), ("bob", "start")])
+    seat(["bob", "ann"])
+    play([("ann", "standin easy"), ("bob", "start")])
     close("ann")
     expect finish_alone("bob").contains("\nann wins!")
     expect send("bob", "look") == "Here: bob. {hint}\n"
@@ -950,7 +960,7 @@ fn hinted_line(client: Str) -> Text {
 
 test "a player who follows every hint is never refused, and scores" with scenarios {
   with_server(() => {
-    play([("ann", "join ann")])
+    seat(["ann"])
     expect send("ann", "hint") == "No: there's no game on. Type `start` when everyone is here.\n"
     expect send("ann", "standin") == "No: write that as `standin easy|hard|off`.\n"
 
@@ -984,7 +994,7 @@ test "a hint is refused just as `try pass` is" with scenarios {
 
 test "a hint never arrives after a skip has ended its turn" with scenarios {
   with_server(() => {
-    _ = start_game()
+    start_game(["ann", "bob"])
     _ = hinted_line("bob")
     wait(2m)
     lines = [("bob", "hint"), ("ann", "skip")]
@@ -1026,10 +1036,7 @@ test "whoever comes, goes or sleeps, a bot moves only for those who chose one an
   set_time_limit(120s)
   with_server(() => {
     var rng = random.new(seed), sitters = List<Sitter>()
-    for name in ["host", "ann", "bob"] {
-      sitters.push(Sitter { name, code: code_in(send(name, "join {name}")) })
-    }
-
+    for name, code in seat(["host", "ann", "bob"]) { sitters.push(Sitter { name, code }) }
     play([("host", "bot rex"), ("host", "start")])
 
     // The host never leaves, and thirty steps are too few to end the game.
@@ -1066,16 +1073,9 @@ test "whoever comes, goes or sleeps, a bot moves only for those who chose one an
   })
 }
 
-// Seats ann and bob, and reads all that they've been sent. Returns their seats' codes.
-fn seat_two() -> (Text, Text) {
-  codes = (code_in(send("ann", "join ann")), code_in(send("bob", "join bob")))
-  _ = receive("ann")
-  codes
-}
-
 test "what a player says is told to their room, and to nobody else" with scenarios {
   with_server(() => {
-    _ = seat_two()
+    seat(["ann", "bob"])
     play([("cy", "join cy attic"), ("di", "help")])
     expect send("ann", "say Good luck, Bob!") == "ann says: Good luck, Bob!\n"
     expect receive("bob") == "ann says: Good luck, Bob!\n"
@@ -1085,7 +1085,7 @@ test "what a player says is told to their room, and to nobody else" with scenari
 
 test "a message arrives as it was typed, and is never taken for a command" with scenarios {
   with_server(() => {
-    _ = seat_two()
+    seat(["ann", "bob"])
     for (line, told) in [
       ("SAY   Mind  the 24 on C4.  ", "bob says: Mind  the 24 on C4.\n"),
       ("say quit", "bob says: quit\n"),
@@ -1098,7 +1098,7 @@ test "a message arrives as it was typed, and is never taken for a command" with 
 
 test "a message is refused for its text before its seat, and nobody else hears" with scenarios {
   with_server(() => {
-    _ = seat_two()
+    seat(["ann", "bob"])
     for client in ["ann", "cy"] {
       for line in ["say", "say   "] {
         expect send(client, line) == "No: write that as `say TEXT`.\n"
@@ -1118,7 +1118,7 @@ test "a message is refused for its text before its seat, and nobody else hears" 
 
 test "talking, in turn or out of it, leaves the game and its clock alone" with scenarios {
   with_server(() => {
-    _ = seat_two()
+    seat(["ann", "bob"])
     started_at = checkpoint().since
     _ = write_bytes("ann", "start\n", 1s)
     seen = send("bob", "look")
@@ -1138,7 +1138,7 @@ test "talking, in turn or out of it, leaves the game and its clock alone" with s
 
 test "bots take no notice of talk, and someone who is away isn't told later" with scenarios {
   with_server(() => {
-    (_, code) = seat_two()
+    code = seat(["ann", "bob"])["bob"]
     play([("ann", "bot rex"), ("ann", "start"), ("bob", "quit")])
     expect send("ann", "say where did you go?") == "ann says: where did you go?\n"
 
@@ -1163,7 +1163,7 @@ fn numbers_from(name: Str, first: Int, last: Int) -> Text {
 test "a seat can say five things in ten seconds, even from a new connection" with scenarios {
   is_taken_back = each(false, true)
   with_server(() => {
-    (code, _) = seat_two()
+    code = seat(["ann", "bob"])["ann"]
     _ = receive("second")
 
     // These lines skip the pause in `send`, so that the clock can be read to the second.
@@ -1189,7 +1189,7 @@ test "a seat can say five things in ten seconds, even from a new connection" wit
 test "a message that's refused for its text is refused for that first, and isn't counted"
     with scenarios {
   with_server(() => {
-    _ = seat_two()
+    seat(["ann", "bob"])
     refusals = "No: write that as `say TEXT`.\nNo: a message can hold only plain ASCII text.\n"
     expect send("ann", "say\nsay é\n{say_numbers(1, 6)}\nsay\nsay é")
       == refusals + numbers_from("ann", 1, 5) + too_fast + refusals
@@ -1198,7 +1198,7 @@ test "a message that's refused for its text is refused for that first, and isn't
 
 test "a seat's count outlasts a game, and stays with it when an earlier seat goes" with scenarios {
   with_server(() => {
-    _ = seat_two()
+    seat(["ann", "bob"])
     play([("bob", say_numbers(1, 5)), ("ann", "quit")])
     reply = send("bob", "start" + "\npass".repeat(21) + "\nsay 6")
     expect reply.ends_with("Type `start` for another game.\n{too_fast}")
@@ -1209,8 +1209,7 @@ test "players who all talk at once are each heard five times, in one order for e
     with scenarios {
   with_server(() => {
     players = ["ann", "bob", "cy"]
-    for name in players { play([(name, "join {name}")]) }
-    for name in players { _ = receive(name) }
+    seat(players)
     replies = simulate(
       only: [],
       () => tasks.map(players, name => write_bytes(name, "{say_numbers(1, 6)}\n", 1s)),
@@ -1231,7 +1230,8 @@ test "players who all talk at once are each heard five times, in one order for e
 
 test "nobody is sent another's code, even in a message" with scenarios {
   with_server(() => {
-    (anns, bobs) = seat_two()
+    codes = seat(["ann", "bob"])
+    (anns, bobs) = (codes["ann"], codes["bob"])
     play([("ann", "bot rex")])
     _ = receive("bob")
     for text in [
@@ -1257,7 +1257,8 @@ test "nobody is sent another's code, even in a message" with scenarios {
 test "someone who is alone can say their own code, but not that of a player who is away"
     with scenarios {
   with_server(() => {
-    (anns, bobs) = seat_two()
+    codes = seat(["ann", "bob"])
+    (anns, bobs) = (codes["ann"], codes["bob"])
     play([("ann", "bot rex"), ("ann", "start"), ("bob", "quit")])
     expect send("ann", "say {anns}") == "ann says: {anns}\n"
     expect send("ann", "say {bobs}") == holds_code
@@ -1304,13 +1305,12 @@ test "whatever a crowd of connections sends, someone who reads 125 KB a second k
   (crowd, most_repeats) = each((4, 1000), (150, 5))
   with_server(() => {
     var rng = random.new(seed)
-    _ = join("ann", "join ann")
-    code = code_in(send("eve", "join eve"))
+    code = seat(["ann", "eve"])["eve"]
     if rng.below(4) == 0 { play([("eve", "start")]) }
 
     floods = List.filled_by(crowd, i => {
-      seat = if rng.below(4) == 0 { "eve garage {code}" } else { "rival{rng.below(i + 1)}" }
-      "join {seat}\n{draw_flood(edit rng, most_repeats)}quit"
+      who = if rng.below(4) == 0 { "eve garage {code}" } else { "rival{rng.below(i + 1)}" }
+      "join {who}\n{draw_flood(edit rng, most_repeats)}quit"
     })
 
     gap = [0ms, 1ms, 1ms, 5ms][rng.below(4)]
@@ -1339,7 +1339,7 @@ fn is_answered_at_once(connection: Str, line: Str, answer: Str) -> Bool {
 
 test "a flood doesn't delay someone who types by hand" with scenarios {
   with_server(() => {
-    play([("ann", "join ann"), ("eve", "join eve")])
+    seat(["ann", "eve"])
     _ = tasks.all(
       () => flood_with_bots("eve"),
       () => for i in 0..3 {
@@ -1353,7 +1353,8 @@ test "a flood doesn't delay someone who types by hand" with scenarios {
 test "a crowd with a seat's code all get that seat, and delay nobody who asks for another"
     with scenarios {
   with_server(() => {
-    (anns, bobs) = seat_two()
+    codes = seat(["ann", "bob"])
+    (anns, bobs) = (codes["ann"], codes["bob"])
     _ = receive("second")
     _ = tasks.all(
       () => tasks.map_index(2000, i => {
@@ -1370,8 +1371,7 @@ test "a crowd with a seat's code all get that seat, and delay nobody who asks fo
 
 test "someone who stops reading is dropped, and a flood takes no longer for them" with scenarios {
   with_server(() => {
-    _ = seat_two()
-    play([("eve", "join eve")])
+    seat(["ann", "bob", "eve"])
 
     // The first 64 KB that ann doesn't read wait in the network.
     began_at = checkpoint().since
@@ -1391,7 +1391,7 @@ test "someone who stops reading is dropped, and a flood takes no longer for them
 
 test "someone who is alone is never slowed" with scenarios {
   with_server(() => {
-    play([("eve", "join eve")])
+    seat(["eve"])
     began_at = checkpoint().since
     flood_with_bots("eve")
     expect checkpoint().since - began_at < 200
@@ -1400,7 +1400,8 @@ test "someone who is alone is never slowed" with scenarios {
 
 test "a player's overlong line is refused once, and costs them nothing" with scenarios {
   with_server(() => {
-    play([("ann", "join ann"), ("ann", "bot rex"), ("ann", "start")])
+    seat(["ann"])
+    play([("ann", "bot rex"), ("ann", "start")])
     seen = send("ann", "look")
     expect send("ann", "say {"x".repeat(252)}") == "ann says: {"x".repeat(252)}\n"
     for line in ["say {"x".repeat(253)}", "{" ".repeat(300)}pass", "x".repeat(1_000_000)] {
@@ -1414,7 +1415,7 @@ test "a player's overlong line is refused once, and costs them nothing" with sce
 
 test "a player hears the room in the middle of an overlong line" with scenarios {
   with_server(() => {
-    _ = seat_two()
+    seat(["ann", "bob"])
     expect write_bytes("ann", "x".repeat(300), 1s).bytes() == ""
     expect send("bob", "say hello") == "bob says: hello\n"
     expect receive("ann") == "bob says: hello\n"
@@ -1428,7 +1429,7 @@ test "a line of any size, in any pieces, is obeyed whole or refused once, and th
 ) with scenarios {
   with_server(() => {
     var rng = random.new(seed)
-    _ = start_game()
+    start_game(["ann", "bob"])
     _ = receive("bob")
     seen = send("ann", "look")
 
@@ -1460,7 +1461,7 @@ test "a line of any size, in any pieces, is obeyed whole or refused once, and th
 test "a name can't hold a seat code, even for someone who is alone" with scenarios {
   with_server(() => {
     refusal = "No: a name can't hold a seat code.\n"
-    code = code_in(send("ann", "join ann"))
+    code = seat(["ann"])["ann"]
     expect send("ann", "bot {code}") == refusal
 
     bobs = code_in(send("bob", "join bob"))
@@ -1481,7 +1482,7 @@ test "a name can't hold a seat code, even for someone who is alone" with scenari
 test "a name is refused for a full room before a code, and only for its own room's whole codes"
     with scenarios {
   with_server(() => {
-    (code, _) = seat_two()
+    code = seat(["ann", "bob"])["ann"]
     play([("ann", "bot {code[..7]}"), ("ann", "bot rex"), ("cy", "join {code} shed")])
     expect send("ann", "bot {code}") == "No: that room is full.\n"
     expect send("di", "join {code}") == "No: that room is full. {try_another}\n"
@@ -1490,7 +1491,8 @@ test "a name is refused for a full room before a code, and only for its own room
 
 test "a hard bot takes a win on the game's last move" with scenarios {
   scenarios.run(main, settings: ["--listen", "127.0.0.1:8090", "--seed", "13"], () => {
-    play([("ann", "join ann"), ("ann", "bot bob hard"), ("ann", "bot cy hard"), ("ann", "start")])
+    seat(["ann"])
+    play([("ann", "bot bob hard"), ("ann", "bot cy hard"), ("ann", "start")])
     expect finish_alone("ann")
       .contains("Game over. Scores: ann 0, bob 34 2/3, cy 27 1/5.\nbob wins!")
   })
@@ -1498,10 +1500,8 @@ test "a hard bot takes a win on the game's last move" with scenarios {
 
 test "the last hint gives the best score" with scenarios {
   with_server(() => {
-    for line in [
-      "join ann", "start", "pick 24", "pick 12", "pick 8", "gear 24 c3", "gear 12 e5",
-      "hang truck e5",
-    ] {
+    start_game(["ann"])
+    for line in ["pick 24", "pick 12", "pick 8", "gear 24 c3", "gear 12 e5", "hang truck e5"] {
       play([("ann", line)])
     }
 
@@ -1516,7 +1516,8 @@ test "the last hint gives the best score" with scenarios {
 test "a jam's routes show which pegs they reach by high gears, as the rules explain"
     with scenarios {
   with_server(() => {
-    _ = send("ann", "join ann\nstart\npick 24\npick 12\npick 8\ngear 24 c4\ngear 12 b4")
+    start_game(["ann"])
+    _ = send("ann", "pick 24\npick 12\npick 8\ngear 24 c4\ngear 12 b4")
     _ = send("ann", "gear 8 c4 high\npass\npick 40\npass\npass")
     told = [
       "JAM! Two routes disagree about b4:",
