@@ -3,7 +3,7 @@ import random
 import tasks
 import server/scenarios { checkpoint, close, send_sigterm, wait, write_bytes, write_bytes_until }
 
-const hint = "Type `start` when everyone is in."
+const how_to_start = "Type `start` when everyone is in."
 const name_taken = "No: that name is taken. If the seat is yours, type `join NAME ROOM CODE`.\n"
 const try_another = "Type `join NAME ROOM` to play in another."
 const too_silent = "You were silent for too long.\n"
@@ -45,24 +45,24 @@ fn seat(names: [Str]) -> ignorable Map<Text, Text> {
 // Seats the players, and has the first start their game. It's then the last one's pick.
 fn start_game(names: [Str]) -> ignorable Map<Text, Text> {
   codes = seat(names)
-  play([(names[0], "start")])
+  send_all([(names[0], "start")])
   codes
 }
 
 test "a room hears who comes and goes, and other rooms don't" with scenarios {
   with_server(() => {
     expect receive("ann").starts_with("One Hamster, Many Cars.")
-    expect join("ann", "join ann") == "ann joins garage. Here: ann. {hint}\n"
-    expect join("cy", "join ann shed") == "ann joins shed. Here: ann. {hint}\n"
+    expect join("ann", "join ann") == "ann joins garage. Here: ann. {how_to_start}\n"
+    expect join("cy", "join ann shed") == "ann joins shed. Here: ann. {how_to_start}\n"
     expect send("bob", "join ann") == name_taken
-    expect join("bob", "join bob\r") == "bob joins garage. Here: ann, bob. {hint}\n"
+    expect join("bob", "join bob\r") == "bob joins garage. Here: ann, bob. {how_to_start}\n"
     expect send("bob", "join bob shed") == "No: you're already in a room.\n"
     expect send("bob", "quit") == "Bye.\n"
-    expect receive("ann") == "bob joins garage. Here: ann, bob. {hint}\nbob leaves.\n"
+    expect receive("ann") == "bob joins garage. Here: ann, bob. {how_to_start}\nbob leaves.\n"
     expect receive("cy") == ""
 
     close("ann")
-    expect join("di", "join ann") == "ann joins garage. Here: ann. {hint}\n"
+    expect join("di", "join ann") == "ann joins garage. Here: ann. {how_to_start}\n"
   })
 }
 
@@ -105,14 +105,14 @@ test "a shutdown doesn't wait for an idle player" with scenarios {
   })
 }
 
-// Sends each line for its player, and expects none to be refused.
-fn play(moves: [(Str, Str)]) {
-  for (player, line) in moves { expect not send(player, line).starts_with("No:") }
+// Sends each line on its connection, and expects none to be refused.
+fn send_all(lines: [(Str, Str)]) {
+  for (connection, line) in lines { expect not send(connection, line).starts_with("No:") }
 }
 
 fn draft() {
-  play([("bob", "pick 24"), ("ann", "pick 24"), ("ann", "pick 12")])
-  play([("bob", "pick 8"), ("bob", "pick belt"), ("ann", "pick belt")])
+  send_all([("bob", "pick 24"), ("ann", "pick 24"), ("ann", "pick 12")])
+  send_all([("bob", "pick 8"), ("bob", "pick belt"), ("ann", "pick belt")])
 }
 
 test "two players draft, build and play to the end" with scenarios {
@@ -127,13 +127,13 @@ test "two players draft, build and play to the end" with scenarios {
     expect send("cy", "join cy") == "No: a game is already on in that room. {try_another}\n"
 
     draft()
-    play([("ann", "gear 24 c4"), ("bob", "pass"), ("ann", "gear 12 b4"), ("bob", "pass")])
+    send_all([("ann", "gear 24 c4"), ("bob", "pass"), ("ann", "gear 12 b4"), ("bob", "pass")])
     expect send("ann", "hang van b4").contains("ann's van rose to 1 1/3.\n")
     expect receive("bob").contains("ann's van rose to 1 1/3.\n")
     expect send("ann", "look").ends_with("Round 1/3, build 3/4: bob to move.\n")
 
     _ = send("bob", "quit")
-    for _ in 0..14 { play([("ann", "pass")]) }
+    for _ in 0..14 { send_all([("ann", "pass")]) }
     expect send("ann", "pass")
       .ends_with("Game over. Scores: ann 40, bob 0.\nann wins! Type `start` for another game.\n")
     expect send("ann", "start").starts_with("The hamster is off! Playing: ann.\n")
@@ -157,14 +157,14 @@ test "a room that everyone has left starts afresh" with scenarios {
     start_game(["ann", "bob"])
     close("ann")
     close("bob")
-    expect join("cy", "join cy") == "cy joins garage. Here: cy. {hint}\n"
+    expect join("cy", "join cy") == "cy joins garage. Here: cy. {how_to_start}\n"
   })
 }
 
 test "a player who drops out passes, and can come back to their seat" with scenarios {
   with_server(() => {
     code = start_game(["ann", "bob"])["bob"]
-    play([("bob", "pick 40"), ("ann", "pick 24"), ("ann", "pick 12")])
+    send_all([("bob", "pick 40"), ("ann", "pick 24"), ("ann", "pick 12")])
     close("bob")
     expect receive("ann").contains(
       "bob leaves, and will pass each turn until they join again.\nbob passes.\nbob passes.\n"
@@ -173,7 +173,7 @@ test "a player who drops out passes, and can come back to their seat" with scena
     expect send("bob", "join ann") == name_taken
     seen = send("bob", "join bob garage {code}")
     expect seen.starts_with("bob is back.\n") and seen.contains("bob: score 0, hand 40\n")
-    play([("ann", "pick 8"), ("ann", "pass"), ("bob", "gear 40 c4")])
+    send_all([("ann", "pick 8"), ("ann", "pass"), ("bob", "gear 40 c4")])
   })
 }
 
@@ -188,11 +188,11 @@ test "a sleeper can be skipped after two minutes, and then at once until they wa
     expect send("bob", "skip").ends_with(" seconds left to think.\n")
 
     // That line showed that bob was awake, so he has to doze off again.
-    play([("ann", "pass"), ("ann", "pass")])
+    send_all([("ann", "pass"), ("ann", "pass")])
     wait(2m)
-    play([("ann", "skip"), ("ann", "skip"), ("ann", "pass"), ("ann", "pass"), ("ann", "skip")])
+    send_all([("ann", "skip"), ("ann", "skip"), ("ann", "pass"), ("ann", "pass"), ("ann", "skip")])
 
-    play([("ann", "pass"), ("bob", "pass"), ("ann", "pass")])
+    send_all([("ann", "pass"), ("bob", "pass"), ("ann", "pass")])
     expect send("ann", "skip").ends_with(" seconds left to think.\n")
   })
 }
@@ -202,7 +202,7 @@ test "a sleeper can be skipped after two minutes, and then at once until they wa
 fn skip_bob() -> Text {
   code = start_game(["ann", "bob"])["bob"]
   wait(2m)
-  play([("ann", "skip")])
+  send_all([("ann", "skip")])
   code
 }
 
@@ -238,7 +238,7 @@ test "any line from a sleeper, in turn or out of it, gives them their two minute
   with_server(() => {
     _ = skip_bob()
     if not is_own_turn { _ = send("bob", line) }
-    play([("ann", "pass"), ("ann", "pass")])
+    send_all([("ann", "pass"), ("ann", "pass")])
     if is_own_turn { _ = send("bob", line) }
     expect send("ann", "skip").ends_with(" seconds left to think.\n")
 
@@ -253,7 +253,7 @@ test "a sleeper who comes back on a new connection has their two minutes" with s
   with_server(() => {
     code = skip_bob()
     if was_cut_off { close("bob") }
-    play([("second", "join bob garage {code}"), ("ann", "pass"), ("ann", "pass")])
+    send_all([("second", "join bob garage {code}"), ("ann", "pass"), ("ann", "pass")])
     expect send("ann", "skip").ends_with(" seconds left to think.\n")
   })
 }
@@ -339,7 +339,7 @@ test "a player who leaves and comes back wins a sleeper no time" with scenarios 
   with_server(() => {
     code = start_game(["ann", "bob", "cy"])["bob"]
     wait(110s)
-    play([("bob", "quit"), ("bob-again", "join bob garage {code}")])
+    send_all([("bob", "quit"), ("bob-again", "join bob garage {code}")])
     wait(10s)
     expect send("ann", "skip").starts_with("ann tires of waiting for cy.\n")
   })
@@ -388,7 +388,7 @@ test "of three who claim a seat at once, one of those with its code is left hold
     heard = [replies[0] + receive("cy"), replies[1] + receive("di")]
     expect heard.count(text => text.contains(taken_back)) == 1
     holder = if heard[0].contains(taken_back) { "di" } else { "cy" }
-    if was_cut_off { play([("ann", "pass"), ("ann", "pass")]) }
+    if was_cut_off { send_all([("ann", "pass"), ("ann", "pass")]) }
     expect send(holder, "pass").starts_with("bob passes.\n")
   })
 }
@@ -423,9 +423,10 @@ test "each seat has a code of its own, which the seed doesn't decide" with scena
   with_server(() => {
     reply = send("ann", "join ann")
     code = code_in(reply)
-    expect reply == "ann joins garage. Here: ann. {hint}\n{code_line("ann", "garage", code)}"
+    expect reply
+      == "ann joins garage. Here: ann. {how_to_start}\n{code_line("ann", "garage", code)}"
     expect code_in(send("bob", "join bob")) != code
-    expect receive("ann") == "bob joins garage. Here: ann, bob. {hint}\n"
+    expect receive("ann") == "bob joins garage. Here: ann, bob. {how_to_start}\n"
 
     scenarios.start([])
     expect code_in(send("ann-again", "join ann")) != code
@@ -462,7 +463,7 @@ test "a connection whose seat is taken back can do nothing more with it" with sc
   last_line = each("pick 40", "quit", "join bob garage CODE")
   with_server(() => {
     code = start_game(["bob", "ann"])["bob"]
-    play([("ann", "pick 8")])
+    send_all([("ann", "pick 8")])
     _ = receive("bob")
     _ = receive("second")
 
@@ -489,7 +490,7 @@ test "a code takes its seat back between games, and lasts from one game to the n
     with scenarios {
   with_server(() => {
     code = seat(["ann"])["ann"]
-    welcome = "ann is back.\nHere: ann. {hint}\n{code_line("ann", "garage", code)}"
+    welcome = "ann is back.\nHere: ann. {how_to_start}\n{code_line("ann", "garage", code)}"
     expect send("second", "join ann garage {code}") == welcome
     expect last_words("ann") == taken_back
 
@@ -502,10 +503,10 @@ test "a code takes its seat back between games, and lasts from one game to the n
 test "a code ends with its seat" with scenarios {
   with_server(() => {
     code = start_game(["ann"])["ann"]
-    play([("ann", "quit")])
+    send_all([("ann", "quit")])
     reply = send("second", "join ann garage {code}")
     expect reply
-      == "ann joins garage. Here: ann. {hint}\n{code_line("ann", "garage", code_in(reply))}"
+      == "ann joins garage. Here: ann. {how_to_start}\n{code_line("ann", "garage", code_in(reply))}"
     expect code_in(reply) != code
   })
 }
@@ -518,7 +519,7 @@ test "a player who walks away from a game blocks its room for only 30 minutes" w
     wait(1m)
     expect last_words("sue") == too_silent
     expect refusal == "No: a game is already on in that room. {try_another}\n"
-    expect join("cy", "join cy") == "cy joins garage. Here: cy. {hint}\n"
+    expect join("cy", "join cy") == "cy joins garage. Here: cy. {how_to_start}\n"
   })
 }
 
@@ -591,7 +592,7 @@ test "players whose 30 minutes end together are each told why" with scenarios {
     // Each one's leaving is news to the others, just as their own time runs out.
     simulate(only: [], () => wait(3s))
     for name in players { expect last_words(name).ends_with(too_silent) }
-    expect join("eve", "join eve") == "eve joins garage. Here: eve. {hint}\n"
+    expect join("eve", "join eve") == "eve joins garage. Here: eve. {how_to_start}\n"
   })
 }
 
@@ -599,7 +600,7 @@ test "someone who can't join a room is pointed to another" with scenarios {
   with_server(() => {
     for name in ["ann", "bob", "cy", "di"] { _ = join(name, "join {name} shed") }
     expect send("eve", "join eve shed") == "No: that room is full. {try_another}\n"
-    play([("ann", "start")])
+    send_all([("ann", "start")])
     expect send("bob", "start") == "No: a game is already on in that room.\n"
   })
 }
@@ -644,7 +645,8 @@ fn Seating.check_join(edit self, client: Str, name: Str, room: Str, offered: Str
     @codes.push(code)
     @places.push(Place { room, name, code, client })
     names = @names_in(room).join(", ")
-    expect reply == "{name} joins {room}. Here: {names}. {hint}\n{code_line(name, room, code)}"
+    expect reply
+      == "{name} joins {room}. Here: {names}. {how_to_start}\n{code_line(name, room, code)}"
   }
 }
 
@@ -748,7 +750,7 @@ test "whoever comes, goes or sleeps, rooms stay apart, seats are safe and anyone
 
       // The seats of those who left are given up with the game.
       names = present.filter_map(each => seating.place_of(each)?.name)
-      expect send(client, "look") == "Here: {names.join(", ")}. {hint}\n"
+      expect send(client, "look") == "Here: {names.join(", ")}. {how_to_start}\n"
     }
   })
 }
@@ -768,7 +770,7 @@ test "without a seed, games aren't all dealt the same tray" with scenarios {
 test "a bot takes a seat and a name, which nobody can join under" with scenarios {
   with_server(() => {
     code = seat(["ann"])["ann"]
-    expect send("ann", "bot rex") == "rex joins garage. Here: ann, rex (easy bot). {hint}\n"
+    expect send("ann", "bot rex") == "rex joins garage. Here: ann, rex (easy bot). {how_to_start}\n"
     expect send("ann", "bot REX hard") == "No: that name is taken.\n"
     expect send("ann", "bot ann") == "No: that name is taken.\n"
     expect send("ann", "bot zed medium") == "No: write that as `bot NAME [easy|hard]`.\n"
@@ -777,7 +779,7 @@ test "a bot takes a seat and a name, which nobody can join under" with scenarios
     expect send("cy", "join rex") == "No: a bot has that name.\n"
     expect send("cy", "join rex garage {code}") == "No: a bot has that name.\n"
 
-    play([("ann", "start")])
+    send_all([("ann", "start")])
     expect send("cy", "join rex") == "No: a bot has that name.\n"
   })
 }
@@ -785,9 +787,9 @@ test "a bot takes a seat and a name, which nobody can join under" with scenarios
 test "bots fill a room, and anyone in it can dismiss one" with scenarios {
   with_server(() => {
     seat(["ann"])
-    play([("ann", "bot rex"), ("ann", "bot max hard")])
+    send_all([("ann", "bot rex"), ("ann", "bot max hard")])
     expect join("bob", "join bob")
-      == "bob joins garage. Here: ann, rex (easy bot), max (hard bot), bob. {hint}\n"
+      == "bob joins garage. Here: ann, rex (easy bot), max (hard bot), bob. {how_to_start}\n"
     expect send("bob", "bot zed") == "No: that room is full.\n"
     expect send("bob", "bot max") == "No: that name is taken.\n"
     expect send("bob", "dismiss ann") == "No: there's no bot of that name.\n"
@@ -796,13 +798,13 @@ test "bots fill a room, and anyone in it can dismiss one" with scenarios {
     _ = receive("ann")
     expect send("bob", "dismiss rex") == "rex leaves.\n" and receive("ann") == "rex leaves.\n"
     expect join("cy", "join rex")
-      == "rex joins garage. Here: ann, max (hard bot), bob, rex. {hint}\n"
+      == "rex joins garage. Here: ann, max (hard bot), bob, rex. {how_to_start}\n"
   })
 }
 
 // Seats ann and an easy bot, and returns all that she's told as she passes through their game.
 fn lose_to_rex(ann: Str) -> Text {
-  play([(ann, "join ann"), (ann, "bot rex")])
+  send_all([(ann, "join ann"), (ann, "bot rex")])
   var heard = send(ann, "start")
   lines = heard.lines()
   expect lines.size == 4 and lines[0] == "The hamster is off! Playing: ann, rex (easy bot)."
@@ -827,7 +829,7 @@ test "a bot moves at once, can win, stays for the next game and always plays the
     expect not heard.contains("A bot moves") and heard.count("(easy bot)") == 1
     expect heard.contains("Game over. Scores: ann 0, rex ")
     expect heard.ends_with("\nrex wins! Type `start` for another game.\n")
-    expect send("ann", "look") == "Here: ann, rex (easy bot). {hint}\n"
+    expect send("ann", "look") == "Here: ann, rex (easy bot). {how_to_start}\n"
 
     scenarios.start([])
     expect lose_to_rex("ann-again") == heard
@@ -838,17 +840,17 @@ test "bots don't keep a room alive" with scenarios {
   is_playing = each(false, true)
   with_server(() => {
     seat(["ann"])
-    play([("ann", "bot rex")])
-    if is_playing { play([("ann", "start")]) }
+    send_all([("ann", "bot rex")])
+    if is_playing { send_all([("ann", "start")]) }
     close("ann")
-    expect join("cy", "join rex") == "rex joins garage. Here: rex. {hint}\n"
+    expect join("cy", "join rex") == "rex joins garage. Here: rex. {how_to_start}\n"
   })
 }
 
 test "of three who ask for the last seat at once, one gets it" with scenarios {
   with_server(() => {
     seat(["ann", "bob"])
-    play([("ann", "bot rex")])
+    send_all([("ann", "bot rex")])
     _ = receive("bob")
     _ = receive("cy")
     lines = [("ann", "bot max"), ("bob", "bot zed hard"), ("cy", "join cy")]
@@ -861,9 +863,9 @@ test "of three who ask for the last seat at once, one gets it" with scenarios {
 test "a stand-in doesn't keep a room alive" with scenarios {
   with_server(() => {
     seat(["ann"])
-    play([("ann", "standin hard"), ("ann", "bot rex"), ("ann", "start")])
-    play([("ann", "quit")])
-    expect join("cy", "join cy") == "cy joins garage. Here: cy. {hint}\n"
+    send_all([("ann", "standin hard"), ("ann", "bot rex"), ("ann", "start")])
+    send_all([("ann", "quit")])
+    expect join("cy", "join cy") == "cy joins garage. Here: cy. {how_to_start}\n"
   })
 }
 
@@ -874,13 +876,13 @@ test "a stand-in plays only while its player is away, and lasts when the seat is
   with_server(() => {
     code = seat(["ann", "bob"])["ann"]
     expect send("ann", "standin hard") == "Your stand-in is hard.\n" and receive("bob") == ""
-    expect send("ann", "look") == "Here: ann, bob. {hint}\n"
-    play([("ann", "start"), ("bob", "pick 24")])
+    expect send("ann", "look") == "Here: ann, bob. {how_to_start}\n"
+    send_all([("ann", "start"), ("bob", "pick 24")])
     hinted = hinted_line("ann")
     expect hinted.starts_with("pick ") and hinted_line("ann") == hinted
     expect receive("bob") == "" and send("bob", "hint") == "No: it isn't your turn.\n"
 
-    play([("ann", "quit")])
+    send_all([("ann", "quit")])
     heard = receive("bob")
     lines = heard.lines()
     expect lines.size == 7 and heard.starts_with(stand_in_takes_over)
@@ -903,8 +905,8 @@ test "a stand-in plays only while its player is away, and lasts when the seat is
 test "a stand-in plays one turn for each skip, until it's turned off" with scenarios {
   with_server(() => {
     seat(["ann", "bob"])
-    play([("ann", "standin easy"), ("ann", "start")])
-    play([("bob", "pick 24")])
+    send_all([("ann", "standin easy"), ("ann", "start")])
+    send_all([("bob", "pick 24")])
     expect send("bob", "skip").ends_with(" seconds left to think.\n")
     wait(2m)
     _ = receive("ann")
@@ -927,8 +929,8 @@ test "a stand-in plays one turn for each skip, until it's turned off" with scena
 test "a skip marks a player who has a stand-in, as it does any other" with scenarios {
   with_server(() => {
     seat(["ann", "bob"])
-    play([("ann", "standin easy"), ("ann", "start")])
-    play([("bob", "pick 24")])
+    send_all([("ann", "standin easy"), ("ann", "start")])
+    send_all([("bob", "pick 24")])
     wait(2m)
     for _ in 0..2 {
       expect send("bob", "skip").count("A bot moves for ann.\n") == 1
@@ -939,12 +941,12 @@ test "a skip marks a player who has a stand-in, as it does any other" with scena
 test "a stand-in ends with its seat" with scenarios {
   with_server(() => {
     seat(["bob", "ann"])
-    play([("ann", "standin easy"), ("bob", "start")])
+    send_all([("ann", "standin easy"), ("bob", "start")])
     close("ann")
     expect finish_alone("bob").contains("\nann wins!")
-    expect send("bob", "look") == "Here: bob. {hint}\n"
+    expect send("bob", "look") == "Here: bob. {how_to_start}\n"
 
-    play([("second", "join ann"), ("bob", "start"), ("second", "quit")])
+    send_all([("second", "join ann"), ("bob", "start"), ("second", "quit")])
     expect receive("bob")
       .starts_with("ann leaves, and will pass each turn until they join again.\nann passes.\n")
   })
@@ -987,7 +989,7 @@ test "a hint is refused just as `try pass` is" with scenarios {
     ] {
       refusal = send("bob", "try pass")
       expect refusal.starts_with("No:") and send("bob", "hint") == refusal
-      play([(client, line)])
+      send_all([(client, line)])
     }
   })
 }
@@ -1037,7 +1039,7 @@ test "whoever comes, goes or sleeps, a bot moves only for those who chose one an
   with_server(() => {
     var rng = random.new(seed), sitters = List<Sitter>()
     for name, code in seat(["host", "ann", "bob"]) { sitters.push(Sitter { name, code }) }
-    play([("host", "bot rex"), ("host", "start")])
+    send_all([("host", "bot rex"), ("host", "start")])
 
     // The host never leaves, and thirty steps are too few to end the game.
     for _ in 0..30 {
@@ -1048,10 +1050,10 @@ test "whoever comes, goes or sleeps, a bot moves only for those who chose one an
       match rng.below(6) {
         0 | 1 if is_here => {
           sitters[at].stand_in = ["easy", "easy", "off"][rng.below(3)]
-          play([(name, "standin {sitters[at].stand_in}")])
+          send_all([(name, "standin {sitters[at].stand_in}")])
         }
         0..=2 => {
-          if is_here { close(name) } else { play([(name, "join {name} garage {code}")]) }
+          if is_here { close(name) } else { send_all([(name, "join {name} garage {code}")]) }
           sitters[at].is_here = not is_here
         }
         3 if waited_for != "host" => {
@@ -1076,7 +1078,7 @@ test "whoever comes, goes or sleeps, a bot moves only for those who chose one an
 test "what a player says is told to their room, and to nobody else" with scenarios {
   with_server(() => {
     seat(["ann", "bob"])
-    play([("cy", "join cy attic"), ("di", "help")])
+    send_all([("cy", "join cy attic"), ("di", "help")])
     expect send("ann", "say Good luck, Bob!") == "ann says: Good luck, Bob!\n"
     expect receive("bob") == "ann says: Good luck, Bob!\n"
     expect receive("cy") == "" and receive("di") == ""
@@ -1139,7 +1141,7 @@ test "talking, in turn or out of it, leaves the game and its clock alone" with s
 test "bots take no notice of talk, and someone who is away isn't told later" with scenarios {
   with_server(() => {
     code = seat(["ann", "bob"])["bob"]
-    play([("ann", "bot rex"), ("ann", "start"), ("bob", "quit")])
+    send_all([("ann", "bot rex"), ("ann", "start"), ("bob", "quit")])
     expect send("ann", "say where did you go?") == "ann says: where did you go?\n"
 
     expect not receive("second").contains("says:")
@@ -1174,7 +1176,7 @@ test "a seat can say five things in ten seconds, even from a new connection" wit
       == numbers_from("ann", 1, 5) + "bob says: shh\n"
 
     ann = if is_taken_back { "second" } else { "ann" }
-    if is_taken_back { play([(ann, "join ann garage {code}")]) }
+    if is_taken_back { send_all([(ann, "join ann garage {code}")]) }
     _ = receive(ann)
     _ = receive("bob")
     wait(Duration.from_ms(began_at + 9s.ms() - checkpoint().since))
@@ -1199,7 +1201,7 @@ test "a message that's refused for its text is refused for that first, and isn't
 test "a seat's count outlasts a game, and stays with it when an earlier seat goes" with scenarios {
   with_server(() => {
     seat(["ann", "bob"])
-    play([("bob", say_numbers(1, 5)), ("ann", "quit")])
+    send_all([("bob", say_numbers(1, 5)), ("ann", "quit")])
     reply = send("bob", "start" + "\npass".repeat(21) + "\nsay 6")
     expect reply.ends_with("Type `start` for another game.\n{too_fast}")
   })
@@ -1232,7 +1234,7 @@ test "nobody is sent another's code, even in a message" with scenarios {
   with_server(() => {
     codes = seat(["ann", "bob"])
     (anns, bobs) = (codes["ann"], codes["bob"])
-    play([("ann", "bot rex")])
+    send_all([("ann", "bot rex")])
     _ = receive("bob")
     for text in [
       anns,
@@ -1259,7 +1261,7 @@ test "someone who is alone can say their own code, but not that of a player who 
   with_server(() => {
     codes = seat(["ann", "bob"])
     (anns, bobs) = (codes["ann"], codes["bob"])
-    play([("ann", "bot rex"), ("ann", "start"), ("bob", "quit")])
+    send_all([("ann", "bot rex"), ("ann", "start"), ("bob", "quit")])
     expect send("ann", "say {anns}") == "ann says: {anns}\n"
     expect send("ann", "say {bobs}") == holds_code
   })
@@ -1306,7 +1308,7 @@ test "whatever a crowd of connections sends, someone who reads 125 KB a second k
   with_server(() => {
     var rng = random.new(seed)
     code = seat(["ann", "eve"])["eve"]
-    if rng.below(4) == 0 { play([("eve", "start")]) }
+    if rng.below(4) == 0 { send_all([("eve", "start")]) }
 
     floods = List.filled_by(crowd, i => {
       who = if rng.below(4) == 0 { "eve garage {code}" } else { "rival{rng.below(i + 1)}" }
@@ -1401,7 +1403,7 @@ test "someone who is alone is never slowed" with scenarios {
 test "a player's overlong line is refused once, and costs them nothing" with scenarios {
   with_server(() => {
     seat(["ann"])
-    play([("ann", "bot rex"), ("ann", "start")])
+    send_all([("ann", "bot rex"), ("ann", "start")])
     seen = send("ann", "look")
     expect send("ann", "say {"x".repeat(252)}") == "ann says: {"x".repeat(252)}\n"
     for line in ["say {"x".repeat(253)}", "{" ".repeat(300)}pass", "x".repeat(1_000_000)] {
@@ -1470,9 +1472,9 @@ test "a name can't hold a seat code, even for someone who is alone" with scenari
       expect send("cy", line) == refusal
     }
 
-    expect receive("bob") == "" and send("bob", "look") == "Here: ann, bob. {hint}\n"
-    expect join("cy", "join cy") == "cy joins garage. Here: ann, bob, cy. {hint}\n"
-    play([("ann", "start")])
+    expect receive("bob") == "" and send("bob", "look") == "Here: ann, bob. {how_to_start}\n"
+    expect join("cy", "join cy") == "cy joins garage. Here: ann, bob, cy. {how_to_start}\n"
+    send_all([("ann", "start")])
     expect send("di", "join {code} garage")
       == "No: a game is already on in that room. {try_another}\n"
     expect send("ann", "bot {code}") == "No: a game is already on in that room.\n"
@@ -1483,7 +1485,7 @@ test "a name is refused for a full room before a code, and only for its own room
     with scenarios {
   with_server(() => {
     code = seat(["ann", "bob"])["ann"]
-    play([("ann", "bot {code[..7]}"), ("ann", "bot rex"), ("cy", "join {code} shed")])
+    send_all([("ann", "bot {code[..7]}"), ("ann", "bot rex"), ("cy", "join {code} shed")])
     expect send("ann", "bot {code}") == "No: that room is full.\n"
     expect send("di", "join {code}") == "No: that room is full. {try_another}\n"
   })
@@ -1492,7 +1494,7 @@ test "a name is refused for a full room before a code, and only for its own room
 test "a hard bot takes a win on the game's last move" with scenarios {
   scenarios.run(main, settings: ["--listen", "127.0.0.1:8090", "--seed", "13"], () => {
     seat(["ann"])
-    play([("ann", "bot bob hard"), ("ann", "bot cy hard"), ("ann", "start")])
+    send_all([("ann", "bot bob hard"), ("ann", "bot cy hard"), ("ann", "start")])
     expect finish_alone("ann")
       .contains("Game over. Scores: ann 0, bob 34 2/3, cy 27 1/5.\nbob wins!")
   })
@@ -1502,10 +1504,10 @@ test "the last hint gives the best score" with scenarios {
   with_server(() => {
     start_game(["ann"])
     for line in ["pick 24", "pick 12", "pick 8", "gear 24 c3", "gear 12 e5", "hang truck e5"] {
-      play([("ann", line)])
+      send_all([("ann", line)])
     }
 
-    for _ in 0..14 { play([("ann", "pass")]) }
+    for _ in 0..14 { send_all([("ann", "pass")]) }
     line = hinted_line("ann")
     expect line == "gear 8 e4" or line == "gear 8 d5"
     reply = send("ann", line)
