@@ -2,51 +2,20 @@
 import random
 import tasks
 import server/scenarios { checkpoint, close, send_sigterm, wait, write_bytes, write_bytes_until }
+import ./scenes/client {
+  code_in, code_line, finish_alone, hinted_line, how_to_start, join, last_words, name_taken,
+  receive, seat, send, send_all, start_game, taken_back, try_another,
+}
 
-const how_to_start = "Type `start` when everyone is in."
-const name_taken = "No: that name is taken. If the seat is yours, type `join NAME ROOM CODE`.\n"
-const try_another = "Type `join NAME ROOM` to play in another."
 const too_silent = "You were silent for too long.\n"
 const too_fast = "No: you're talking too fast.\n"
 const too_long = "No: that line is too long.\n"
 const holds_code = "No: a message can't hold a seat code.\n"
-const taken_back = "Your seat was taken back from another connection.\n"
 
-fn with_server(scenario: fn()) {
-  scenarios.run(main, settings: ["--listen", "127.0.0.1:8090", "--seed", "4"], scenario)
-}
+pub fn with_server(scenario: fn()) { with_seed(4, scenario) }
 
-// Returns what has arrived on the named connection, opening it if need be.
-fn receive(connection: Str) -> Text { write_bytes(connection, "", 1s).bytes().utf8_lossy() }
-
-// Sends a line, and returns only what arrives after it.
-fn send(connection: Str, line: Str) -> Text {
-  _ = receive(connection)
-  write_bytes(connection, "{line}\n", 1s).bytes().utf8_lossy()
-}
-
-// Sends a `join` that has to succeed, and returns the reply up to its last line, which has the
-// code.
-fn join(connection: Str, line: Str) -> Text {
-  (reply, code_line) = send(connection, line).cut_text("Your seat code is ")
-  expect code_line?.lines().size == 1
-  reply
-}
-
-// Seats these players in the garage, each on a connection of their own name, and reads all that
-// they've been sent. Returns each one's seat code.
-fn seat(names: [Str]) -> ignorable Map<Text, Text> {
-  var codes = Map<Text, Text>()
-  for name in names { codes[name] = code_in(send(name, "join {name}")) }
-  for name in names { _ = receive(name) }
-  codes
-}
-
-// Seats the players, and has the first start their game. It's then the last one's pick.
-fn start_game(names: [Str]) -> ignorable Map<Text, Text> {
-  codes = seat(names)
-  send_all([(names[0], "start")])
-  codes
+pub fn with_seed(seed: Int, scenario: fn()) {
+  scenarios.run(main, settings: ["--listen", "127.0.0.1:8090", "--seed", "{seed}"], scenario)
 }
 
 test "a room hears who comes and goes, and other rooms don't" with scenarios {
@@ -103,11 +72,6 @@ test "a shutdown doesn't wait for an idle player" with scenarios {
     expect since.exit_codes() == [0]
     expect checkpoint().at - since.at < 1000
   })
-}
-
-// Sends each line on its connection, and expects none to be refused.
-fn send_all(lines: [(Str, Str)]) {
-  for (connection, line) in lines { expect not send(connection, line).starts_with("No:") }
 }
 
 fn draft() {
@@ -393,24 +357,6 @@ test "of three who claim a seat at once, one of those with its code is left hold
   })
 }
 
-fn code_line(name: Str, room: Str, code: Str) -> Text {
-  "Your seat code is {code}. If you're cut off, type `join {name} {room} {code}`.\n"
-}
-
-// The seat code that a reply gives.
-fn code_in(reply: Str) -> Text {
-  code = (reply.cut_text("Your seat code is ").1 else "").cut('.').0
-  expect code.size == 8 and code.bytes.all(byte => byte is 'a'..='z' | '0'..='9')
-  code
-}
-
-// Returns all that a connection has yet to read, and expects the server to have closed it.
-fn last_words(connection: Str) -> Text {
-  reply = write_bytes(connection, "", 1s)
-  expect reply.is_closed()
-  reply.bytes().utf8_lossy()
-}
-
 test "an opponent can't take the seat of a player who was cut off" with scenarios {
   with_server(() => {
     start_game(["ann", "bob"])
@@ -684,23 +630,6 @@ fn Seating.names_in(self, room: Str) -> List<Text> {
   @places.filter(place => place.room == room).map(place => place.name)
 }
 
-// Plays a game out with no help from anyone else, and returns the last reply.
-fn finish_alone(client: Str) -> Text {
-  for _ in 0..21 * 3 {
-    var reply = send(client, "pass")
-    if reply == "No: it isn't your turn.\n" { reply = send(client, "skip") }
-    if reply.ends_with(" left to think.\n") {
-      wait(2m)
-      reply = send(client, "skip")
-    }
-
-    expect not reply.starts_with("No:")
-    if reply.contains("Game over.") { return reply }
-  }
-
-  "The game didn't end."
-}
-
 test "whoever comes, goes or sleeps, rooms stay apart, seats are safe and anyone can finish" (
   seed: Int,
 ) with scenarios {
@@ -950,14 +879,6 @@ test "a stand-in ends with its seat" with scenarios {
     expect receive("bob")
       .starts_with("ann leaves, and will pass each turn until they join again.\nann passes.\n")
   })
-}
-
-// Asks for a hint, and returns the line that it says to type.
-fn hinted_line(client: Str) -> Text {
-  reply = send(client, "hint")
-  line = reply.trim_prefix("Hint: `").trim_suffix("`\n")
-  expect reply == "Hint: `{line}`\n" and not line.contains("\n")
-  line
 }
 
 test "a player who follows every hint is never refused, and scores" with scenarios {
@@ -1492,7 +1413,7 @@ test "a name is refused for a full room before a code, and only for its own room
 }
 
 test "a hard bot takes a win on the game's last move" with scenarios {
-  scenarios.run(main, settings: ["--listen", "127.0.0.1:8090", "--seed", "13"], () => {
+  with_seed(13, () => {
     seat(["ann"])
     send_all([("ann", "bot bob hard"), ("ann", "bot cy hard"), ("ann", "start")])
     expect finish_alone("ann")
