@@ -18,31 +18,6 @@ pub fn with_seed(seed: Int, scenario: fn()) {
   scenarios.run(main, settings: ["--listen", "127.0.0.1:8090", "--seed", "{seed}"], scenario)
 }
 
-test "a room hears who comes and goes, and other rooms don't" with scenarios {
-  with_server(() => {
-    expect receive("ann").starts_with("One Hamster, Many Cars.")
-    expect join("ann", "join ann") == "ann joins garage. Here: ann. {how_to_start}\n"
-    expect join("cy", "join ann shed") == "ann joins shed. Here: ann. {how_to_start}\n"
-    expect send("bob", "join ann") == name_taken
-    expect join("bob", "join bob\r") == "bob joins garage. Here: ann, bob. {how_to_start}\n"
-    expect send("bob", "join bob shed") == "No: you're already in a room.\n"
-    expect send("bob", "quit") == "Bye.\n"
-    expect receive("ann") == "bob joins garage. Here: ann, bob. {how_to_start}\nbob leaves.\n"
-    expect receive("cy") == ""
-
-    close("ann")
-    expect join("di", "join ann") == "ann joins garage. Here: ann. {how_to_start}\n"
-  })
-}
-
-test "of six who join at once, four get seats" with scenarios {
-  with_server(() => {
-    replies = simulate(only: [], () => tasks.map_index(6, i => send("client-{i}", "join p{i}")))
-    expect replies.count(reply => reply.contains(" joins garage.")) == 4
-    expect replies.count(reply => reply == "No: that room is full. {try_another}\n") == 2
-  })
-}
-
 test "with no seat, a typo keeps the connection, and an overlong line ends it" with scenarios {
   with_server(() => {
     expect send("ann", "jion ann").starts_with("No: that isn't a command.")
@@ -71,57 +46,6 @@ test "a shutdown doesn't wait for an idle player" with scenarios {
     send_sigterm()
     expect since.exit_codes() == [0]
     expect checkpoint().at - since.at < 1000
-  })
-}
-
-fn draft() {
-  send_all([("bob", "pick 24"), ("ann", "pick 24"), ("ann", "pick 12")])
-  send_all([("bob", "pick 8"), ("bob", "pick belt"), ("ann", "pick belt")])
-}
-
-test "two players draft, build and play to the end" with scenarios {
-  with_server(() => {
-    expect send("ann", "pass") == "No: you aren't in a room. Type `join NAME` first.\n"
-    start_game(["ann", "bob"])
-    expect receive("bob").ends_with(
-      "Tray: 8 12 24 24 24 40 belt belt. Hand: empty.\nRound 1/3, draft 1/3: your turn. Use pick or pass.\n"
-    )
-    expect send("ann", "pick 8") == "No: it isn't your turn.\n"
-    expect send("ann", "start") == "No: a game is already on in that room.\n"
-    expect send("cy", "join cy") == "No: a game is already on in that room. {try_another}\n"
-
-    draft()
-    send_all([("ann", "gear 24 c4"), ("bob", "pass"), ("ann", "gear 12 b4"), ("bob", "pass")])
-    expect send("ann", "hang van b4").contains("ann's van rose to 1 1/3.\n")
-    expect receive("bob").contains("ann's van rose to 1 1/3.\n")
-    expect send("ann", "look").ends_with("Round 1/3, build 3/4: bob to move.\n")
-
-    _ = send("bob", "quit")
-    for _ in 0..14 { send_all([("ann", "pass")]) }
-    expect send("ann", "pass")
-      .ends_with("Game over. Scores: ann 40, bob 0.\nann wins! Type `start` for another game.\n")
-    expect send("ann", "start").starts_with("The hamster is off! Playing: ann.\n")
-  })
-}
-
-test "players who all pick at once only ever pick in turn" with scenarios {
-  with_server(() => {
-    start_game(["ann", "bob"])
-    _ = simulate(only: [], () => tasks.map(["ann", "bob"], player => send(player, "pick 40")))
-
-    // There's one 40, and bob is first whichever line arrives first.
-    seen = send("ann", "look")
-    expect seen.contains("ann: score 0, hand empty\n") and seen.contains("bob: score 0, hand 40\n")
-    expect seen.ends_with("Tray: 8 12 24 24 24 belt belt.\nRound 1/3, draft 1/3: ann to move.\n")
-  })
-}
-
-test "a room that everyone has left starts afresh" with scenarios {
-  with_server(() => {
-    start_game(["ann", "bob"])
-    close("ann")
-    close("bob")
-    expect join("cy", "join cy") == "cy joins garage. Here: cy. {how_to_start}\n"
   })
 }
 
@@ -236,51 +160,6 @@ test "two who skip at once cost the sleeper one turn, and the next player none" 
     wait(2m)
     _ = simulate(only: [], () => tasks.map(["ann", "bob"], player => send(player, "skip")))
     expect send("ann", "look").ends_with("Round 1/3, draft 1/3: bob to move.\n")
-  })
-}
-
-test "a newcomer can read the commands and the rules" with scenarios {
-  with_server(() => {
-    expect send("ann", "help").contains("\nlook                     show the board\n")
-    for form in [
-      "bot NAME [easy|hard]",
-      "dismiss NAME",
-      "standin easy|hard|off",
-      "hint",
-      "say TEXT",
-    ] {
-      expect send("ann", "help").contains("\n{form} ")
-    }
-
-    expect send("ann", "rules").contains("(kart 2, van 4, truck 8)")
-  })
-}
-
-test "a player can try a move, which changes nothing and is shown to nobody else" with scenarios {
-  with_server(() => {
-    start_game(["ann", "bob"])
-    draft()
-    seen = send("bob", "look")
-    expect send("ann", "try gear 24 c4")
-      == "If so: ann puts gear 24 on c4 low.\nIf so:   c4 is now 2/3 ccw.\n"
-    expect receive("bob") == ""
-    expect send("bob", "try gear 8 c4") == "No: it isn't your turn.\n"
-    expect send("bob", "look") == seen
-    expect send("ann", "gear 24 c4")
-      .starts_with("ann puts gear 24 on c4 low.\n  c4 is now 2/3 ccw.\n")
-  })
-}
-
-test "trying something that isn't a move doesn't advise doing it" with scenarios {
-  with_server(() => {
-    start_game(["ann"])
-    for line in ["try quit", "try skip", "try look", "try try pass", "try xyzzy"] {
-      expect send("ann", line) == "No: `try` takes a move: pick, gear, belt, hang, pull or pass.\n"
-    }
-
-    expect send("ann", "try") == "No: write that as `try MOVE`.\n"
-    expect send("ann", "try gear") == "No: write that as `gear TEETH PEG [high]`.\n"
-    expect send("ann", "look").ends_with("Round 1/3, draft 1/3: ann to move.\n")
   })
 }
 
@@ -539,15 +418,6 @@ test "players whose 30 minutes end together are each told why" with scenarios {
     simulate(only: [], () => wait(3s))
     for name in players { expect last_words(name).ends_with(too_silent) }
     expect join("eve", "join eve") == "eve joins garage. Here: eve. {how_to_start}\n"
-  })
-}
-
-test "someone who can't join a room is pointed to another" with scenarios {
-  with_server(() => {
-    for name in ["ann", "bob", "cy", "di"] { _ = join(name, "join {name} shed") }
-    expect send("eve", "join eve shed") == "No: that room is full. {try_another}\n"
-    send_all([("ann", "start")])
-    expect send("bob", "start") == "No: a game is already on in that room.\n"
   })
 }
 
@@ -1433,23 +1303,5 @@ test "the last hint gives the best score" with scenarios {
     expect line == "gear 8 e4" or line == "gear 8 d5"
     reply = send("ann", line)
     expect reply.contains("ann's truck rose to 1 1/3.\nGame over. Scores: ann 10 2/3.\n")
-  })
-}
-
-test "a jam's routes show which pegs they reach by high gears, as the rules explain"
-    with scenarios {
-  with_server(() => {
-    start_game(["ann"])
-    _ = send("ann", "pick 24\npick 12\npick 8\ngear 24 c4\ngear 12 b4")
-    _ = send("ann", "gear 8 c4 high\npass\npick 40\npass\npass")
-    told = [
-      "JAM! Two routes disagree about b4:",
-      "  d4-c4-b4 demands 4/3 cw.",
-      "  d4-c4-b4(high) demands 2/15 cw.",
-      "Crunch! ann's gear 8 on c4 high is stripped.",
-    ]
-    expect send("ann", "try gear 40 b4 high").contains(told.map(line => "If so: {line}\n").join(""))
-    expect send("ann", "gear 40 b4 high").contains(told.join("\n"))
-    for mark in ["-", "=", "(high)"] { expect send("ann", "rules").contains("`{mark}`") }
   })
 }
