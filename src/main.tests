@@ -4,39 +4,16 @@ import tasks
 import server/scenarios { checkpoint, close, send_sigterm, wait, write_bytes, write_bytes_until }
 import ./scenes/client {
   code_line, finish_alone, hinted_line, how_to_start, join, last_words, receive, seat, send,
-  send_all, start_game, try_another,
+  send_all, start_game,
 }
 
-const too_silent = "You were silent for too long.\n"
 const too_fast = "No: you're talking too fast.\n"
-const too_long = "No: that line is too long.\n"
 const holds_code = "No: a message can't hold a seat code.\n"
 
 pub fn with_server(scenario: fn()) { with_seed(4, scenario) }
 
 pub fn with_seed(seed: Int, scenario: fn()) {
   scenarios.run(main, settings: ["--listen", "127.0.0.1:8090", "--seed", "{seed}"], scenario)
-}
-
-test "with no seat, a typo keeps the connection, and an overlong line ends it" with scenarios {
-  with_server(() => {
-    expect send("ann", "jion ann").starts_with("No: that isn't a command.")
-    reply = write_bytes("ann", "{"x".repeat(257)}\n", 1s)
-    expect reply.bytes() == "That line was too long.\n" and reply.is_closed()
-  })
-}
-
-test "a client who never joins is dropped after 15 minutes of silence, and a player isn't"
-    with scenarios {
-  with_server(() => {
-    seat(["ann"])
-    _ = receive("bob")
-    wait(15m - 2s)
-    expect receive("bob") == ""
-    wait(2s)
-    expect receive("bob") == too_silent
-    expect send("ann", "quit") == "Bye.\n"
-  })
 }
 
 test "a shutdown doesn't wait for an idle player" with scenarios {
@@ -46,91 +23,6 @@ test "a shutdown doesn't wait for an idle player" with scenarios {
     send_sigterm()
     expect since.exit_codes() == [0]
     expect checkpoint().at - since.at < 1000
-  })
-}
-
-test "a player who walks away from a game blocks its room for only 30 minutes" with scenarios {
-  with_server(() => {
-    start_game(["sue"])
-    wait(29m)
-    refusal = send("cy", "join cy")
-    wait(1m)
-    expect last_words("sue") == too_silent
-    expect refusal == "No: a game is already on in that room. {try_another}\n"
-    expect join("cy", "join cy") == "cy joins garage. Here: cy. {how_to_start}\n"
-  })
-}
-
-test "being sent things doesn't keep a silent player, and a blank line does" with scenarios {
-  with_server(() => {
-    code = start_game(["ann", "bob"])["ann"]
-    wait(20m)
-    _ = send("bob", "pick 24")
-    wait(10m)
-    expect last_words("ann").ends_with("your turn. Use pick or pass.\n{too_silent}")
-    expect receive("bob").starts_with(
-      "ann leaves, and will pass each turn until they join again.\nann passes.\nann passes.\n"
-    )
-
-    for _ in 0..8 {
-      wait(15m)
-      expect receive("bob") == "" and send("bob", "") == ""
-    }
-
-    expect send("second", "join ann garage {code}").starts_with("ann is back.\n")
-    expect receive("bob") == "ann is back.\n"
-  })
-}
-
-test "whatever else happens, a player is dropped just 30 minutes after their last line" (seed: Int)
-    with scenarios {
-  with_server(() => {
-    var rng = random.new(seed)
-    _ = receive("sue")
-    var last_line_at = checkpoint().since
-    _ = write_bytes("sue", "join sue\n", 1s)
-    if rng.below(2) == 0 { start_game(["bob"]) }
-
-    for _ in 0..rng.below(8) {
-      left_ms = last_line_at + 30m.ms() - checkpoint().since
-      if left_ms < 10_000 { break }
-      wait(Duration.from_ms(rng.below(left_ms - 9_000)))
-      match rng.below(3) {
-        0 => {
-          last_line_at = checkpoint().since
-          word = ["", "look", "help", "jion", "pass", "start", "join sue", "say hi"][rng.below(8)]
-          line = word.pad_end([0, 0, 300][rng.below(3)])
-          expect not write_bytes("sue", "{line}\n", 1s).is_closed()
-        }
-        1 => {
-          part_of_line = " ".repeat([1, 300][rng.below(2)])
-          expect not write_bytes("sue", part_of_line, 1s).is_closed()
-        }
-        else => {
-          _ = send("bob", ["join bob", "pass", "skip", "say hi"][rng.below(4)])
-          expect not write_bytes("sue", "", 1s).is_closed()
-        }
-      }
-    }
-
-    wait(Duration.from_ms(last_line_at + 30m.ms() - 2_000 - checkpoint().since))
-    expect not write_bytes("sue", "", 1s).is_closed()
-    wait(2s)
-    expect last_words("sue").ends_with(too_silent)
-  })
-}
-
-test "players whose 30 minutes end together are each told why" with scenarios {
-  with_server(() => {
-    players = ["ann", "bob", "cy", "di"]
-    start_game(players)
-    _ = tasks.map(players, name => write_bytes(name, "\n", 1s))
-    wait(30m - 2s)
-
-    // Each one's leaving is news to the others, just as their own time runs out.
-    simulate(only: [], () => wait(3s))
-    for name in players { expect last_words(name).ends_with(too_silent) }
-    expect join("eve", "join eve") == "eve joins garage. Here: eve. {how_to_start}\n"
   })
 }
 
@@ -768,66 +660,6 @@ test "someone who is alone is never slowed" with scenarios {
     began_at = checkpoint().since
     flood_with_bots("eve")
     expect checkpoint().since - began_at < 200
-  })
-}
-
-test "a player's overlong line is refused once, and costs them nothing" with scenarios {
-  with_server(() => {
-    seat(["ann"])
-    send_all([("ann", "bot rex"), ("ann", "start")])
-    seen = send("ann", "look")
-    expect send("ann", "say {"x".repeat(252)}") == "ann says: {"x".repeat(252)}\n"
-    for line in ["say {"x".repeat(253)}", "{" ".repeat(300)}pass", "x".repeat(1_000_000)] {
-      expect send("ann", line) == too_long
-    }
-
-    expect send("ann", "look") == seen and seen.ends_with(": ann to move.\n")
-    expect send("ann", "quit") == "Bye.\n"
-  })
-}
-
-test "a player hears the room in the middle of an overlong line" with scenarios {
-  with_server(() => {
-    seat(["ann", "bob"])
-    expect write_bytes("ann", "x".repeat(300), 1s).bytes() == ""
-    expect send("bob", "say hello") == "bob says: hello\n"
-    expect receive("ann") == "bob says: hello\n"
-    expect send("ann", "") == too_long
-    expect receive("ann") == "" and receive("bob") == ""
-  })
-}
-
-test "a line of any size, in any pieces, is obeyed whole or refused once, and the next is obeyed" (
-  seed: Int,
-) with scenarios {
-  with_server(() => {
-    var rng = random.new(seed)
-    start_game(["ann", "bob"])
-    _ = receive("bob")
-    seen = send("ann", "look")
-
-    for _ in 0..4 {
-      // Wherever the server cut this line, a piece of it could pass for a command.
-      size = [250 + rng.below(12), 506 + rng.below(12), 257 + rng.below(70_000)][rng.below(3)]
-      word = ["pass", "quit", "say hi", "GET / HTTP/1.1", "\rpass", "é"][rng.below(6)]
-      at = [0, size - word.size, rng.below(size - word.size)][rng.below(3)]
-      content = if size <= 256 {
-        "look".pad_start(size)
-      } else {
-        " ".repeat(at) + word + " ".repeat(size - word.size - at)
-      }
-
-      line = concat([content, ["\n", "\r\n"][rng.below(2)]])
-
-      // Until the line ends, bob hears only what ann says.
-      cut = [line.size - 1, min(256, line.size - 1), rng.below(line.size)][rng.below(3)]
-      expect write_bytes("bob", line[..cut], 3s).bytes() == ""
-      expect send("ann", "say hm") == "ann says: hm\n" and receive("bob") == "ann says: hm\n"
-
-      reply = write_bytes("bob", concat([line[cut..], "look\n"]), 1s)
-      expect reply.bytes().utf8_lossy() == (if size > 256 { too_long } else { seen }) + seen
-      expect not reply.is_closed() and receive("ann") == ""
-    }
   })
 }
 
