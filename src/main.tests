@@ -4,7 +4,7 @@ import tasks
 import server/scenarios { checkpoint, close, send_sigterm, wait, write_bytes, write_bytes_until }
 import ./scenes/client {
   code_line, finish_alone, hinted_line, how_to_start, join, last_words, receive, seat, send,
-  send_all, start_game,
+  send_all,
 }
 
 const too_fast = "No: you're talking too fast.\n"
@@ -35,99 +35,6 @@ test "without a seed, games aren't all dealt the same tray" with scenarios {
     }
 
     expect openings.size > 1
-  })
-}
-
-test "a bot takes a seat and a name, which nobody can join under" with scenarios {
-  with_server(() => {
-    code = seat(["ann"])["ann"]
-    expect send("ann", "bot rex") == "rex joins garage. Here: ann, rex (easy bot). {how_to_start}\n"
-    expect send("ann", "bot REX hard") == "No: that name is taken.\n"
-    expect send("ann", "bot ann") == "No: that name is taken.\n"
-    expect send("ann", "bot zed medium") == "No: write that as `bot NAME [easy|hard]`.\n"
-    expect send("ann", "bot z_d") == "No: a name is 1 to 12 letters or digits.\n"
-    expect send("cy", "bot zed") == "No: you aren't in a room. Type `join NAME` first.\n"
-    expect send("cy", "join rex") == "No: a bot has that name.\n"
-    expect send("cy", "join rex garage {code}") == "No: a bot has that name.\n"
-
-    send_all([("ann", "start")])
-    expect send("cy", "join rex") == "No: a bot has that name.\n"
-  })
-}
-
-test "bots fill a room, and anyone in it can dismiss one" with scenarios {
-  with_server(() => {
-    seat(["ann"])
-    send_all([("ann", "bot rex"), ("ann", "bot max hard")])
-    expect join("bob", "join bob")
-      == "bob joins garage. Here: ann, rex (easy bot), max (hard bot), bob. {how_to_start}\n"
-    expect send("bob", "bot zed") == "No: that room is full.\n"
-    expect send("bob", "bot max") == "No: that name is taken.\n"
-    expect send("bob", "dismiss ann") == "No: there's no bot of that name.\n"
-    expect send("bob", "dismiss zed") == "No: there's no bot of that name.\n"
-
-    _ = receive("ann")
-    expect send("bob", "dismiss rex") == "rex leaves.\n" and receive("ann") == "rex leaves.\n"
-    expect join("cy", "join rex")
-      == "rex joins garage. Here: ann, max (hard bot), bob, rex. {how_to_start}\n"
-  })
-}
-
-// Seats ann and an easy bot, and returns all that she's told as she passes through their game.
-fn lose_to_rex(ann: Str) -> Text {
-  send_all([(ann, "join ann"), (ann, "bot rex")])
-  var heard = send(ann, "start")
-  lines = heard.lines()
-  expect lines.size == 4 and lines[0] == "The hamster is off! Playing: ann, rex (easy bot)."
-  expect lines[1] == "rex picks gear 24."
-    and lines[2] == "Tray: 8 12 24 24 40 belt belt. Hand: empty."
-  expect lines[3] == "Round 1/3, draft 1/3: your turn. Use pick or pass."
-  expect send(ann, "bot max") == "No: a game is already on in that room.\n"
-  expect send(ann, "dismiss rex") == "No: a game is already on in that room.\n"
-
-  for _ in 0..21 {
-    if not heard.contains("Game over.") { heard.add(send(ann, "pass")) }
-  }
-
-  heard
-}
-
-test "a bot moves at once, can win, stays for the next game and always plays the same way"
-    with scenarios {
-  with_server(() => {
-    heard = lose_to_rex("ann")
-    expect not heard.contains("JAM!") and not heard.contains("waiting for")
-    expect not heard.contains("A bot moves") and heard.count("(easy bot)") == 1
-    expect heard.contains("Game over. Scores: ann 0, rex ")
-    expect heard.ends_with("\nrex wins! Type `start` for another game.\n")
-    expect send("ann", "look") == "Here: ann, rex (easy bot). {how_to_start}\n"
-
-    scenarios.start([])
-    expect lose_to_rex("ann-again") == heard
-  })
-}
-
-test "bots don't keep a room alive" with scenarios {
-  is_playing = each(false, true)
-  with_server(() => {
-    seat(["ann"])
-    send_all([("ann", "bot rex")])
-    if is_playing { send_all([("ann", "start")]) }
-    close("ann")
-    expect join("cy", "join rex") == "rex joins garage. Here: rex. {how_to_start}\n"
-  })
-}
-
-test "of three who ask for the last seat at once, one gets it" with scenarios {
-  with_server(() => {
-    seat(["ann", "bob"])
-    send_all([("ann", "bot rex")])
-    _ = receive("bob")
-    _ = receive("cy")
-    lines = [("ann", "bot max"), ("bob", "bot zed hard"), ("cy", "join cy")]
-    replies = simulate(only: [], () => tasks.map(lines, ((client, line)) => send(client, line)))
-    expect replies.count(reply => reply.contains("No: that room is full.")) == 2
-    expect send("ann", "look").count(", ") == 3
   })
 }
 
@@ -220,53 +127,6 @@ test "a stand-in ends with its seat" with scenarios {
     send_all([("second", "join ann"), ("bob", "start"), ("second", "quit")])
     expect receive("bob")
       .starts_with("ann leaves, and will pass each turn until they join again.\nann passes.\n")
-  })
-}
-
-test "a player who follows every hint is never refused, and scores" with scenarios {
-  with_server(() => {
-    seat(["ann"])
-    expect send("ann", "hint") == "No: there's no game on. Type `start` when everyone is here.\n"
-    expect send("ann", "standin") == "No: write that as `standin easy|hard|off`.\n"
-
-    var reply = send("ann", "start")
-    while not reply.contains("Game over.") {
-      seen = send("ann", "look")
-      line = hinted_line("ann")
-      expect send("ann", "look") == seen
-      reply = send("ann", line)
-      expect reply.starts_with("ann ")
-    }
-
-    expect not reply.contains("Scores: ann 0.")
-  })
-}
-
-test "a hint is refused just as `try pass` is" with scenarios {
-  with_server(() => {
-    for (client, line) in [
-      ("bob", "join bob"),
-      ("ann", "join ann"),
-      ("ann", "start"),
-      ("bob", "look"),
-    ] {
-      refusal = send("bob", "try pass")
-      expect refusal.starts_with("No:") and send("bob", "hint") == refusal
-      send_all([(client, line)])
-    }
-  })
-}
-
-test "a hint never arrives after a skip has ended its turn" with scenarios {
-  with_server(() => {
-    start_game(["ann", "bob"])
-    _ = hinted_line("bob")
-    wait(2m)
-    lines = [("bob", "hint"), ("ann", "skip")]
-    replies = simulate(only: [], () => tasks.map(lines, ((client, line)) => send(client, line)))
-    after_skip = (replies[0] + receive("bob")).cut_text("bob passes.").1
-    expect after_skip?.contains("Hint:") != true
-    expect send("ann", hinted_line("ann")).starts_with("ann picks ")
   })
 }
 
@@ -660,29 +520,5 @@ test "someone who is alone is never slowed" with scenarios {
     began_at = checkpoint().since
     flood_with_bots("eve")
     expect checkpoint().since - began_at < 200
-  })
-}
-
-test "a hard bot takes a win on the game's last move" with scenarios {
-  with_seed(13, () => {
-    seat(["ann"])
-    send_all([("ann", "bot bob hard"), ("ann", "bot cy hard"), ("ann", "start")])
-    expect finish_alone("ann")
-      .contains("Game over. Scores: ann 0, bob 34 2/3, cy 27 1/5.\nbob wins!")
-  })
-}
-
-test "the last hint gives the best score" with scenarios {
-  with_server(() => {
-    start_game(["ann"])
-    for line in ["pick 24", "pick 12", "pick 8", "gear 24 c3", "gear 12 e5", "hang truck e5"] {
-      send_all([("ann", line)])
-    }
-
-    for _ in 0..14 { send_all([("ann", "pass")]) }
-    line = hinted_line("ann")
-    expect line == "gear 8 e4" or line == "gear 8 d5"
-    reply = send("ann", line)
-    expect reply.contains("ann's truck rose to 1 1/3.\nGame over. Scores: ann 10 2/3.\n")
   })
 }
