@@ -4,6 +4,21 @@ import server/scenarios
 import /src/main { with_server }
 import ./client { receive, send, send_all, start_game, try_another }
 
+// Sends each line for ann, and expects none to be refused.
+fn ann_types(lines: [Str]) { send_all(lines.map(line => ("ann", line))) }
+
+// Ann starts a game alone, and drafts a 24, a 12 and a belt.
+fn ann_opens() {
+  start_game(["ann"])
+  ann_types(["pick 24", "pick 12", "pick belt"])
+}
+
+// In a game for two, ann drafts the same, and bob a 24, an 8 and a belt.
+fn draft() {
+  send_all([("bob", "pick 24"), ("ann", "pick 24"), ("ann", "pick 12")])
+  send_all([("bob", "pick 8"), ("bob", "pick belt"), ("ann", "pick belt")])
+}
+
 test "a newcomer can read the commands and the rules" with scenarios {
   with_server(() => {
     expect send("ann", "help").contains("\nlook                     show the board\n")
@@ -19,11 +34,6 @@ test "a newcomer can read the commands and the rules" with scenarios {
 
     expect send("ann", "rules").contains("(kart 2, van 4, truck 8)")
   })
-}
-
-fn draft() {
-  send_all([("bob", "pick 24"), ("ann", "pick 24"), ("ann", "pick 12")])
-  send_all([("bob", "pick 8"), ("bob", "pick belt"), ("ann", "pick belt")])
 }
 
 test "two players draft, build and play to the end" with scenarios {
@@ -51,6 +61,17 @@ test "two players draft, build and play to the end" with scenarios {
   })
 }
 
+test "three players can tie, even if two have left" with scenarios {
+  with_server(() => {
+    start_game(["ann", "bob", "cy"])
+    send_all([("bob", "quit"), ("cy", "quit")])
+    for _ in 0..20 { ann_types(["pass"]) }
+    expect send("ann", "pass").ends_with(
+      "Game over. Scores: ann 0, bob 0, cy 0.\nann and bob and cy tie! Type `start` for another game.\n"
+    )
+  })
+}
+
 test "players who all pick at once only ever pick in turn" with scenarios {
   with_server(() => {
     start_game(["ann", "bob"])
@@ -63,12 +84,74 @@ test "players who all pick at once only ever pick in turn" with scenarios {
   })
 }
 
+test "a move is refused in the wrong phase, without its part, or on the hamster's peg"
+    with scenarios {
+  with_server(() => {
+    start_game(["ann"])
+    expect send("ann", "gear 24 c4") == "No: the draft isn't over. Use `pick`.\n"
+    expect send("ann", "pick 16") == "No: that isn't in the tray.\n"
+
+    ann_types(["pick 24", "pick 12", "pick belt"])
+    expect send("ann", "pick 8") == "No: the draft is over. It's time to build.\n"
+    expect send("ann", "gear 40 c4") == "No: that isn't in your hand.\n"
+    expect send("ann", "gear 24 d4 high") == "No: the hamster's wheel takes up all of d4.\n"
+  })
+}
+
+test "a move that doesn't fit the board is refused, with the reason" with scenarios {
+  with_server(() => {
+    ann_opens()
+    ann_types(["gear 24 c4"])
+    expect send("ann", "gear 12 c4") == "No: there's already a gear there.\n"
+    expect send("ann", "belt d4 c4")
+      == "No: a belt joins pegs that are 2 or 3 steps apart, along rows and columns.\n"
+    expect send("ann", "belt d4 b4") == "No: a belt needs a gear at each end, at its own level.\n"
+    expect send("ann", "hang van b4") == "No: you have no gear there.\n"
+    expect send("ann", "pull d4") == "No: you have no gear there.\n"
+
+    ann_types(["gear 12 b4", "hang van b4"])
+    expect send("ann", "hang kart b4") == "No: a car already hangs there.\n"
+  })
+}
+
+test "a loop that agrees doesn't jam, and winches a car onto the shelf" with scenarios {
+  with_server(() => {
+    ann_opens()
+    ann_types(["gear 24 c4", "gear 12 b4", "hang van b4"])
+    reply = send("ann", "belt d4 b4")
+    expect not reply.contains("JAM!") and reply.contains("ann's van rose to 2 2/3.\n")
+
+    ann_types(["pick belt", "pass", "pass"])
+    expect send("ann", "belt b4 d4") == "No: those gears already share a belt.\n"
+    for passes in 1..=9 {
+      expect send("ann", "pass").contains("ann's van rose onto the shelf.\n") == (passes == 9)
+    }
+
+    expect send("ann", "hang van b4") == "No: that car is already on the shelf.\n"
+  })
+}
+
+test "a high belt that disagrees jams the machine, and strips a gear" with scenarios {
+  with_server(() => {
+    ann_opens()
+    ann_types(["gear 24 c4", "gear 12 c4 high", "pass", "pass", "pick 24", "pick 40", "pass"])
+    ann_types(["gear 24 d3", "gear 40 d3 high"])
+    told = [
+      "JAM! Two routes disagree about d3:",
+      "  d4-d3 demands 2/3 ccw.",
+      "  d4-c4=d3(high) demands 1/5 ccw.",
+      "Crunch! ann's gear 12 on c4 high is stripped.",
+    ]
+    expect send("ann", "belt c4 d3 high").contains(told.join("\n"))
+  })
+}
+
 test "a jam's routes show which pegs they reach by high gears, as the rules explain"
     with scenarios {
   with_server(() => {
     start_game(["ann"])
-    _ = send("ann", "pick 24\npick 12\npick 8\ngear 24 c4\ngear 12 b4")
-    _ = send("ann", "gear 8 c4 high\npass\npick 40\npass\npass")
+    ann_types(["pick 24", "pick 12", "pick 8", "gear 24 c4", "gear 12 b4", "gear 8 c4 high"])
+    ann_types(["pass", "pick 40", "pass", "pass"])
     told = [
       "JAM! Two routes disagree about b4:",
       "  d4-c4-b4 demands 4/3 cw.",

@@ -1,6 +1,6 @@
-// Lines of over 256 bytes.
+// Lines of over 256 bytes, and lines that never end.
 import random
-import server/scenarios { write_bytes }
+import server/scenarios { close, write_bytes }
 import /src/main { with_server }
 import ./client { receive, seat, send, send_all, start_game }
 
@@ -71,5 +71,14 @@ test "a line of any size, in any pieces, is obeyed whole or refused once, and th
       expect reply.bytes().utf8_lossy() == (if size > 256 { too_long } else { seen }) + seen
       expect not reply.is_closed() and receive("ann") == ""
     }
+  })
+}
+
+test "a line that's unfinished when its connection closes isn't obeyed" with scenarios {
+  with_server(() => {
+    seat(["ann", "bob"])
+    _ = write_bytes("bob", "say one\nsay two", 1s)
+    close("bob")
+    expect receive("ann") == "bob says: one\nbob leaves.\n"
   })
 }

@@ -1,8 +1,8 @@
 // A turn's two minutes, and skipping a player who has used them up.
 import tasks
-import server/scenarios { close, wait }
+import server/scenarios { checkpoint, close, wait, write_bytes }
 import /src/main { with_server }
-import ./client { finish_alone, send, send_all, start_game }
+import ./client { finish_alone, seat, send, send_all, start_game }
 
 // Starts a game in which bob sleeps through his first pick. It's then ann's, twice, and then his.
 // Returns his seat's code.
@@ -11,6 +11,20 @@ fn skip_bob() -> Text {
   wait(2m)
   send_all([("ann", "skip")])
   code
+}
+
+test "there's nobody to skip before a game, and half a second to wait is told as one"
+    with scenarios {
+  with_server(() => {
+    seat(["ann", "bob"])
+    expect send("ann", "skip") == "No: there's no game on. Type `start` when everyone is here.\n"
+
+    // These lines skip the pause in `send`, so that the clock can be read exactly.
+    started_at = checkpoint().since
+    _ = write_bytes("ann", "start\n", 1s)
+    wait(Duration.from_ms(started_at + 119_500 - checkpoint().since))
+    expect write_bytes("ann", "skip\n", 1s).bytes() == "No: they have 1 second left to think.\n"
+  })
 }
 
 test "a sleeper can be skipped after two minutes, and then at once until they wake" with scenarios {
