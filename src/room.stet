@@ -152,7 +152,7 @@ pub fn Room.join(
 
   if @game is not none { fail Refusal.room_playing }
   if @members.size >= max_players { fail Refusal.room_full }
-  if @finds_a_code_in(name) { fail Refusal.code_in_name }
+  if @name_would_show_a_code(name) { fail Refusal.code_in_name }
 
   @members.push(Member { name, code: fresh, client })
   welcome = Notice { client, lines: fresh.reminder(name, @name) }
@@ -179,7 +179,7 @@ pub fn Room.add_bot(edit self, name: Name, skill: Skill) -> List<Notice> {
   if @game is not none { fail Refusal.game_in_progress }
   if @members.any(member => member.name == name) { fail Refusal.name_in_use }
   if @members.size >= max_players { fail Refusal.no_seat_for_bot }
-  if @finds_a_code_in(name) { fail Refusal.code_in_name }
+  if @name_would_show_a_code(name) { fail Refusal.code_in_name }
 
   @members.push(Member { name, code: none, client: none, skill })
   @to_all("{name} joins {@name}. {@roll_call()}")
@@ -383,7 +383,7 @@ pub fn Room.say(edit self, client: ClientId, message: Message, now: MonotonicTim
 
   seat = @seat_of(client)
   if @members[seat].talk.remaining(talk_limit, now) == 0 { fail Refusal.talking_too_fast }
-  if @would_give_away_code(message) { fail Refusal.code_in_message }
+  if @message_would_show_a_code(message) { fail Refusal.code_in_message }
 
   _ = @members[seat].talk.try_take(talk_limit, now)
   @to_all("{@members[seat].name} says: {message}")
@@ -471,15 +471,15 @@ fn Room.finish(edit self, result: Str) -> List<Notice> {
 }
 
 // A name is shown to whoever joins later too, so it doesn't matter who is here to read it.
-fn Room.finds_a_code_in(self, name: Name) -> Bool {
+fn Room.name_would_show_a_code(self, name: Name) -> Bool {
   @members.any(owner => owner.code is some(code) and code.appears_in(name))
 }
 
-// Whether telling the room this text would show a seat's code to someone in another seat.
-fn Room.would_give_away_code(self, text: Str) -> Bool {
+// A message is shown only to those who are here now, and a player may be shown their own code.
+fn Room.message_would_show_a_code(self, message: Message) -> Bool {
   @members.any(owner => {
     owner.code is some(code)
-      and code.appears_in(text)
+      and code.appears_in(message)
       and @members.any(other => other.name != owner.name and other.client is not none)
   })
 }
