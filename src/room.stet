@@ -1,5 +1,5 @@
 // The players who share one hamster, and their game. Each change returns what they should be told.
-part room_laws
+part room_laws, room_seats, room_talk
 
 import rate_limit { Window, WindowLimit }
 import ./board { Seat, max_players }
@@ -15,8 +15,6 @@ import ./view
 
 // How long a player has to move before the others may skip their turn.
 const patience = 2m
-
-const talk_limit = WindowLimit { n: 5, per: 10s }  // for each seat
 
 // A member's position is their seat. One who leaves a game keeps it, with no client, until the end.
 // One who was skipped can be skipped again at once, until they're next heard from.
@@ -36,9 +34,6 @@ fn Member.label(self) -> Text {
 }
 
 pub data Notice { client: ClientId, lines: Text }
-
-// `displaced` is the client that held the seat until now.
-pub data Arrival { notices: List<Notice>, displaced: ClientId? }
 
 pub type Room {
   name: Name,
@@ -93,161 +88,6 @@ pub fn Room.sender_of(self, client: ClientId) -> Sender { :seat(@members[@seat_o
 
 pub fn Room.sender_joining_as(self, name: Name) -> Sender {
   if @members.any(member => member.name == name) { :seat(name) } else { :newcomer }
-}
-
-// `offered` is the code that the client gave, and `fresh` is for the seat that it may be given.
-pub fn Room.join(
-  edit self,
-  client: ClientId,
-  name: Name,
-  offered: Str?,
-  fresh: SeatCode,
-) -> Arrival {
-  claim if (old self).awaits_nobody_absent() { @awaits_nobody_absent() }
-
-  // A seat's code always takes it, and nothing else does. Whoever held it is the one displaced.
-  claim every seat, member in old @members {
-    if member.name == name {
-      succeeds == (member.code is some(code) and code.matches(offered))
-        and if succeeds {
-          @members
-              == (old @members).with_item_at(seat, Member { ..member, client, was_skipped: false })
-            and result.displaced == member.client
-        }
-    }
-  }
-
-  // Any other name gets a new seat with a new code, whatever was offered, if there's room for it
-  // and it gives no code away.
-  claim if not (old @members).any(member => member.name == name) {
-    succeeds
-        == (old @game is none and (old @members).size < 4 and not has_a_code_of(old @members, name))
-      and if succeeds {
-        @members == old @members + [Member { name, code: fresh, client }]
-          and result.displaced is none
-      }
-  }
-
-  // The others are told only that someone has come. So a code goes to nobody but its own client.
-  claim if succeeds {
-    every notice in result.notices {
-      notice.client == client
-        or notice.lines == "{name} is back."
-        or notice.lines == "{name} joins {@name}. {@roll_call()}"
-    }
-  }
-
-  // The game and its clock are left alone, and a refusal changes nothing.
-  claim identical(self, Room { ..old self, members: @members })
-  claim if fails { identical(self, old self) }
-
-  if edit @members.first_where(member => member.name == name) is some(member) {
-    code = copy (member.code else fail Refusal.bots_name)
-    if not code.matches(offered) { fail Refusal.name_taken }
-    displaced = member.client
-    member = Member { ..member, client, was_skipped: false }
-    welcome = Notice { client, lines: "{@look()}\n{code.reminder(name, @name)}" }
-    return Arrival { notices: @to_all("{name} is back.") + [welcome], displaced }
-  }
-
-  if @game is not none { fail Refusal.room_playing }
-  if @members.size >= max_players { fail Refusal.room_full }
-  if @name_would_show_a_code(name) { fail Refusal.code_in_name }
-
-  @members.push(Member { name, code: fresh, client })
-  welcome = Notice { client, lines: fresh.reminder(name, @name) }
-  Arrival { notices: @to_all("{name} joins {@name}. {@roll_call()}") + [welcome], displaced: none }
-}
-
-pub fn Room.add_bot(edit self, name: Name, skill: Skill) -> List<Notice> {
-  // A bot gets a free seat between games, under a new name with no code in it, and nothing else
-  // changes.
-  claim succeeds
-    == (old @game is none
-      and (old @members).size < 4
-      and not (old @members).any(member => member.name == name)
-      and not has_a_code_of(old @members, name))
-  claim @members
-    == if succeeds {
-      old @members + [Member { name, code: none, client: none, skill }]
-    } else {
-      old @members
-    }
-
-  claim identical(self, Room { ..old self, members: @members })
-
-  if @game is not none { fail Refusal.game_in_progress }
-  if @members.any(member => member.name == name) { fail Refusal.name_in_use }
-  if @members.size >= max_players { fail Refusal.no_seat_for_bot }
-  if @name_would_show_a_code(name) { fail Refusal.code_in_name }
-
-  @members.push(Member { name, code: none, client: none, skill })
-  @to_all("{name} joins {@name}. {@roll_call()}")
-}
-
-pub fn Room.dismiss(edit self, name: Name) -> List<Notice> {
-  // Only a bot can be dismissed, and only between games.
-  claim succeeds
-    == (old @game is none and (old @members).any(member => member.name == name and member.is_bot()))
-  claim if succeeds {
-    any seat, member in old @members {
-      member.name == name and @members == (old @members).without(seat)
-    }
-  }
-
-  claim if fails { identical(self, old self) }
-
-  if @game is not none { fail Refusal.game_in_progress }
-  seat = @members.find_where(member => member.name == name and member.is_bot())
-    else fail Refusal.no_such_bot
-  _ = @members.remove(seat)
-  @to_all("{name} leaves.")
-}
-
-pub fn Room.choose_stand_in(edit self, client: ClientId, skill: Skill?) -> Text {
-  // A client chooses for its own seat, and nothing else changes.
-  claim any seat, member in old @members {
-    member.client == client
-      and @members == (old @members).with_item_at(seat, Member { ..member, skill })
-  }
-
-  claim identical(self, Room { ..old self, members: @members })
-
-  @members[@seat_of(client)].skill = skill
-  "Your stand-in is {skill?.name else "off"}."
-}
-
-pub fn Room.leave(edit self, client: ClientId, now: MonotonicTime) -> List<Notice> {
-  claim if (old self).awaits_nobody_absent() { @is_deserted() or @awaits_nobody_absent() }
-  claim before Game.play(current, mover, move) {
-    (old self).may_move_for(mover, current, move)
-      and ((old self).is_seat_of(mover, client) or not (old self).is_here(mover))
-  }
-
-  // The client gives up its seat, and nobody else does.
-  claim @keeps_seats(old @members, client)
-  claim every each: ClientId {
-    @seats_held(each) == (old self).seats_held(each) - Int(each == client)
-  }
-
-  // Leaving during someone else's turn leaves the game alone, and doesn't win them more time.
-  claim if (old self).seat_to_move() is some(mover) and not (old self).is_seat_of(mover, client) {
-    identical(@game, old @game) and @turn_began == old @turn_began
-  }
-
-  // Whoever is handed the turn has all of their time.
-  claim if Game.play called { @turn_began == now }
-
-  seat = @seat_of(client)
-  if @game is none {
-    member = @members.remove(seat)
-    return @to_all("{member.name} leaves.")
-  }
-
-  @members[seat].client = none
-  meanwhile = if @members[seat].skill is none { "will pass each turn" } else { "a bot will play" }
-  notices = @to_all("{@members[seat].name} leaves, and {meanwhile} until they join again.")
-  if @is_deserted() or @seat_to_move() != seat { notices } else { notices + @begin_turn(now) }
 }
 
 pub fn Room.start(edit self, seed: Int, now: MonotonicTime) -> List<Notice> {
@@ -347,48 +187,6 @@ pub fn Room.skip(edit self, client: ClientId, now: MonotonicTime) -> List<Notice
   notices + @begin_turn(now)
 }
 
-pub fn Room.say(edit self, client: ClientId, message: Message, now: MonotonicTime) -> List<Notice> {
-  // Everyone who's connected here is told the message once, under the speaker's name, and nobody
-  // else is told anything.
-  claim if succeeds {
-    result.map(notice => notice.client) == (old @members).filter_map(member => member.client)
-      and any speaker in old @members {
-        speaker.client == client
-          and every notice in result { notice.lines == "{speaker.name} says: {message}" }
-      }
-  }
-
-  // Nobody can be sent a second line or a control character, or be shown another seat's code.
-  claim if succeeds {
-    every notice in result {
-      every byte in notice.lines.bytes { 32 <= byte <= 126 }
-    }
-  }
-
-  claim if succeeds { not (old self).shows_a_code(message) }
-
-  // Nothing else stops a seat from talking but its own count, which is all that changes.
-  claim any seat, speaker in old @members {
-    speaker.client == client
-      and succeeds
-        == (speaker.talk.remaining(WindowLimit { n: 5, per: 10s }, now) != 0
-          and not (old self).shows_a_code(message))
-      and @members
-        == (old @members).with_item_at(seat, Member { ..speaker, talk: @members[seat].talk })
-  }
-
-  // The game and its clock are left alone, and a refused message isn't counted.
-  claim identical(self, Room { ..old self, members: @members })
-  claim if fails { identical(self, old self) }
-
-  seat = @seat_of(client)
-  if @members[seat].talk.remaining(talk_limit, now) == 0 { fail Refusal.talking_too_fast }
-  if @message_would_show_a_code(message) { fail Refusal.code_in_message }
-
-  _ = @members[seat].talk.try_take(talk_limit, now)
-  @to_all("{@members[seat].name} says: {message}")
-}
-
 // Any line shows that a player is awake. If it took a move, an opponent who skipped them as each
 // turn began could keep them from ever making one.
 pub fn Room.hear_from(edit self, client: ClientId) {
@@ -468,20 +266,6 @@ fn Room.finish(edit self, result: Str) -> List<Notice> {
   @members.retain(member => member.client is not none or member.is_bot())
   for edit member in @members { member.was_skipped = false }
   @to_all("{result} Type `start` for another game.")
-}
-
-// A name is shown to whoever joins later too, so it doesn't matter who is here to read it.
-fn Room.name_would_show_a_code(self, name: Name) -> Bool {
-  @members.any(owner => owner.code is some(code) and code.appears_in(name))
-}
-
-// A message is shown only to those who are here now, and a player may be shown their own code.
-fn Room.message_would_show_a_code(self, message: Message) -> Bool {
-  @members.any(owner => {
-    owner.code is some(code)
-      and code.appears_in(message)
-      and @members.any(other => other.name != owner.name and other.client is not none)
-  })
 }
 
 fn Room.seat_to_move(self) -> Seat? { @game?.turn()?.seat }
