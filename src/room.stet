@@ -1,40 +1,24 @@
 // The players who share one hamster, and their game. Each change returns what they should be told.
 part room_seats, room_turns, room_talk, room_laws
 
-import rate_limit { Window, WindowLimit }
+import rate_limit { WindowLimit }
 import ./board { Seat, max_players }
 import ./bot { Skill }
 import ./command { Message, Name }
 import ./commentary
 import ./game { Game, Move }
+import ./member { Member, Person }
 import ./outbox { ClientId }
 import ./pace { Sender }
 import ./refusal { Refusal }
 import ./seat_code { SeatCode }
 import ./view
 
-// A member's position is their seat. One who leaves a game keeps it, with no client, until the end.
-// One who was skipped can be skipped again at once, until they're next heard from.
-data Member {
-  name: Name,
-  code: SeatCode?,  // A bot has none, so nobody can take its seat.
-  client: ClientId?,
-  skill: Skill? = none,  // a bot's own level, or that of a person's stand-in
-  was_skipped: Bool = false,
-  talk: Window = Window(),  // when the seat's latest messages were said
-}
-
-fn Member.is_bot(self) -> Bool { @code is none }
-
-fn Member.label(self) -> Text {
-  if @is_bot() and @skill is some(skill) { "{@name} ({skill.name} bot)" } else { @name }
-}
-
 pub data Notice { client: ClientId, lines: Text }
 
 pub type Room {
   name: Name,
-  members: List<Member> = [],
+  members: List<Member> = [],  // A member's position is their seat.
   game: Game? = none,
   turn_began: MonotonicTime,
 
@@ -48,12 +32,9 @@ pub type Room {
   // A name finds one seat.
   claim @has_distinct_names()
 
-  // A bot has a level, and nobody is ever connected to its seat.
-  claim @has_only_real_bots()
-
   // Everyone begins a game with their full time to think.
   claim if @game is none {
-    every member in @members { not member.was_skipped }
+    every member in @members { not is_asleep(member) }
   }
 
   // A hint is never left over from an earlier turn.
@@ -78,7 +59,7 @@ pub fn Room.new(take name: Name, now: MonotonicTime) -> Room { Room { name, turn
 pub fn Room.is_deserted(self) -> Bool {
   claim result == every seat in 0..@members.size { not @is_here(seat) }
 
-  @members.all(member => member.client is none)
+  @members.all(member => member.client() is none)
 }
 
 pub fn Room.sender_of(self, client: ClientId) -> Sender { :seat(@members[@seat_of(client)].name) }
@@ -91,13 +72,19 @@ pub fn Room.sender_joining_as(self, name: Name) -> Sender {
 // turn began could keep them from ever making one.
 pub fn Room.hear_from(edit self, client: ClientId) {
   claim @members == (old @members).map(member => {
-    Member { ..member, was_skipped: member.was_skipped and member.client != client }
+    if member.role is :person(person) and person.client == client {
+      with_person(member, Person { ..person, was_skipped: false })
+    } else {
+      member
+    }
   })
 
   claim identical(self, Room { ..old self, members: @members })
 
   for edit member in @members {
-    if member.client == client { member.was_skipped = false }
+    if edit member.role is :person(person) and person.client == client {
+      person.was_skipped = false
+    }
   }
 }
 
@@ -111,7 +98,7 @@ pub fn Room.look(self) -> Text {
 fn Room.seat_to_move(self) -> Seat? { @game?.turn()?.seat }
 
 fn Room.seat_of(self, client: ClientId) -> Seat {
-  @members.find_where(member => member.client == client) else panic("a client is in its room")
+  @members.find_where(member => member.client() == client) else panic("a client is in its room")
 }
 
 fn Room.names(self) -> List<Text> { @members.map(member => member.name) }
@@ -121,5 +108,5 @@ fn Room.roster(self) -> Text { @members.map(member => member.label()).join(", ")
 fn Room.roll_call(self) -> Text { "Here: {@roster()}. Type `start` when everyone is in." }
 
 fn Room.to_all(self, lines: Str) -> List<Notice> {
-  @members.filter_map(member => member.client).map(client => Notice { client, lines })
+  @members.filter_map(member => member.client()).map(client => Notice { client, lines })
 }

@@ -17,11 +17,13 @@ pub fn Room.join(
   // A seat's code always takes it, and nothing else does. Whoever held it is the one displaced.
   claim every seat, member in old @members {
     if member.name == name {
-      succeeds == (member.code is some(code) and code.matches(offered))
-        and if succeeds {
-          @members
-              == (old @members).with_item_at(seat, Member { ..member, client, was_skipped: false })
-            and result.displaced == member.client
+      succeeds == (member.role is :person(person) and person.code.matches(offered))
+        and if succeeds and member.role is :person(person) {
+          @members == (old @members).with_item_at(seat, with_person(member, Person {
+            ..person,
+            client,
+            was_skipped: false,
+          })) and result.displaced == person.client
         }
     }
   }
@@ -32,7 +34,7 @@ pub fn Room.join(
     succeeds
         == (old @game is none and (old @members).size < 4 and not has_a_code_of(old @members, name))
       and if succeeds {
-        @members == old @members + [Member { name, code: fresh, client }]
+        @members == old @members + [Member { name, role: :person(Person { code: fresh, client }) }]
           and result.displaced is none
       }
   }
@@ -51,10 +53,11 @@ pub fn Room.join(
   claim if fails { identical(self, old self) }
 
   if edit @members.first_where(member => member.name == name) is some(member) {
-    code = copy (member.code else fail Refusal.bots_name)
-    if not code.matches(offered) { fail Refusal.name_taken }
-    displaced = member.client
-    member = Member { ..member, client, was_skipped: false }
+    if member.is_bot() { fail Refusal.bots_name }
+    edit person = member.as_person()
+    if not person.code.matches(offered) { fail Refusal.name_taken }
+    (code, displaced) = (copy person.code, person.client)
+    person = Person { ..person, client, was_skipped: false }
     welcome = Notice { client, lines: "{@look()}\n{code.reminder(name, @name)}" }
     return Arrival { notices: @to_all("{name} is back.") + [welcome], displaced }
   }
@@ -63,7 +66,7 @@ pub fn Room.join(
   if @members.size >= max_players { fail Refusal.room_full }
   if @name_would_show_a_code(name) { fail Refusal.code_in_name }
 
-  @members.push(Member { name, code: fresh, client })
+  @members.push(Member { name, role: :person(Person { code: fresh, client }) })
   welcome = Notice { client, lines: fresh.reminder(name, @name) }
   Arrival { notices: @to_all("{name} joins {@name}. {@roll_call()}") + [welcome], displaced: none }
 }
@@ -77,11 +80,7 @@ pub fn Room.add_bot(edit self, name: Name, skill: Skill) -> List<Notice> {
       and not (old @members).any(member => member.name == name)
       and not has_a_code_of(old @members, name))
   claim @members
-    == if succeeds {
-      old @members + [Member { name, code: none, client: none, skill }]
-    } else {
-      old @members
-    }
+    == if succeeds { old @members + [Member { name, role: :bot(skill) }] } else { old @members }
 
   claim identical(self, Room { ..old self, members: @members })
 
@@ -90,7 +89,7 @@ pub fn Room.add_bot(edit self, name: Name, skill: Skill) -> List<Notice> {
   if @members.size >= max_players { fail Refusal.no_seat_for_bot }
   if @name_would_show_a_code(name) { fail Refusal.code_in_name }
 
-  @members.push(Member { name, code: none, client: none, skill })
+  @members.push(Member { name, role: :bot(skill) })
   @to_all("{name} joins {@name}. {@roll_call()}")
 }
 
@@ -113,17 +112,19 @@ pub fn Room.dismiss(edit self, name: Name) -> List<Notice> {
   @to_all("{name} leaves.")
 }
 
-pub fn Room.choose_stand_in(edit self, client: ClientId, skill: Skill?) -> Text {
+pub fn Room.choose_stand_in(edit self, client: ClientId, stand_in: Skill?) -> Text {
   // A client chooses for its own seat, and nothing else changes.
   claim any seat, member in old @members {
-    member.client == client
-      and @members == (old @members).with_item_at(seat, Member { ..member, skill })
+    member.role is :person(person)
+      and person.client == client
+      and @members
+        == (old @members).with_item_at(seat, with_person(member, Person { ..person, stand_in }))
   }
 
   claim identical(self, Room { ..old self, members: @members })
 
-  @members[@seat_of(client)].skill = skill
-  "Your stand-in is {skill?.name else "off"}."
+  @members[@seat_of(client)].as_person().stand_in = stand_in
+  "Your stand-in is {stand_in?.name else "off"}."
 }
 
 pub fn Room.leave(edit self, client: ClientId, now: MonotonicTime) -> List<Notice> {
@@ -153,13 +154,14 @@ pub fn Room.leave(edit self, client: ClientId, now: MonotonicTime) -> List<Notic
     return @to_all("{member.name} leaves.")
   }
 
-  @members[seat].client = none
-  meanwhile = if @members[seat].skill is none { "will pass each turn" } else { "a bot will play" }
+  edit person = @members[seat].as_person()
+  person.client = none
+  meanwhile = if person.stand_in is none { "will pass each turn" } else { "a bot will play" }
   notices = @to_all("{@members[seat].name} leaves, and {meanwhile} until they join again.")
   if @is_deserted() or @seat_to_move() != seat { notices } else { notices + @begin_turn(now) }
 }
 
 // A name is shown to whoever joins later too, so it doesn't matter who is here to read it.
 fn Room.name_would_show_a_code(self, name: Name) -> Bool {
-  @members.any(owner => owner.code is some(code) and code.appears_in(name))
+  @members.any(owner => owner.role is :person(person) and person.code.appears_in(name))
 }

@@ -7,9 +7,9 @@ pub fn Room.say(edit self, client: ClientId, message: Message, now: MonotonicTim
   // Everyone who's connected here is told the message once, under the speaker's name, and nobody
   // else is told anything.
   claim if succeeds {
-    result.map(notice => notice.client) == (old @members).filter_map(member => member.client)
+    result.map(notice => notice.client) == (old @members).filter_map(member => member.client())
       and any speaker in old @members {
-        speaker.client == client
+        speaker.client() == client
           and every notice in result { notice.lines == "{speaker.name} says: {message}" }
       }
   }
@@ -25,12 +25,16 @@ pub fn Room.say(edit self, client: ClientId, message: Message, now: MonotonicTim
 
   // Nothing else stops a seat from talking but its own count, which is all that changes.
   claim any seat, speaker in old @members {
-    speaker.client == client
+    speaker.role is :person(was)
+      and was.client == client
       and succeeds
-        == (speaker.talk.remaining(WindowLimit { n: 5, per: 10s }, now) != 0
+        == (was.talk.remaining(WindowLimit { n: 5, per: 10s }, now) != 0
           and not (old self).shows_a_code(message))
-      and @members
-        == (old @members).with_item_at(seat, Member { ..speaker, talk: @members[seat].talk })
+      and @members[seat].role is :person(person)
+      and @members == (old @members).with_item_at(seat, with_person(speaker, Person {
+        ..was,
+        talk: person.talk,
+      }))
   }
 
   // The game and its clock are left alone, and a refused message isn't counted.
@@ -38,18 +42,21 @@ pub fn Room.say(edit self, client: ClientId, message: Message, now: MonotonicTim
   claim if fails { identical(self, old self) }
 
   seat = @seat_of(client)
-  if @members[seat].talk.remaining(talk_limit, now) == 0 { fail Refusal.talking_too_fast }
+  if @members[seat].as_person().talk.remaining(talk_limit, now) == 0 {
+    fail Refusal.talking_too_fast
+  }
+
   if @message_would_show_a_code(message) { fail Refusal.code_in_message }
 
-  _ = @members[seat].talk.try_take(talk_limit, now)
+  _ = @members[seat].as_person().talk.try_take(talk_limit, now)
   @to_all("{@members[seat].name} says: {message}")
 }
 
 // A message is shown only to those who are here now, and a player may be shown their own code.
 fn Room.message_would_show_a_code(self, message: Message) -> Bool {
   @members.any(owner => {
-    owner.code is some(code)
-      and code.appears_in(message)
-      and @members.any(other => other.name != owner.name and other.client is not none)
+    owner.role is :person(person)
+      and person.code.appears_in(message)
+      and @members.any(other => other.name != owner.name and other.client() is not none)
   })
 }

@@ -78,24 +78,23 @@ pub fn Room.skip(edit self, client: ClientId, now: MonotonicTime) -> List<Notice
 
   // Two minutes are always enough, and less is enough only for someone who was skipped before.
   claim if (old self).seat_to_move() is some(seat) and not (old self).is_seat_of(seat, client) {
-    succeeds == (now - old @turn_began >= 2m or (old @members)[seat].was_skipped)
+    succeeds == (now - old @turn_began >= 2m or is_asleep((old @members)[seat]))
   }
 
   // Nobody is marked but the player whose turn it was.
   claim every seat, member in @members {
-    if member.was_skipped {
-      (old @members)[seat].was_skipped or (old self).seat_to_move() == seat
+    if is_asleep(member) {
+      is_asleep((old @members)[seat]) or (old self).seat_to_move() == seat
     }
   }
 
   (asker, sleeper) = (@seat_of(client), @seat_to_move() else fail Refusal.no_game)
   if asker == sleeper { fail Refusal.own_turn }
   left = patience - (now - @turn_began)
-  if left > 0s and not @members[sleeper].was_skipped {
-    fail Refusal.still_thinking(left.ms().ceil_div(1000))
-  }
+  edit person = @members[sleeper].as_person()
+  if left > 0s and not person.was_skipped { fail Refusal.still_thinking(left.ms().ceil_div(1000)) }
 
-  @members[sleeper].was_skipped = true
+  person.was_skipped = true
   var notices = @to_all("{@members[asker].name} tires of waiting for {@members[sleeper].name}.")
   notices.append(@move_for(sleeper))
   notices + @begin_turn(now)
@@ -117,10 +116,14 @@ fn Room.take_turn(edit self, seat: Seat, move: Move) -> List<Notice> {
 fn Room.move_for(edit self, seat: Seat) -> List<Notice> {
   current = @game else panic("a turn is part of a game")
   member = @members[seat]
-  move = if member.skill is some(skill) { bot.choose(current, skill) } else { :pass }
   var notices = List<Notice>()
-  if member.skill is not none and not member.is_bot() {
-    notices = @to_all("A bot moves for {member.name}.")
+  move = match member.role {
+    :bot(skill) => bot.choose(current, skill)
+    :person(Person { stand_in: some(skill), .. }) => {
+      notices = @to_all("A bot moves for {member.name}.")
+      bot.choose(current, skill)
+    }
+    :person(_) => Move.pass
   }
 
   notices + (@take_turn(seat, move) catch _ { panic("the mover can pass, or do as a bot would") })
@@ -136,14 +139,14 @@ fn Room.begin_turn(edit self, now: MonotonicTime) -> List<Notice> {
 
   @turn_began = now
   var notices = List<Notice>()
-  while @seat_to_move() is some(seat) and @members[seat].client is none {
+  while @seat_to_move() is some(seat) and @members[seat].client() is none {
     notices.append(@move_for(seat))
   }
 
   current = @game else panic("a turn is part of a game")
   turn = current.turn() else return notices + @finish(commentary.final_score(current, @names()))
   for seat, member in @members {
-    client = member.client else continue
+    client = member.client() else continue
     notices.push(Notice { client, lines: commentary.prompt(current, turn, seat, @names()) })
   }
 
@@ -152,11 +155,14 @@ fn Room.begin_turn(edit self, now: MonotonicTime) -> List<Notice> {
 
 fn Room.finish(edit self, result: Str) -> List<Notice> {
   proved require @seat_to_move() is none
-  claim @has_distinct_names() and @has_only_real_bots()
-  claim every member in @members { not member.was_skipped }
+  claim @has_distinct_names()
+  claim every member in @members { not is_asleep(member) }
 
   @game = none
-  @members.retain(member => member.client is not none or member.is_bot())
-  for edit member in @members { member.was_skipped = false }
+  @members.retain(member => member.client() is not none or member.is_bot())
+  for edit member in @members {
+    if edit member.role is :person(person) { person.was_skipped = false }
+  }
+
   @to_all("{result} Type `start` for another game.")
 }
