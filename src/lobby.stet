@@ -47,17 +47,23 @@ pub fn Lobby.join(
     return :too_soon(delay)
   }
 
-  arrival = room.join(client, name, code, seat_code.draw())
-  @room_names.put(client, room_name)
-  @deliver(edit tx, room_name, client, sender, arrival.notices)
-
-  // It's out of the room before it closes, so its closing isn't a leaving.
-  if arrival.displaced is some(holder) {
-    @room_names.remove(holder)
-    @outboxes.hang_up(edit tx, holder, "Your seat was taken back from another connection.")
+  notices = if room.has_member(name) {
+    comeback = room.give_seat_back(client, name, code)
+    if comeback.displaced is some(holder) { @displace(edit tx, holder) }
+    comeback.notices
+  } else {
+    room.add_person(client, name, seat_code.draw())
   }
 
+  @room_names.put(client, room_name)
+  @deliver(edit tx, room_name, client, sender, notices)
   :done
+}
+
+// The client is out of its room before it closes, so its closing isn't a leaving.
+fn Lobby.displace(edit self, edit tx: Tx, client: ClientId) {
+  @room_names.remove(client)
+  @outboxes.hang_up(edit tx, client, "Your seat was taken back from another connection.")
 }
 
 // `seed` is for the game that the request may start.

@@ -8,8 +8,8 @@ import ./room { Room }
 import ./seat_code { SeatCode }
 import ./talk
 
-// A code is put into words only for a join, whose own claim says who is sent it.
-claim never uses SeatCode.reminder except [Room.join]
+// A code is put into words only for a join, whose own claims say who is sent it.
+claim never uses SeatCode.reminder except [Room.add_person, Room.give_seat_back]
 
 data Options is cli.Cli {
   listen: net.Address,  // where players connect

@@ -43,10 +43,14 @@ pub type Room {
   }
 
   // Only its own player gives a seat a stand-in, or changes it, and a bot keeps its level.
-  claim every pub method except [join, add_bot, choose_stand_in] { @skills_come_from(old @members) }
+  claim every pub method except [add_person, add_bot, choose_stand_in] {
+    @skills_come_from(old @members)
+  }
 
-  // A seat keeps its code, and only `join` can put a client in it.
-  claim every pub method except [join, add_bot] { @seats_come_from(old @members) }
+  // A seat keeps its code, and only a `join` can put a client in it.
+  claim every pub method except [add_person, add_bot, give_seat_back] {
+    @seats_come_from(old @members)
+  }
 
   // Everyone is shown the names, so none that's added holds the code of a seat that's here.
   claim every pub method { @adds_no_name_with_a_code(old @members) }
@@ -62,10 +66,16 @@ pub fn Room.is_deserted(self) -> Bool {
   @members.all(member => member.client() is none)
 }
 
+pub fn Room.has_member(self, name: Name) -> Bool {
+  claim result == any member in @members { member.name == name }
+
+  @members.any(member => member.name == name)
+}
+
 pub fn Room.sender_of(self, client: ClientId) -> Sender { :seat(@members[@seat_of(client)].name) }
 
 pub fn Room.sender_joining_as(self, name: Name) -> Sender {
-  if @members.any(member => member.name == name) { :seat(name) } else { :newcomer }
+  if @has_member(name) { :seat(name) } else { :newcomer }
 }
 
 // Any line shows that a player is awake. If it took a move, an opponent who skipped them as each

@@ -3,8 +3,8 @@ import random
 // Ann is client 0, and bob is client 1.
 fn room_for_two(now: MonotonicTime) -> Room {
   var room = Room("garage", now)
-  _ = room.join(0, "ann", none, seat_code.draw())
-  _ = room.join(1, "bob", none, seat_code.draw())
+  _ = room.add_person(0, "ann", seat_code.draw())
+  _ = room.add_person(1, "bob", seat_code.draw())
   room
 }
 

@@ -1,50 +1,22 @@
 // Taking a seat, taking it back and giving it up.
 part of room
 
-// `displaced` is the client that held the seat until now.
-pub data Arrival { notices: List<Notice>, displaced: ClientId? }
-
-// `offered` is the code that the client gave, and `fresh` is for the seat that it may be given.
-pub fn Room.join(
-  edit self,
-  client: ClientId,
-  name: Name,
-  offered: Str?,
-  fresh: SeatCode,
-) -> Arrival {
+// Gives a new seat, with this code, to someone whose name isn't in the room.
+pub fn Room.add_person(edit self, client: ClientId, name: Name, code: SeatCode) -> List<Notice> {
+  proved require not @has_member(name)
   claim if (old self).awaits_nobody_absent() { @awaits_nobody_absent() }
 
-  // A seat's code always takes it, and nothing else does. Whoever held it is the one displaced.
-  claim every seat, member in old @members {
-    if member.name == name {
-      succeeds == (member.role is :person(person) and person.code.matches(offered))
-        and if succeeds and member.role is :person(person) {
-          @members == (old @members).with_item_at(seat, with_person(member, Person {
-            ..person,
-            client,
-            was_skipped: false,
-          })) and result.displaced == person.client
-        }
-    }
-  }
-
-  // Any other name gets a new seat with a new code, whatever was offered, if there's room for it
-  // and it gives no code away.
-  claim if not (old @members).any(member => member.name == name) {
-    succeeds
-        == (old @game is none and (old @members).size < 4 and not has_a_code_of(old @members, name))
-      and if succeeds {
-        @members == old @members + [Member { name, role: :person(Person { code: fresh, client }) }]
-          and result.displaced is none
-      }
+  // They get a free seat between games, if their name gives no code away.
+  claim succeeds
+    == (old @game is none and (old @members).size < 4 and not has_a_code_of(old @members, name))
+  claim if succeeds {
+    @members == old @members + [Member { name, role: :person(Person { code, client }) }]
   }
 
   // The others are told only that someone has come. So a code goes to nobody but its own client.
   claim if succeeds {
-    every notice in result.notices {
-      notice.client == client
-        or notice.lines == "{name} is back."
-        or notice.lines == "{name} joins {@name}. {@roll_call()}"
+    every notice in result {
+      notice.client == client or notice.lines == "{name} joins {@name}. {@roll_call()}"
     }
   }
 
@@ -52,23 +24,53 @@ pub fn Room.join(
   claim identical(self, Room { ..old self, members: @members })
   claim if fails { identical(self, old self) }
 
-  if edit @members.first_where(member => member.name == name) is some(member) {
-    if member.is_bot() { fail Refusal.bots_name }
-    edit person = member.as_person()
-    if not person.code.matches(offered) { fail Refusal.name_taken }
-    (code, displaced) = (copy person.code, person.client)
-    person = Person { ..person, client, was_skipped: false }
-    welcome = Notice { client, lines: "{@look()}\n{code.reminder(name, @name)}" }
-    return Arrival { notices: @to_all("{name} is back.") + [welcome], displaced }
-  }
-
   if @game is not none { fail Refusal.room_playing }
   if @members.size >= max_players { fail Refusal.room_full }
   if @name_would_show_a_code(name) { fail Refusal.code_in_name }
 
-  @members.push(Member { name, role: :person(Person { code: fresh, client }) })
-  welcome = Notice { client, lines: fresh.reminder(name, @name) }
-  Arrival { notices: @to_all("{name} joins {@name}. {@roll_call()}") + [welcome], displaced: none }
+  @members.push(Member { name, role: :person(Person { code, client }) })
+  welcome = Notice { client, lines: code.reminder(name, @name) }
+  @to_all("{name} joins {@name}. {@roll_call()}") + [welcome]
+}
+
+// `displaced` is the client that held the seat until now.
+pub data Comeback { notices: List<Notice>, displaced: ClientId? }
+
+// Moves the seat of that name to this client, if `offered` is its code.
+pub fn Room.give_seat_back(edit self, client: ClientId, name: Name, offered: Str?) -> Comeback {
+  proved require @has_member(name)
+  claim if (old self).awaits_nobody_absent() { @awaits_nobody_absent() }
+
+  // A seat's code always takes it, and nothing else does. Whoever held it is the one displaced.
+  claim every seat, member in old @members {
+    if member.name == name {
+      succeeds == (code_of(member) is some(code) and code.matches(offered))
+        and if succeeds and member.role is :person(was) {
+          back = Person { ..was, client, was_skipped: false }
+          @members == (old @members).with_item_at(seat, with_person(member, back))
+            and result.displaced == was.client
+        }
+    }
+  }
+
+  // The others are told only that someone has come. So a code goes to nobody but its own client.
+  claim if succeeds {
+    every notice in result.notices { notice.client == client or notice.lines == "{name} is back." }
+  }
+
+  // The game and its clock are left alone, and a refusal changes nothing.
+  claim identical(self, Room { ..old self, members: @members })
+  claim if fails { identical(self, old self) }
+
+  edit member = @members.first_where(each => each.name == name) else panic("the name is here")
+  if member.is_bot() { fail Refusal.bots_name }
+  edit person = member.as_person()
+  if not person.code.matches(offered) { fail Refusal.name_taken }
+
+  (reminder, displaced) = (person.code.reminder(name, @name), person.client)
+  person = Person { ..person, client, was_skipped: false }
+  welcome = Notice { client, lines: "{@look()}\n{reminder}" }
+  Comeback { notices: @to_all("{name} is back.") + [welcome], displaced }
 }
 
 pub fn Room.add_bot(edit self, name: Name, skill: Skill) -> List<Notice> {
@@ -85,7 +87,7 @@ pub fn Room.add_bot(edit self, name: Name, skill: Skill) -> List<Notice> {
   claim identical(self, Room { ..old self, members: @members })
 
   if @game is not none { fail Refusal.game_in_progress }
-  if @members.any(member => member.name == name) { fail Refusal.name_in_use }
+  if @has_member(name) { fail Refusal.name_in_use }
   if @members.size >= max_players { fail Refusal.no_seat_for_bot }
   if @name_would_show_a_code(name) { fail Refusal.code_in_name }
 
