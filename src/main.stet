@@ -3,10 +3,10 @@ import cli
 import net
 import tasks
 import server/listener
+import ./connection
 import ./lobby { Shared }
 import ./room { Room }
 import ./seat_code { SeatCode }
-import ./talk
 
 // A code is put into words only for a join, whose own claims say who is sent it.
 claim never uses SeatCode.reminder except [Room.add_person, Room.give_seat_back]
@@ -23,10 +23,10 @@ fn main() {
     has_listened = listener.serve(
       address.host,
       address.port,
-      talk.options,
+      connection.options,
       port => Console.line("listening on {address.line_with_port(port)}"),
-      connection => talk.handle_connection(edit connection, seed),
-      talk.send_goodbye,
+      accepted => connection.handle(edit accepted, seed),
+      connection.send_goodbye,
     )
     if not has_listened { tasks.quit(1) }
   }

@@ -27,7 +27,7 @@ fn disconnect(client: ClientId) {
   shared_state.change(Shared, (state, tx) => state.disconnect(edit tx, client))
 }
 
-pub fn handle_connection(edit connection: listener.Connection, fixed_seed: Int?) {
+pub fn handle(edit connection: listener.Connection, fixed_seed: Int?) {
   session = Session { client: shared_state.change(Shared, (state, _) => state.outboxes.open()) }
   tell(session.client, help.greeting)
   var is_seated = false, last_line_at = Clock.monotonic()
@@ -138,7 +138,7 @@ fn tell(client: ClientId, lines: Str) {
   shared_state.change(Shared, (state, tx) => state.outboxes.tell(edit tx, client, lines))
 }
 
-// The listener calls this whenever a connection ends, unless handle_connection returned normally.
+// The listener calls this whenever a connection ends, unless `handle` returned normally.
 pub fn send_goodbye(socket: net.Conn, reason: listener.EndReason) {
   goodbye = match reason {
     :full => "The server is full.\n"
