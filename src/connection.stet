@@ -3,10 +3,11 @@ import net
 import shared_state
 import tasks
 import server/listener
-import ./command
+import ./command { Command }
 import ./help
-import ./lobby { Attempt, Shared }
+import ./lobby { Shared }
 import ./outbox { ClientId }
+import ./paced_room { TooSoon }
 import ./refusal { Refusal }
 
 const max_line_size = 256
@@ -90,6 +91,7 @@ pub fn handle(edit connection: listener.Connection, fixed_seed: Int?) {
 
 type AfterLine = carry_on | seated | hang_up
 
+// If the room isn't ready for the line, this waits and tries again until it's obeyed or refused.
 fn obey(
   edit connection: listener.Connection,
   client: ClientId,
@@ -97,26 +99,24 @@ fn obey(
   fixed_seed: Int?,
 ) -> AfterLine {
   parsed = command.parse(line) else return :carry_on
+  loop {
+    return attempt(client, parsed, fixed_seed) catch TooSoon { delay } {
+      connection.flush()
+      if tasks.sleep(delay) is not :woke { fail listener.EndReason.draining }
+      continue
+    }
+  }
+}
+
+fn attempt(client: ClientId, parsed: Command, fixed_seed: Int?) -> AfterLine {
   match parsed {
     :join(name, room, code) => {
-      at_room_pace(
-        edit connection,
-        () => shared_state.change(
-          Shared,
-          (state, tx) => state.join(edit tx, client, name, room, code),
-        ),
-      )
+      shared_state.change(Shared, (state, tx) => state.join(edit tx, client, name, room, code))
       return :seated
     }
     :in_room(request) => {
       seed = fixed_seed else Random.below(Int.max_value())
-      at_room_pace(
-        edit connection,
-        () => shared_state.change(
-          Shared,
-          (state, tx) => state.request(edit tx, client, request, seed),
-        ),
-      )
+      shared_state.change(Shared, (state, tx) => state.request(edit tx, client, request, seed))
     }
     :help => tell(client, command.summary())
     :rules => tell(client, help.rules())
@@ -124,14 +124,6 @@ fn obey(
   }
 
   :carry_on
-}
-
-// Repeats the attempt until it's obeyed or refused.
-fn at_room_pace(edit connection: listener.Connection, attempt: fn() -> Attempt fails Refusal) {
-  while attempt() is :too_soon(delay) {
-    connection.flush()
-    if tasks.sleep(delay) is not :woke { fail listener.EndReason.draining }
-  }
 }
 
 fn tell(client: ClientId, lines: Str) {

@@ -9,7 +9,6 @@ import ./commentary
 import ./game { Game, Move }
 import ./member { Member, Person }
 import ./outbox { ClientId }
-import ./pace { Sender }
 import ./refusal { Refusal }
 import ./seat_code { SeatCode }
 import ./view
@@ -72,11 +71,7 @@ pub fn Room.has_member(self, name: Name) -> Bool {
   @members.any(member => member.name == name)
 }
 
-pub fn Room.sender_of(self, client: ClientId) -> Sender { :seat(@members[@seat_of(client)].name) }
-
-pub fn Room.sender_joining_as(self, name: Name) -> Sender {
-  if @has_member(name) { :seat(name) } else { :newcomer }
-}
+pub fn Room.name_of(self, client: ClientId) -> Name { @members[@seat_of(client)].name }
 
 // Any line shows that a player is awake. If it took a move, an opponent who skipped them as each
 // turn began could keep them from ever making one.

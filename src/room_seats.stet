@@ -34,10 +34,10 @@ pub fn Room.add_person(edit self, client: ClientId, name: Name, code: SeatCode) 
 }
 
 // `displaced` is the client that held the seat until now.
-pub data Comeback { notices: List<Notice>, displaced: ClientId? }
+pub data Arrival { notices: List<Notice>, displaced: ClientId? }
 
 // Moves the seat of that name to this client, if `offered` is its code.
-pub fn Room.give_seat_back(edit self, client: ClientId, name: Name, offered: Str?) -> Comeback {
+pub fn Room.give_seat_back(edit self, client: ClientId, name: Name, offered: Str?) -> Arrival {
   proved require @has_member(name)
   claim if (old self).awaits_nobody_absent() { @awaits_nobody_absent() }
 
@@ -70,7 +70,7 @@ pub fn Room.give_seat_back(edit self, client: ClientId, name: Name, offered: Str
   (reminder, displaced) = (person.code.reminder(name, @name), person.client)
   person = Person { ..person, client, was_skipped: false }
   welcome = Notice { client, lines: "{@look()}\n{reminder}" }
-  Comeback { notices: @to_all("{name} is back.") + [welcome], displaced }
+  Arrival { notices: @to_all("{name} is back.") + [welcome], displaced }
 }
 
 pub fn Room.add_bot(edit self, name: Name, skill: Skill) -> List<Notice> {
