@@ -5,13 +5,11 @@ import tasks
 import server/listener
 import ./command { Command }
 import ./help
+import ./line_reader { Line, LineReader }
 import ./lobby { Shared }
 import ./outbox { ClientId }
 import ./paced_room { TooSoon }
 import ./refusal { Refusal }
-
-const max_line_size = 256
-const max_silence = 30m  // How long a seated player may go without sending a line.
 
 pub const options: listener.Options = listener.Options {
   shutdown_timeout: 4s,
@@ -31,76 +29,74 @@ fn disconnect(client: ClientId) {
 pub fn handle(edit connection: listener.Connection, fixed_seed: Int?) {
   session = Session { client: shared_state.change(Shared, (state, _) => state.outboxes.open()) }
   tell(session.client, help.greeting)
-  var is_seated = false, last_line_at = Clock.monotonic()
-  var is_overlong = false  // whether the start of the line that's arriving has been thrown away
+  var reader = LineReader()
 
-  loop {
-    waiting = shared_state.change(Shared, (state, _) => state.outboxes.collect(session.client))
-    connection.send(waiting.text)
-    if waiting.is_last { return }
-
-    connection.mark_idle()
-    time_left = if is_seated { max_silence - (Clock.monotonic() - last_line_at) } else { forever }
-    arrived = tasks.limit_waits(
-      time_left,
-      () => connection.read_line_or(
-        max_line_size,
-        outbox.wakeup(session.client),
-        () => shared_state.read(Shared, state => state.outboxes.has_text(session.client)),
-      ),
-    ) catch :too_long {
-      if not is_seated { fail listener.EndReason.too_long }
-
-      // `skip_line` would wait for the line's end, and send nothing until then.
-      connection.skip(connection.buffered().find_or_end('\n'))
-      is_overlong = true
-      continue
-    }
-
-    line = arrived else continue
-    last_line_at = Clock.monotonic()
-    was_overlong = replace(edit is_overlong, false)
-
-    // A line may still arrive after the seat was taken back, and it mustn't take the seat again.
-    if shared_state.read(Shared, state => state.outboxes.is_ending(session.client)) { continue }
-
-    // This is a change of its own, so that it stands even if the line is refused.
-    shared_state.change(Shared, (state, _) => state.hear_from(session.client))
-
-    // People make typos, so a bad line doesn't close the connection. The listener itself turns
-    // away a browser that a web page has pointed here.
-    after = {
-      if was_overlong { fail Refusal.line_too_long }
-      obey(edit connection, session.client, line, fixed_seed)
-    } catch Refusal(refusal) {
-      tell(session.client, "No: {refusal.message()}")
-      continue
-    }
-
-    match after {
+  while send_outbox(edit connection, session.client) {
+    line = await_line(edit connection, edit reader, session.client) else continue
+    match answer(edit connection, session.client, line, fixed_seed) {
       :carry_on => {}
-      :seated => {
-        // The listener's own timeout would start again for part of a line.
-        connection.idle_timeout = forever
-        is_seated = true
-      }
+      :seated => reader.note_seated(edit connection)
       :hang_up => return connection.send("Bye.\n")
     }
   }
 }
 
+// Returns whether the connection stays open.
+fn send_outbox(edit connection: listener.Connection, client: ClientId) -> Bool {
+  waiting = shared_state.change(Shared, (state, _) => state.outboxes.collect(client))
+  connection.send(waiting.text)
+  not waiting.is_last
+}
+
+// Returns none if there's no line to answer yet, as when there's something to send first.
+fn await_line(
+  edit connection: listener.Connection,
+  edit reader: LineReader,
+  client: ClientId,
+) -> Line? {
+  connection.mark_idle()
+  line = try reader.read(
+    edit connection,
+    outbox.wakeup(client),
+    () => shared_state.read(Shared, state => state.outboxes.has_text(client)),
+  )
+
+  // A line may still arrive after the seat was taken back, and it mustn't take the seat again.
+  if shared_state.read(Shared, state => state.outboxes.is_ending(client)) { none } else { line }
+}
+
 type AfterLine = carry_on | seated | hang_up
 
-// If the room isn't ready for the line, this waits and tries again until it's obeyed or refused.
-fn obey(
+// People make typos, so a bad line doesn't close the connection. The listener itself turns away a
+// browser that a web page has pointed here.
+fn answer(
   edit connection: listener.Connection,
   client: ClientId,
-  line: [u8],
+  line: Line,
   fixed_seed: Int?,
 ) -> AfterLine {
-  parsed = command.parse(line) else return :carry_on
+  // This is a change of its own, so that it stands even if the line is refused.
+  shared_state.change(Shared, (state, _) => state.hear_from(client))
+
+  {
+    :whole(bytes) = line else fail Refusal.line_too_long
+    parsed = command.parse(bytes) else return :carry_on
+    obey_when_ready(edit connection, client, parsed, fixed_seed)
+  } catch Refusal(refusal) {
+    tell(client, "No: {refusal.message()}")
+    :carry_on
+  }
+}
+
+// Repeats a command that comes too soon for its room, until it's obeyed or refused.
+fn obey_when_ready(
+  edit connection: listener.Connection,
+  client: ClientId,
+  parsed: Command,
+  fixed_seed: Int?,
+) -> AfterLine {
   loop {
-    return attempt(client, parsed, fixed_seed) catch TooSoon { delay } {
+    return obey(client, parsed, fixed_seed) catch TooSoon { delay } {
       connection.flush()
       if tasks.sleep(delay) is not :woke { fail listener.EndReason.draining }
       continue
@@ -108,7 +104,7 @@ fn obey(
   }
 }
 
-fn attempt(client: ClientId, parsed: Command, fixed_seed: Int?) -> AfterLine {
+fn obey(client: ClientId, parsed: Command, fixed_seed: Int?) -> AfterLine {
   match parsed {
     :join(name, room, code) => {
       shared_state.change(Shared, (state, tx) => state.join(edit tx, client, name, room, code))
