@@ -24,8 +24,8 @@ pub fn Room.add_person(edit self, client: ClientId, name: Name, code: SeatCode) 
   claim identical(self, Room { ..old self, members: @members })
   claim if fails { identical(self, old self) }
 
-  if @game is not none { fail Refusal.room_playing }
-  if @members.size >= max_players { fail Refusal.room_full }
+  if @game is not none { fail Refusal.join_during_game }
+  if @members.size >= max_players { fail Refusal.join_room_full }
   if @name_would_show_a_code(name) { fail Refusal.code_in_name }
 
   @members.push(Member { name, role: :person(Person { code, client }) })
@@ -63,9 +63,9 @@ pub fn Room.give_seat_back(edit self, client: ClientId, name: Name, offered: Str
   claim if fails { identical(self, old self) }
 
   edit member = @members.first_where(each => each.name == name) else panic("the name is here")
-  if member.is_bot() { fail Refusal.bots_name }
+  if member.is_bot() { fail Refusal.join_as_bot }
   edit person = member.as_person()
-  if not person.code.matches(offered) { fail Refusal.name_taken }
+  if not person.code.matches(offered) { fail Refusal.join_name_taken }
 
   (reminder, displaced) = (person.code.reminder(name, @name), person.client)
   person = Person { ..person, client, was_skipped: false }
@@ -86,9 +86,9 @@ pub fn Room.add_bot(edit self, name: Name, skill: Skill) -> List<Notice> {
 
   claim identical(self, Room { ..old self, members: @members })
 
-  if @game is not none { fail Refusal.game_in_progress }
-  if @has_member(name) { fail Refusal.name_in_use }
-  if @members.size >= max_players { fail Refusal.no_seat_for_bot }
+  if @game is not none { fail Refusal.setup_during_game }
+  if @has_member(name) { fail Refusal.bot_name_taken }
+  if @members.size >= max_players { fail Refusal.bot_room_full }
   if @name_would_show_a_code(name) { fail Refusal.code_in_name }
 
   @members.push(Member { name, role: :bot(skill) })
@@ -107,7 +107,7 @@ pub fn Room.dismiss(edit self, name: Name) -> List<Notice> {
 
   claim if fails { identical(self, old self) }
 
-  if @game is not none { fail Refusal.game_in_progress }
+  if @game is not none { fail Refusal.setup_during_game }
   seat = @members.find_where(member => member.name == name and member.is_bot())
     else fail Refusal.no_such_bot
   _ = @members.remove(seat)

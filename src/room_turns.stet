@@ -15,7 +15,7 @@ pub fn Room.start(edit self, seed: Int, now: MonotonicTime) -> List<Notice> {
   claim fails == (old @game is not none)
   claim if fails { identical(self, old self) }
 
-  if @game is not none { fail Refusal.game_in_progress }
+  if @game is not none { fail Refusal.setup_during_game }
   @game = Game(@members.size, seed)
   @to_all("The hamster is off! Playing: {@roster()}.") + @begin_turn(now)
 }
