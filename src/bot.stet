@@ -63,7 +63,7 @@ fn pick(game: Game, seat: Seat, skill: Skill) -> Part? {
 
   kinds.dedup()
   sketch = Sketch(game, seat)
-  kinds.max_by(part => rehearsal.lead_after(:draft(part), game, sketch))
+  kinds.max_by(part => rehearsal.guess_final_lead(:draft(part), game, sketch))
 }
 
 fn propose(game: Game, seat: Seat, skill: Skill) -> Move {
@@ -74,7 +74,8 @@ fn propose(game: Game, seat: Seat, skill: Skill) -> Move {
   if turns.size == 1 { return last_move.best(game, seat) }
 
   plans = plan.best(sketch, turns, hard_style, shortlist)
-  chosen = plans.max_by(each => rehearsal.lead_after(each.first, game, sketch) + hope * each.worth)
+  chosen =
+    plans.max_by(each => rehearsal.guess_final_lead(each.first, game, sketch) + hope * each.worth)
   chosen?.first else :pass
 }
 

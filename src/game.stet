@@ -234,8 +234,8 @@ pub fn Game.would_jam(self, seat: Seat, move: Move) -> Bool {
   trial.build(seat, move).breakdown is not none
 }
 
-// Tries a building move in the same way, and returns the seat's lead after it, or none if it's
-// refused.
+// Tries a building move in the same way, and returns the seat's exact lead just after it, or none
+// if it's refused.
 pub fn Game.lead_after(self, seat: Seat, move: Move) -> Fraction? {
   proved require seat < @players
   claim never panics except ["deep recursion"]

@@ -1,5 +1,6 @@
-// The moves that a bot considers. It leaves out those that can do no good, and takes just
-// one of several that come to the same thing.
+// The moves that a bot considers as it plans. To keep the search small, it leaves out those that
+// seldom do any good, and takes just one of several that look alike. That can miss the best move,
+// so on the game's last turn a hard bot uses last_move.stet, which tries them all.
 import ./board { Belt, Level, Spot, longest_belt }
 import ./game { Move }
 import ./peg { Peg, hub }
@@ -92,7 +93,7 @@ fn add_gears(edit found: List<Move>, sketch: Sketch, wants_jams: Bool) {
       is_idle = setting.axle_speed == 0.0 and setting.passing == 0.0
       if is_idle and not sketch.hand.has(:belt) { continue }
       if setting.axle_speed != 0.0 and setting.passing != 0.0 {
-        // Each loop has its own gear to strip, so no two of these come to the same thing.
+        // Each loop has its own gear to strip, so no two of these are alike.
         if not wants_jams { continue }
       } else {
         if seen.has(setting) { continue }

@@ -11,8 +11,9 @@ const quick_style: Style = Style { widths: [3, 1] }
 // All that anyone is supposed to get from a tray that's yet to be dealt.
 const guessed_part: Part = :gear(24)
 
-// How far ahead the mover ends, if they make this move. `start` is their sketch of the game.
-pub fn lead_after(first: Move, game: Game, start: Sketch) -> F64 {
+// Guesses how far ahead the mover will be when the game ends, if they make this move. `start` is
+// their sketch of the game.
+pub fn guess_final_lead(first: Move, game: Game, start: Sketch) -> F64 {
   turns = game.turns_left()
   var sketch = copy start, hands = copy game.hands, offered = ideas.picks(game.tray)
   if first is :draft(part) and offered.find(part) is some(at) {
