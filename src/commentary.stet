@@ -55,7 +55,7 @@ fn run_lines(before: Game, after: Game, run: Run, names: [Text]) -> List<Text> {
 }
 
 fn changed_axles(before: Game, after: Game) -> List<Text> {
-  (was, now) = (view.drive_of(before), view.drive_of(after))
+  (was, now) = (before.drive(), after.drive())
   peg.all()
     .filter(axle => was.speed(axle) != now.speed(axle))
     .map(axle => "  {axle.name()} is now {view.motion_text(now.speed(axle))}.")

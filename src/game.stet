@@ -88,6 +88,14 @@ pub fn Game.turns_left(self) -> List<Turn> {
   turns
 }
 
+// How each axle turns.
+pub fn Game.drive(self) -> Drive {
+  claim never panics except ["deep recursion"]
+
+  :turning(drive) = @board.motion() else panic("a jam is cleared in the turn that makes it")
+  drive
+}
+
 pub fn Game.cars_of(self, seat: Seat) -> List<Car> { @cars.filter(car => car.owner == seat) }
 
 pub fn Game.score(self, seat: Seat) -> Fraction {

@@ -6,7 +6,6 @@ import ./car { Model, hamster_work, shelf_height, slip }
 import ./game { Game, Move }
 import ./peg { Peg, board_size, hub }
 import ./tray { Part }
-import ./view
 
 // Floats that are this close stand for the same fraction.
 const tolerance = 1e-9
@@ -35,7 +34,7 @@ pub fn Sketch.new(game: Game, seat: Seat) -> Sketch {
     RoughCar { owner: toy.owner, model: toy.model, winch: toy.winch, height: toy.height.roughly() }
   })
 
-  exact_drive = view.drive_of(game)
+  exact_drive = game.drive()
   var speeds = [0.0; peg_count]
   for axle, route in exact_drive.routes { speeds[index_of(axle)] = route.speed().roughly() }
   Sketch { seat, hand: game.hands[seat], board: game.board, cars, speeds }

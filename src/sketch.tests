@@ -1,6 +1,5 @@
 import random
 import ./helpers { random_move }
-import ./view
 
 fn expect_likeness(sketch: Sketch, game: Game) {
   expect sketch.board.gears == game.board.gears and sketch.board.belts == game.board.belts
@@ -10,7 +9,7 @@ fn expect_likeness(sketch: Sketch, game: Game) {
     expect sketch.cars[i].height.is_near(toy.height.roughly(), 1e-9)
   }
 
-  drive = view.drive_of(game)
+  drive = game.drive()
   for axle in peg.all() {
     expect sketch.speed(axle).is_near(drive.speed(axle)?.roughly() else 0.0, 1e-9)
   }

@@ -10,13 +10,6 @@ import ./tray { Part }
 const cell_width = 9
 const legend = "Gears are low/high.  > clockwise, which lifts   < counterclockwise   * car"
 
-pub fn drive_of(game: Game) -> Drive {
-  claim never panics except ["deep recursion"]
-
-  :turning(drive) = game.board.motion() else panic("a jam is cleared in the turn that makes it")
-  drive
-}
-
 pub fn motion_text(speed: Fraction?) -> Text {
   turns = speed else return "idle"
   if turns.is_negative() { "{turns.times(-1).text()} ccw" } else { "{turns.text()} cw" }
@@ -32,7 +25,7 @@ pub fn picture(game: Game, names: [Text]) -> Text {
   proved require game.players <= names.size
   claim never panics except ["deep recursion", Fraction.divided_by_factor]
 
-  drive = drive_of(game)
+  drive = game.drive()
   lines = grid(game, drive)
     + [legend]
     + peg.all().filter_map(axle => axle_line(game.board, drive, axle, names))
