@@ -17,9 +17,9 @@ pub fn turn_count(players: PlayerCount) -> Int { rounds * laps_per_round * playe
 
 // The turn that comes after `taken` others, or none if they've all been taken.
 pub fn turn_after(taken: Size, players: PlayerCount) -> Turn? {
-  claim (result is none) == (taken >= turn_count(players))
-  claim if result is some(turn) { turn.seat < players }
+  // A game has 21 laps. The number is written out, so that a slip in the constants can't change it.
   claim (result is none) == (taken >= 21 * players)
+  claim if result is some(turn) { turn.seat < players }
 
   if taken >= turn_count(players) { return none }
   (laps_done, place) = (taken / players, taken % players)
