@@ -1,7 +1,7 @@
 import random
 import ./board { Belt, Level, Spot }
 import ./car { Model }
-import ./helpers { at, drafted_game, low, random_move }
+import ./helpers { at, drafted_game, low, play_on, random_move }
 import ./peg
 
 test "a bot gears up, and hangs a car that rises in the first round" {
@@ -22,17 +22,16 @@ test "among players who move at random, a bot plans only what's allowed, and an 
   set_time_limit(120s)
   var rng = random.new(seed), game = Game(1 + seed.floor_mod(4), seed)
   bots_seat = rng.below(game.players)
-  while game.turn() is some(turn) {
-    if turn.seat != bots_seat {
-      _ = game.play(turn.seat, random_move(edit rng, game)) catch _ { none }
-      continue
-    }
+  play_on(edit game, turns_left: 0, (now, turn) => {
+    if turn.seat != bots_seat { return random_move(edit rng, now) }
 
     // This leaves out `choose`'s check, since the rules should never have to overrule a plan.
-    move = if turn.phase is :draft { choose(game, skill) } else { propose(game, turn.seat, skill) }
+    move = if turn.phase is :draft { choose(now, skill) } else { propose(now, turn.seat, skill) }
     expect (move is :draft(_)) == (turn.phase is :draft)
-    expect game.play(turn.seat, move)?.breakdown is none or skill is :hard
-  }
+    var trial = copy now
+    expect trial.play(turn.seat, move)?.breakdown is none or skill is :hard
+    move
+  })
 }
 
 // Seat 1 has the game's last turn, and a belt. It leads by 10 2/3 to 8, but one more run would put
@@ -106,11 +105,10 @@ test "on the last turn of a random game, no move ends further ahead than a hard 
   var rng = random.new(seed), game = Game(1 + seed.floor_mod(4), seed)
 
   // An easy bot's moves get cars rising, and random ones leave idle gears and loops to be closed.
-  while game.turn() is some(turn) and game.turns_left().size > 1 {
+  play_on(edit game, turns_left: 1, (now, turn) => {
     is_planned = turn.phase is :draft or rng.below(20) == 0
-    move = if is_planned { choose(game, :easy) } else { random_move(edit rng, game) }
-    _ = game.play(turn.seat, move) catch _ { none }
-  }
+    if is_planned { choose(now, :easy) } else { random_move(edit rng, now) }
+  })
 
   seat = game.turn()?.seat else return
   var chosen = copy game, trial = copy game

@@ -1,9 +1,10 @@
-// Short ways for tests to name places on the board, to set up a game and to make random moves.
+// Short ways for tests to name places on the board, to set up a game and to play one at random.
 import random
 import ./board { Belt, Seat, Spot }
 import ./car { Model }
-import ./game { Game, Move }
+import ./game { Game, Move, Run }
 import ./peg { Peg }
+import ./schedule { PlayerCount, Turn }
 import ./tray { Part }
 
 pub fn at(name: Str) -> Peg { peg.parse(name) else panic("{name} isn't a peg") }
@@ -43,4 +44,30 @@ pub fn random_move(edit rng: random.Rng, game: Game) -> Move {
     20..=29 => :hang(Model.all[rng.below(3)], spot.peg)
     else => :place_gear([8, 12, 16, 24, 40][rng.below(5)], spot)
   }
+}
+
+// A turn that was taken, with the game on either side of it.
+pub data Played { before: Game, turn: Turn, move: Move, run: Run?, after: Game }
+
+// Plays until the game ends, or has only this many turns left. If the rules refuse a move,
+// `propose` is asked again.
+pub fn play_on(
+  edit game: Game,
+  turns_left: Int,
+  propose: fn(Game, Turn) -> Move,
+) -> ignorable List<Played> {
+  var history = List<Played>()
+  while game.turn() is some(turn) and game.turns_left().size > turns_left {
+    (before, move) = (copy game, propose(game, turn))
+    run = game.play(turn.seat, move) catch _ { continue }
+    history.push(Played { before, turn, move, run, after: game })
+  }
+
+  history
+}
+
+// Every turn of a whole game of random moves.
+pub fn random_game(players: PlayerCount, seed: Int) -> List<Played> {
+  var rng = random.new(seed), game = Game(players, seed)
+  play_on(edit game, turns_left: 0, (now, _) => random_move(edit rng, now))
 }

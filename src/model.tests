@@ -3,9 +3,9 @@ import random
 import ./board { Belt, Board, Gear, Level, Spot }
 import ./commentary
 import ./exact
-import ./game { Game, Move }
+import ./game { Game }
 import ./car { Car, Model }
-import ./helpers { at, random_move, random_spot }
+import ./helpers { Played, at, random_game, random_spot }
 import ./peg { Peg }
 import ./view
 
@@ -110,25 +110,28 @@ fn parts_owned(game: Game, seat: Int) -> Int {
 
 test "a random game ends, and makes up neither parts nor points" (seed: Int) {
   players = 1 + seed.floor_mod(4)
-  var rng = random.new(seed), game = Game(players, seed), drafted = List.filled(players, 0)
-  var turns = 0, belts_drafted = 0
-  while game.turn() is some(turn) {
-    move = random_move(edit rng, game)
-    most = total_score(game).plus(exact.whole(12))
-    _ = game.play(turn.seat, move) catch _ { continue }
+  history = random_game(players, seed)
+  expect history.size <= 21 * players and history[history.size - 1].after.turn() is none
 
-    turns += 1
+  var drafted = List.filled(players, 0), belts_drafted = 0
+  for Played { before, turn, move, after, .. } in history {
     if move is :draft(_) { drafted[turn.seat] += 1 }
     if move is :draft(:belt) { belts_drafted += 1 }
-    expect parts_owned(game, turn.seat) <= drafted[turn.seat]
-    expect game.hands.sum(hand => hand.count(part => part is :belt)) + game.board.belts.size
+    expect parts_owned(after, turn.seat) <= drafted[turn.seat]
+    expect after.hands.sum(hand => hand.count(part => part is :belt)) + after.board.belts.size
       <= belts_drafted
-    expect not most.is_less_than(total_score(game))
-    expect turns <= 21 * players
+    expect not total_score(before).plus(exact.whole(12)).is_less_than(total_score(after))
   }
 }
 
 const names: List<Text> = ["ann", "bob", "cy", "di"]
+
+// What the players are told of a turn.
+fn text_of(played: Played) -> Text {
+  commentary.turn_text(
+    played.before, played.after, played.turn.seat, played.move, played.run, names,
+  )
+}
 
 // How the line about a car has to go on, going by its heights alone. A car that isn't hung has
 // none.
@@ -171,14 +174,12 @@ fn model_reason(toy: Car, cars: [Car], speeds: Map<Peg, Speed>) -> Text? {
 }
 
 test "in a random game, each car that doesn't rise is given the model's reason" (seed: Int) {
-  var rng = random.new(seed), game = Game(4, seed)
-  while game.turn() is some(turn) {
-    (before, move) = (copy game, random_move(edit rng, game))
-    run = (game.play(turn.seat, move) catch _ { continue }) else continue
+  for played in random_game(4, seed) {
+    run = played.run else continue
     if run.breakdown is not none { continue }
 
-    told = commentary.turn_text(before, game, turn.seat, move, run, names)
-    speeds = model_speeds(game.board.gears, game.board.belts) else panic("a jam was missed")
+    (told, board) = (text_of(played), played.after.board)
+    speeds = model_speeds(board.gears, board.belts) else panic("a jam was missed")
     cars = run.reports.map(report => report.before)
     reasons = cars.filter_map(toy => model_reason(toy, cars, speeds)).map(reason => "{reason}.")
     expect told.lines().filter_map(line => line.cut_text(": ").1) == reasons.map(each => each[..])
@@ -188,12 +189,9 @@ test "in a random game, each car that doesn't rise is given the model's reason" 
 test "in a random game, players are told just what the cars did, and can be shown the board" (
   seed: Int,
 ) {
-  players = 1 + seed.floor_mod(4)
-  var rng = random.new(seed), game = Game(players, seed)
-  while game.turn() is some(turn) {
-    (before, move) = (copy game, random_move(edit rng, game))
-    run = game.play(turn.seat, move) catch _ { continue }
-    told = commentary.turn_text(before, game, turn.seat, move, run, names)
+  for played in random_game(1 + seed.floor_mod(4), seed) {
+    Played { before, turn, run, after: game, .. } = played
+    told = text_of(played)
     expect told.starts_with("{names[turn.seat]} ")
 
     var work = exact.whole(0)
@@ -257,17 +255,15 @@ fn follow(route: Str, board: Board) -> Speed {
 test "in a random game, following a jam's routes as they're written gives their speeds" (
   seed: Int,
 ) {
-  var rng = random.new(seed), game = Game(4, seed)
-  while game.turn() is some(turn) {
-    (before, move) = (copy game, random_move(edit rng, game))
-    run = game.play(turn.seat, move) catch _ { continue }
+  for played in random_game(4, seed) {
+    Played { before, turn, move, run, .. } = played
     if run?.breakdown is none { continue }
 
     var built = copy before.board
     if move is :place_gear(teeth, spot) { built.add_gear(spot, teeth, turn.seat) }
     if move is :place_belt(belt) { built.add_belt(belt) }
 
-    lines = commentary.turn_text(before, game, turn.seat, move, run, names).lines()
+    lines = text_of(played).lines()
     routes = lines[2..4].map(line => line.trim().cut(' ').0)
     expect routes[0] != routes[1]
     for i, route in routes {

@@ -1,5 +1,5 @@
 import random
-import ./helpers { random_move }
+import ./helpers { play_on, random_game, random_move }
 
 fn expect_likeness(sketch: Sketch, game: Game) {
   expect sketch.board.gears == game.board.gears and sketch.board.belts == game.board.belts
@@ -16,22 +16,18 @@ fn expect_likeness(sketch: Sketch, game: Game) {
 }
 
 test "in a random game, a sketch does what the rules do with each move" (seed: Int) {
-  var rng = random.new(seed), game = Game(1 + seed.floor_mod(4), seed)
-  while game.turn() is some(turn) {
-    (before, move) = (copy game, random_move(edit rng, game))
-    run = (game.play(turn.seat, move) catch _ { continue }) else continue
-    var sketch = Sketch(before, turn.seat)
-    expect sketch.play(move) == (run.breakdown is not none)
-    expect_likeness(sketch, game)
+  for played in random_game(1 + seed.floor_mod(4), seed) {
+    run = played.run else continue
+    var sketch = Sketch(played.before, played.turn.seat)
+    expect sketch.play(played.move) == (run.breakdown is not none)
+    expect_likeness(sketch, played.after)
   }
 }
 
 test "a sketch foresees how a game ends if everyone passes from now on" (seed: Int) {
   var rng = random.new(seed), game = Game(1 + seed.floor_mod(4), seed)
-  until = rng.below(21 * game.players)
-  while game.turn() is some(turn) and game.turns_left().size > until {
-    _ = game.play(turn.seat, random_move(edit rng, game)) catch _ { continue }
-  }
+  turns_left = rng.below(21 * game.players)
+  play_on(edit game, turns_left, (now, _) => random_move(edit rng, now))
 
   var sketch = Sketch(game, 0), runs = 0
   while game.turn() is some(turn) { runs += Int(game.play(turn.seat, :pass) is not none) }
