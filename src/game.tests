@@ -1,5 +1,5 @@
 import ./bot { Skill }
-import ./helpers { at, high, low }
+import ./helpers { Played, at, high, low, random_game }
 
 // A game whose first draft is over, and left the players with these parts.
 fn building(take hands: List<List<Part>>) -> Game {
@@ -124,6 +124,32 @@ test "hands carry over from round to round" {
   while game.turn() is not none {
     game.pass()
     expect game.hands == hands
+  }
+}
+
+fn total_score(game: Game) -> Fraction {
+  var total = exact.whole(0)
+  for seat in 0..game.players { total = total.plus(game.score(seat)) }
+  total
+}
+
+fn parts_owned(game: Game, seat: Int) -> Int {
+  game.hands[seat].size + game.board.gears.count(gear => gear.owner == seat)
+}
+
+test "a random game ends, and makes up neither parts nor points" (seed: Int) {
+  players = 1 + seed.floor_mod(4)
+  history = random_game(players, seed)
+  expect history.size <= 21 * players and history[history.size - 1].after.turn() is none
+
+  var drafted = List.filled(players, 0), belts_drafted = 0
+  for Played { before, turn, move, after, .. } in history {
+    if move is :draft(_) { drafted[turn.seat] += 1 }
+    if move is :draft(:belt) { belts_drafted += 1 }
+    expect parts_owned(after, turn.seat) <= drafted[turn.seat]
+    expect after.hands.sum(hand => hand.count(part => part is :belt)) + after.board.belts.size
+      <= belts_drafted
+    expect not total_score(before).plus(exact.whole(12)).is_less_than(total_score(after))
   }
 }
 
