@@ -1,58 +1,38 @@
 #!/usr/bin/env python3
 # Measures the bots on the built server: their scores on seeds 1 to 100, how long they think, and
 # how long nonstop hints keep another room waiting. README.md quotes what this prints.
-import os
 import re
-import socket
-import subprocess
 import threading
 import time
 from concurrent.futures import ThreadPoolExecutor
-from contextlib import contextmanager
 from fractions import Fraction
 
+from harness import PEGS, Client, serve
 
-@contextmanager
-def server(seed):
-    command = [os.environ["PROGRAM"], "--listen", "127.0.0.1:0", "--seed", str(seed)]
-    process = subprocess.Popen(command, stdout=subprocess.PIPE)
-    try:
-        yield "127.0.0.1", int(process.stdout.readline().split(b":")[-1])
-    finally:
-        process.kill()
-        process.wait()
+PROMPT = "your turn|Type `start` for"
 
 
-class Player:
-    def __init__(self, address, room, levels, name="ann"):
-        self.socket = socket.create_connection(address, timeout=60)
-        self.lines = self.socket.makefile()
-        self.ask(f"join {name} {room}", "Your seat code")
-        for i, level in enumerate(levels):
-            self.ask(f"bot {level}{i} {level}", "joins")
+# Seats a person, and then a bot of each level. Returns the person's client.
+def sit_down(server, room, levels, name="ann"):
+    client = Client(server)
+    client.join(name, room)
+    for i, level in enumerate(levels):
+        client.ask(f"bot {level}{i} {level}", "joins")
+    return client
 
-    # Returns the reply up to the line that matches `last`, and the seconds that it took.
-    def ask(self, command, last="your turn|Type `start` for"):
-        began = time.monotonic()
-        self.socket.sendall(f"{command}\n".encode())
-        return self.hear(last), time.monotonic() - began
 
-    def hear(self, last):
-        text = ""
-        while True:
-            line = self.lines.readline()
-            assert line and not line.startswith("No:"), line
-            text += line
-            if re.search(last, line):
-                return text
+# Returns the reply, and the seconds that it took.
+def timed_ask(client, command, last):
+    began = time.monotonic()
+    return client.ask(command, last), time.monotonic() - began
 
 
 # Returns each bot's score, when ann only passes.
-def scores(address, levels):
-    ann = Player(address, "".join(levels), levels)
-    heard, _ = ann.ask("start")
+def scores(server, levels):
+    ann = sit_down(server, "".join(levels), levels)
+    heard = ann.ask("start", PROMPT)
     while "Game over." not in heard:
-        heard += ann.ask("pass")[0]
+        heard += ann.ask("pass", PROMPT)
 
     assert "waiting for" not in heard
     assert "hard" in levels or "JAM!" not in heard
@@ -62,9 +42,9 @@ def scores(address, levels):
 
 
 def measure(seed):
-    with server(seed) as address:
+    with serve(seed) as server:
         tables = [["easy"], ["hard"], ["easy", "hard"], ["hard", "easy"]]
-        return [scores(address, levels) for levels in tables]
+        return [scores(server, levels) for levels in tables]
 
 
 def check_scores():
@@ -80,35 +60,33 @@ def check_scores():
 
 # Ann follows her hints against three hard bots. Returns the time that each hint took, and each
 # bot's move, on average over those in one reply.
-def thinking_times(address, room):
-    ann = Player(address, room, ["hard"] * 3)
+def thinking_times(server, room):
+    ann = sit_down(server, room, ["hard"] * 3)
     command, times = "start", []
     while True:
-        reply, seconds = ann.ask(command)
+        reply, seconds = timed_ask(ann, command, PROMPT)
         times.append(seconds / max(len(re.findall(r"^hard\d \w+", reply, re.M)), 1))
         if "Game over." in reply:
             return times
-        hint, seconds = ann.ask("hint", "Hint")
+        hint, seconds = timed_ask(ann, "hint", "Hint")
         times.append(seconds)
         command = hint.split("`")[1]
 
 
 # Four people fill the board with gears around the hamster, and bob keeps a belt, so that his hint
 # on the game's last turn has hundreds of loops to try. Returns the time that it took.
-def crowded_hint_time(address, room):
-    players = {name: Player(address, room, [], name) for name in ["ann", "bob", "cy", "di"]}
-    pegs = [column + row for column in "abcdefg" for row in "1234567"]
-    pegs.sort(key=lambda peg: abs(ord(peg[0]) - ord("d")) + abs(int(peg[1]) - 4))
-    free, hands = iter(pegs[1:]), {name: [] for name in players}
+def crowded_hint_time(server, room):
+    players = {name: sit_down(server, room, [], name) for name in ["ann", "bob", "cy", "di"]}
+    free, hands = iter(PEGS[1:]), {name: [] for name in players}
     command, mover = "start", "ann"
     while True:
-        players[mover].socket.sendall(f"{command}\n".encode())
+        players[mover].send(command)
         prompts = {name: each.hear("your turn|waiting for") for name, each in players.items()}
         mover = next(name for name in players if "your turn" in prompts[name])
         hand, prompt = hands[mover], prompts[mover]
         if "Round 3/3, build 4/4" in prompt and mover == "bob":
             assert "belt" in hand
-            return players[mover].ask("hint", "Hint")[1]
+            return timed_ask(players[mover], "hint", "Hint")[1]
         if tray := re.search(r"Tray: (.*?)\.", prompt):
             wants_belt = mover == "bob" and "belt" not in hand
             hand.append(max(tray[1].split(), key=lambda part: (part == "belt") == wants_belt))
@@ -123,10 +101,10 @@ def crowded_hint_time(address, room):
 def check_speed():
     slowest = 0
     for seed in range(1, 4):
-        with server(seed) as address:
+        with serve(seed) as server:
             # It's the same game twice, so the quicker of two times leaves out the machine's pauses.
-            first, second = thinking_times(address, "first"), thinking_times(address, "second")
-            crowded = min(crowded_hint_time(address, room) for room in ["third", "fourth"])
+            first, second = thinking_times(server, "first"), thinking_times(server, "second")
+            crowded = min(crowded_hint_time(server, room) for room in ["third", "fourth"])
             slowest = max(slowest, crowded, *map(min, first, second))
 
     print(f"the slowest move or hint took {slowest * 1000:.0f} ms")
@@ -142,15 +120,15 @@ def check_flood():
             for _ in range(500):
                 assert ann.lines.readline().startswith("Hint: ")
 
-    with server(4) as address, ThreadPoolExecutor(10) as pool:
-        bystander = Player(address, "quiet", [])
-        flooders = [Player(address, f"room{i}", ["hard"] * 3) for i in range(10)]
+    with serve(seed=4) as server, ThreadPoolExecutor(10) as pool:
+        bystander = sit_down(server, "quiet", [])
+        flooders = [sit_down(server, f"room{i}", ["hard"] * 3) for i in range(10)]
         for ann in flooders:
-            ann.ask("start")
+            ann.ask("start", PROMPT)
 
         floods = [pool.submit(flood, ann) for ann in flooders]
         try:
-            longest = max(bystander.ask("look", "Here:")[1] for _ in range(200))
+            longest = max(timed_ask(bystander, "look", "Here:")[1] for _ in range(200))
         finally:
             is_done.set()
         for each in floods:

@@ -4,50 +4,33 @@
 # floods the server and never reads.
 import os
 import re
-import socket
-import subprocess
 from concurrent.futures import ThreadPoolExecutor
 
-ADDRESS = ("127.0.0.1", int(os.environ["PORT"]))
+from harness import PEGS, Client, distance, serve
+
 NAMES = ["ann", "bob", "cy", "di"]
-
-
-def distance(a, b):
-    return abs(ord(a[0]) - ord(b[0])) + abs(int(a[1]) - int(b[1]))
-
-
-PEGS = sorted((c + r for c in "abcdefg" for r in "1234567"), key=lambda peg: distance(peg, "d4"))
+MARK = "No: that isn't a command."
 
 
 class Player:
-    def __init__(self, name, room):
+    def __init__(self, server, name, room):
         self.name = name
-        self.join = f"join {name} {room}"
+        self.client = Client(server)
+        self.rejoin = f"join {name} {room} {self.client.join(name, room)}"
         self.heard = ""
-        self.connect()
-        reply = self.ask(self.join)
-        assert f"{name} joins {room}." in reply
-        self.code = re.search(r"Your seat code is ([a-z0-9]{8})\.", reply)[1]
-
-    def connect(self):
-        self.socket = socket.create_connection(ADDRESS, timeout=60)
-        self.lines = self.socket.makefile()
 
     # Moves to a new connection, after a wrong code that fills the longest line.
-    def take_seat_back(self):
-        old_lines = self.lines
-        self.connect()
-        assert "No: that name is taken." in self.ask(f"{self.join} {self.code}".ljust(256, "x"))
-        assert self.ask(f"{self.join} {self.code}").startswith(f"{self.name} is back.")
-        assert old_lines.read().endswith("Your seat was taken back from another connection.\n")
+    def take_seat_back(self, server):
+        old_client, self.client = self.client, Client(server)
+        assert "No: that name is taken." in self.ask(self.rejoin.ljust(256, "x"))
+        assert self.ask(self.rejoin).startswith(f"{self.name} is back.")
+        last_words = old_client.lines.read()
+        assert last_words.endswith("Your seat was taken back from another connection.\n")
 
     # Returns all that arrives up to the end of the reply, which a second, bad command marks.
     def ask(self, command):
-        self.socket.sendall(f"{command}\nmark\n".encode())
-        text = ""
-        while not (line := self.lines.readline()).startswith("No: that isn't a command."):
-            assert line, "the server hung up"
-            text += line
+        marked = self.client.ask(f"{command}\nmark", f"^{MARK}", allows_refusals=True)
+        text = marked[: marked.rindex(MARK)]
         self.heard += text
         return text
 
@@ -63,15 +46,15 @@ class Player:
         return [f"gear {hand} {peg} {level}" for peg in PEGS for level in ("low", "high")]
 
 
-def play(room):
-    players = {name: Player(name, room) for name in NAMES}
+def play(server, room):
+    players = {name: Player(server, name, room) for name in NAMES}
     host = players["ann"]
     host.ask("start")
     message = f"Hello  {room}".ljust(256 - len("say "), "~")  # This fills the longest line.
     told = f"ann says: {message}\n" * 5
     for turn in range(84):
         if turn == 40:
-            players["bob"].take_seat_back()
+            players["bob"].take_seat_back(server)
         if turn == 50:
             reply = host.ask("x" * 1_000_000)
             assert reply.endswith("No: that line is too long.\n") and reply.count("No:") == 1
@@ -90,8 +73,9 @@ def play(room):
     return host.heard.replace(told, "")
 
 
-def flood():
-    flooder = socket.create_connection(ADDRESS, timeout=1)
+def flood(server):
+    flooder = Client(server).socket
+    flooder.settimeout(1)
     try:
         flooder.sendall(b"rules\n" * 100_000)
     except TimeoutError:
@@ -99,19 +83,14 @@ def flood():
     return flooder
 
 
-command = [os.environ["PROGRAM"], "--listen", "%s:%d" % ADDRESS, "--seed", "4"]
-server = subprocess.Popen(command, stdout=subprocess.PIPE)
-try:
-    assert server.stdout.readline().startswith(b"listening on")
-    with flood(), ThreadPoolExecutor(50) as pool:
-        games = list(pool.map(play, [f"room{i}" for i in range(50)]))
+with serve(seed=4, port=int(os.environ["PORT"])) as server:
+    with flood(server), ThreadPoolExecutor(50) as pool:
+        games = list(pool.map(lambda i: play(server, f"room{i}"), range(50)))
 
     # The same seed and the same moves make the same game, so no room has leaked into another.
     assert len({game[game.index("The hamster is off"):] for game in games}) == 1
     for news in ("JAM!", "is stripped", "rose to", "stalled"):
         assert news in games[0], news
 
-    server.terminate()
-    assert server.wait(20) == 0
-finally:
-    server.kill()
+    server.process.terminate()
+    assert server.process.wait(20) == 0
