@@ -1,42 +1,23 @@
 # One Hamster, Many Cars
 
-A building game for one to four players, served over TCP. One tireless hamster drives the axle in
-the middle of a pegboard. Draft gears and belts, hang them off its wheel, and winch up your toy
-cars. Slower axles lift more weight, everyone draws on the same hamster, and a loop that disagrees
-jams the machine and strips a gear.
+This is a building game for one to four players, and the TCP server that they play it on. One
+tireless hamster drives the axle in the middle of a pegboard. You draft gears and belts, hang them
+off its wheel, and winch up your toy cars. Slower axles lift more weight, everyone draws on the same
+hamster, and a loop that disagrees jams the machine and strips a gear.
 
-## Running it
+## A first game
+Build the server and start it. With `--seed 4` it deals the same trays every time, so your game will
+match this one. Leave that option out for real games.
+
     stet build
-    tmp/main --listen 127.0.0.1:9000
+    tmp/main --listen 127.0.0.1:9000 --seed 4
 
-Each player connects with a plain line client, such as `nc 127.0.0.1 9000`, and types `join NAME`,
-or `join NAME ROOM` for a game apart. Anyone types `start`. `rules` explains the game, `help` lists
-the commands, and `try` before a move shows what it would do. Games are kept only in memory.
+In another terminal, connect with any plain line client:
 
-Joining gives you a seat code, which is random even under `--seed`, and lasts as long as your seat.
-If you're cut off, `join NAME ROOM CODE` takes the seat back, and closes any connection that still
-holds it. Anyone who has the code can do that. It travels unencrypted, like everything else, so
-whoever can watch the network can read it.
+    nc 127.0.0.1 9000
 
-A new player's or bot's name is refused if it holds a seat code, and so is a message that would show
-one. Both checks catch only a code of that room, written in one piece, in capitals or not. A code
-with a space in it, or one from another room, gets through.
-
-A seated player who sends no line for 30 minutes is disconnected, and leaves like anyone who's cut
-off. A blank line is enough to stay. A line of over 256 bytes is refused, and closes the connection
-only if it has no seat.
-
-Nobody can flood you off the server. Commands that tell a room more than 100 KB a second are slowed
-down, on however many connections, so reading 125 KB a second keeps your seat. People who type by
-hand aren't delayed. A client that falls 64 KB behind, because it has stopped reading or has asked
-for far more than it can read, is disconnected and holds nobody up.
-
-A game doesn't wait for someone who is away. Unless they have a stand-in, their turns are passed as
-fast as the others move, so they can lose many at once, and so can a player who has stayed silent
-since being skipped. When the last person leaves, the game is gone, and its bots, its seats and
-their codes with it.
-
-With `--seed 4`, which deals the same trays every time, this is a first game alone:
+Then type these lines. They seat you, start a game alone, draft three parts, place two gears to the
+left of the hamster and hang your van on the second.
 
     join ann
     start
@@ -47,31 +28,65 @@ With `--seed 4`, which deals the same trays every time, this is a first game alo
     gear 12 b4
     hang van b4
 
-The last line is answered with the run, and then the board:
+The server answers the last line with what the hamster's run did, and then with the board:
 
     ann hangs the van on b4.
     The hamster runs. The cars get 5 1/3 of its 12 work.
       ann's van rose to 1 1/3.
           a        b        c        d        e        f        g
-    ...
+    1     .        .        .        .        .        .        .
+    2     .        .        .        .        .        .        .
+    3     .        .        .        .        .        .        .
     4     .     12/->*    24/-<   ((16))>     .        .        .
+    5     .        .        .        .        .        .        .
+    6     .        .        .        .        .        .        .
+    7     .        .        .        .        .        .        .
+    Gears are low/high.  > clockwise, which lifts   < counterclockwise   * car
+      b4  4/3 cw     ann's 12 low
+      c4  2/3 ccw    ann's 24 low
+      d4  1 cw       the hamster's 16 low
+    ann: score 5 1/3, hand belt
+      kart(2) not hung; van(4) on b4 at 1 1/3, asks 5 1/3; truck(8) not hung
+    Round 1/3, build 4/4: your turn. Use gear, belt, hang, pull, pass or try.
 
 Next, `belt d4 b4` closes a loop that doesn't jam, since the belt and the gears both turn b4 at 4/3
-clockwise.
+clockwise. From there the game is yours. `rules` explains it, `help` lists the commands, `try`
+before a move shows what it would do, and `quit` leaves.
 
-## Talking
+## The rules in short
+- There are three rounds. In each, everyone picks three parts and then has four turns to build. The
+  hamster runs after every building turn.
+- A peg holds a low gear and a high one, which turn together. Gears side by side at one level mesh,
+  and turn opposite ways. A belt joins gears two or three steps apart, which turn the same way.
+- A clockwise axle lifts a car one notch for each turn. On a backward or idle axle, the car falls.
+- A car asks for its weight times its speed, and the hamster has 12 work for each run. The cars that
+  ask least go first, and the rest stall.
+- A jam stalls every car for one run, and strips the smallest gear whose loss frees the hamster.
+  It's told as two routes such as `d4-c4=a4(high)`, where `-` is a mesh, `=` is a belt, and `(high)`
+  follows a peg that's reached by high gears.
+- A car scores its weight (kart 2, van 4, truck 8) times its height, up to a safe shelf at 10. The
+  top score wins, and equal top scores tie.
+
+## Playing with others
+Each player connects and types `join NAME`, which seats them in a room called garage, or
+`join NAME ROOM` for a game apart. When everyone is in, anyone types `start`. Nobody new can join
+the room until that game is over.
+
+You have two minutes for each turn. After that, another player can `skip` you, which passes your
+turn. They can then skip you again at once, until you send a line or the game ends.
+
+Joining gives you a seat code, which is random even under `--seed`, and lasts as long as your seat.
+If you're cut off, `join NAME ROOM CODE` takes the seat back, and closes any connection that still
+holds it.
+
 `say TEXT` tells everyone who's connected in your room, you too, one line such as
-`ann says: Good luck, Bob!`. It works between games and on anyone's turn, and changes nothing in the
-game. Someone who is away isn't told later.
+`ann says: Good luck, Bob!`. It works between games and on anyone's turn, and someone who is away
+isn't told later. The text arrives as you typed it, less the blanks at either end. It can hold only
+printable ASCII and spaces, and a seat can say five things in any ten seconds.
 
-The text arrives as you typed it, less the blanks at either end. It can hold only printable ASCII
-and spaces, and the whole line has to fit in 256 bytes like any other. A seat can say five things in
-any ten seconds. A message that would show the code of a seat in your room to anyone but its player
-is refused.
-
-## Bots
-- `bot NAME [easy|hard]` seats a rival between games, easy by default. It moves as soon as its turn
-  comes, and stays from game to game. `dismiss NAME` removes it, also between games.
+## Playing with bots
+- `bot NAME [easy|hard]` seats a rival between games, which is easy by default. It moves as soon as
+  its turn comes, and stays from game to game. `dismiss NAME` removes it, also between games.
 - `standin easy|hard|off` has a bot play each turn that you'd lose by being away or skipped. It
   starts off, can be changed at any time, and lasts as long as your seat.
 - `hint`, on your own turn, tells you alone what a hard bot would play, as a line that you can type.
@@ -90,24 +105,44 @@ test/bots.py measures them on seeds 1 to 100, with a person in the first seat wh
 | Hard alone | 139.3 points on average | 110 |
 | One of each, in both orders | Hard outscores easy in 199 of 200 games | 140 |
 
+## Limits
+### Rooms and games
+- Games are kept only in memory, so they end when the server stops.
+- Anyone in a room can start its game or dismiss its bots, and nobody can be put out.
+- A game doesn't wait for someone who is away. Unless they have a stand-in, their turns are passed
+  as fast as the others move, so they can lose many at once. So can a player who has stayed silent
+  since being skipped.
+- When the last person leaves, the game is gone, even if someone has a stand-in. Its bots, its seats
+  and their codes go with it.
+
+### Codes and messages
+- Anyone who has your code can take your seat. It travels unencrypted, like everything else, so
+  whoever can watch the network can read it.
+- `join NAME CODE`, with the room left out, opens a room named after the code.
+- A new player's or bot's name is refused if it holds a seat code, and so is a message that would
+  show one to anyone but its player. Both checks catch only a code of that room, written in one
+  piece, in capitals or not. A code with a space in it, or one from another room, gets through.
+- A message padded with spaces can wrap in a terminal, and look like a line from the server.
+
+### Connections
+- A seated player who sends no line for 30 minutes is disconnected, and leaves like anyone who's cut
+  off. A blank line is enough to stay. A connection with no seat is closed after 15 minutes of
+  silence.
+- A line of over 256 bytes is refused, even if it's a message. That closes the connection only if it
+  has no seat.
+- Commands that tell a room more than 100 KB a second are slowed down, on however many connections,
+  so no flood can cost you your seat while you read 125 KB a second. People who type by hand aren't
+  delayed.
+- A client that falls 64 KB behind, because it has stopped reading or has asked for far more than it
+  can read, is disconnected and holds nobody up.
+- A stranger who fills the server, or keeps it busy, can hold up a player who is trying to come back.
+
+### Waiting for bots
 A hard bot's move or a hint takes about 7 ms at a full table, and about 40 ms on the most crowded
 boards that were tried. Every room waits meanwhile. A hint is worked out once for each turn, so
 nonstop hints in ten rooms kept another waiting under 0.1 s. Moves are dearer: with rooms of three
 hard bots playing nonstop, another room waited up to 0.05 s for one such room, 0.3 s for ten and
 1.8 s for fifty.
-
-## The rules in short
-- There are three rounds. In each, everyone picks three parts and then has four turns to build. The
-  hamster runs after every building turn.
-- A peg holds a low gear and a high one, which turn together. Gears side by side at one level mesh,
-  and turn opposite ways. A belt joins gears two or three steps apart, which turn the same way.
-- Clockwise lifts a car one notch for each turn. On a backward or idle axle, it falls.
-- A car asks for its weight times its speed, and the hamster has 12 work for each run. The cars that
-  ask least go first, and the rest stall.
-- A jam stalls every car for a run, and strips the smallest gear whose loss frees the hamster.
-  It's told as two routes such as `d4-c4=a4(high)`, where `-` is a mesh, `=` is a belt, and `(high)`
-  follows a peg that's reached by high gears.
-- A car scores its weight (kart 2, van 4, truck 8) times its height, up to a safe shelf at 10.
 
 ## What's proved
 The proofs are about what happens inside a game and a room. The parts around them are only tested:
@@ -177,8 +212,8 @@ its game and all its seats, and no code brings them back.
 
 ## What's checked as it runs
 If one of these failed, that command would be undone and its player disconnected:
-- A connection whose command is sent to a room has a seat there, and the room has its count
-  for slowing floods.
+- A connection whose command is sent to a room has a seat there.
+- A seat that has a connection, or that's being skipped, is a person's and not a bot's.
 - A room's own lookups of seats stay in range, and it never keeps a game that has ended.
 - Putting a fraction in lowest terms doesn't divide by zero. The library's greatest common divisor
   is tested but not proved.
@@ -186,33 +221,35 @@ If one of these failed, that command would be undone and its player disconnected
 - The game accepts the move that a room makes for a bot or an absent player.
 
 ## What's only tested
-- Reading commands. Generated moves are written out in each of their forms and read back, and every
-  byte is tried inside a message. Lines of random sizes, split at random, are obeyed whole or
-  refused once.
-- All the text that players see, including how fractions are written and which reason a refusal
-  gives. In random games, the line for each car is compared with its heights, and its reason and
-  the picture's speeds with a separate, slow model. A jam's routes are followed on the board from
-  their text.
-- That the oldest is stripped, of several gears that are as small. Random boards are compared with
+`stet prove --thorough` checks the proofs, and `stet test --thorough --scripts` runs the tests. These
+things are tested and not proved:
+- **Commands** are read as they were meant. Generated moves are written out in each of their forms
+  and read back, and every byte is tried inside a message. Lines of random sizes, split at random,
+  are obeyed whole or refused once.
+- **The text** that players see is right, including how fractions are written and which reason a
+  refusal gives. In random games, the line for each car is compared with its heights, and its reason
+  and the picture's speeds with a separate, slow model. A jam's routes are followed on the board
+  from their text.
+- **A jam** strips the oldest of several gears that are as small. Random boards are compared with
   that model, for speeds and jams too.
-- The order of the players within a lap, which laps are drafts, and what a tray is dealt.
-- That a room keeps its game and its players from one turn to the next, and that `try` matches the
-  move.
-- How well and how fast the bots play, that a tray never runs out in a draft, and that a choice is
-  the same whatever is dealt later. In random games, a bot's rough copy of the rules is compared
-  with the exact ones, its plans never need to be overruled, and a hard bot's last move is compared
-  with every move that can be typed.
-- That a stand-in does move whenever its player is away or skipped, and that a hint is refused in
-  the same words as `try pass`.
-- That a seat can say five things in any ten seconds and no more, which is compared with a plain
-  list of times, and that its count outlasts a game.
-- That a player is dropped 30 minutes after their last line, over random waits, lines and notices.
-- That a reader of 125 KB a second keeps up with random floods from up to 150 connections, that a
-  flood delays neither typing nor another seat's code, and that someone who stops reading is dropped.
+- **The schedule** has the right order of players within a lap, and the right laps for drafts. A
+  tray is dealt the right parts.
+- **A room** keeps its game and its players from one turn to the next, and `try` matches the move.
+- **Bots** play well enough and fast enough, a tray never runs out in a draft, and a choice is the
+  same whatever is dealt later. In random games, a bot's rough copy of the rules is compared with
+  the exact ones, its plans never need to be overruled, and a hard bot's last move is compared with
+  every move that can be typed.
+- **A stand-in** does move whenever its player is away or skipped.
+- **A hint** is refused in the same words as `try pass`.
+- **Talk** is limited to five things from a seat in any ten seconds, which is compared with a plain
+  list of times. The count outlasts a game.
+- **Silence** drops a player 30 minutes after their last line, over random waits, lines and notices.
+- **Floods** at random, from up to 150 connections, don't outrun a reader of 125 KB a second. A flood
+  delays neither typing nor another seat's code, and someone who stops reading is dropped.
   test/flood.py floods a slow reader on real sockets.
-- Connections: which is in which room, that a room goes only when its last person has left, that a
-  code is drawn afresh and reaches the right connection, closing one whose seat was taken back, that
-  the room hears of every line from a sleeper, and players who act at once. Random comings and
-  goings are compared with a plain model, and one player then has to finish each game alone.
+- **Connections** are each in the right room, and a room goes only when its last person has left. A
+  code is drawn afresh and reaches the right connection, and one whose seat was taken back is
+  closed. The room hears of every line from a sleeper. Several players act at once, random comings
+  and goings are compared with a plain model, and one player then has to finish each game alone.
   test/play.py plays 50 games at once against the built server, and takes a seat back and talks in
   each.

@@ -19,6 +19,33 @@ fn draft() {
   send_all([("bob", "pick 8"), ("bob", "pick belt"), ("ann", "pick belt")])
 }
 
+test "the first game in README.md runs as it's shown" with scenarios {
+  with_server(() => {
+    ann_opens()
+    ann_types(["gear 24 c4", "gear 12 b4"])
+    expect send("ann", "hang van b4").trim_suffix("\n") == """
+      ann hangs the van on b4.
+      The hamster runs. The cars get 5 1/3 of its 12 work.
+        ann's van rose to 1 1/3.
+            a        b        c        d        e        f        g
+      1     .        .        .        .        .        .        .
+      2     .        .        .        .        .        .        .
+      3     .        .        .        .        .        .        .
+      4     .     12/->*    24/-<   ((16))>     .        .        .
+      5     .        .        .        .        .        .        .
+      6     .        .        .        .        .        .        .
+      7     .        .        .        .        .        .        .
+      Gears are low/high.  > clockwise, which lifts   < counterclockwise   * car
+        b4  4/3 cw     ann's 12 low
+        c4  2/3 ccw    ann's 24 low
+        d4  1 cw       the hamster's 16 low
+      ann: score 5 1/3, hand belt
+        kart(2) not hung; van(4) on b4 at 1 1/3, asks 5 1/3; truck(8) not hung
+      Round 1/3, build 4/4: your turn. Use gear, belt, hang, pull, pass or try.
+      """
+  })
+}
+
 test "a newcomer can read the commands and the rules" with scenarios {
   with_server(() => {
     expect send("ann", "help").contains("\nlook                     show the board\n")

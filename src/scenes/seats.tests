@@ -85,6 +85,14 @@ test "a code takes its seat back between games, and lasts from one game to the n
   })
 }
 
+test "a code that's given with no room is taken for a room's name" with scenarios {
+  with_server(() => {
+    code = seat(["ann"])["ann"]
+    expect join("second", "join ann {code}") == "ann joins {code}. Here: ann. {how_to_start}\n"
+    expect receive("ann") == ""
+  })
+}
+
 test "a code ends with its seat" with scenarios {
   with_server(() => {
     code = start_game(["ann"])["ann"]
