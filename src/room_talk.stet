@@ -48,8 +48,9 @@ pub fn Room.say(edit self, client: ClientId, message: Message, now: MonotonicTim
 
   if @message_would_show_a_code(message) { fail Refusal.code_in_message }
 
+  notices = @to_all("{@members[seat].name} says: {message}")
   _ = @members[seat].as_person().talk.try_take(talk_limit, now)
-  @to_all("{@members[seat].name} says: {message}")
+  notices
 }
 
 // A message is shown only to those who are here now, and a player may be shown their own code.
