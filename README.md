@@ -135,7 +135,8 @@ test/bots.py measures them on seeds 1 to 100, with a person in the first seat wh
   delayed.
 - A client that falls 64 KB behind, because it has stopped reading or has asked for far more than it
   can read, is disconnected and holds nobody up.
-- A stranger who fills the server, or keeps it busy, can hold up a player who is trying to come back.
+- A stranger who fills the server, or keeps it busy, can hold up a player who is trying to come
+  back.
 
 ### Waiting for bots
 A hard bot's move or a hint takes about 7 ms at a full table, and about 40 ms on the most crowded
@@ -221,8 +222,8 @@ If one of these failed, that command would be undone and its player disconnected
 - The game accepts the move that a room makes for a bot or an absent player.
 
 ## What's only tested
-`stet prove --thorough` checks the proofs, and `stet test --thorough --scripts` runs the tests. These
-things are tested and not proved:
+`stet prove --thorough` checks the proofs, and `stet test --thorough --scripts` runs the tests.
+These things are tested and not proved:
 - **Commands** are read as they were meant. Generated moves are written out in each of their forms
   and read back, and every byte is tried inside a message. Lines of random sizes, split at random,
   are obeyed whole or refused once.
@@ -244,8 +245,8 @@ things are tested and not proved:
 - **Talk** is limited to five things from a seat in any ten seconds, which is compared with a plain
   list of times. The count outlasts a game.
 - **Silence** drops a player 30 minutes after their last line, over random waits, lines and notices.
-- **Floods** at random, from up to 150 connections, don't outrun a reader of 125 KB a second. A flood
-  delays neither typing nor another seat's code, and someone who stops reading is dropped.
+- **Floods** at random, from up to 150 connections, don't outrun a reader of 125 KB a second. A
+  flood delays neither typing nor another seat's code, and someone who stops reading is dropped.
   test/flood.py floods a slow reader on real sockets.
 - **Connections** are each in the right room, and a room goes only when its last person has left. A
   code is drawn afresh and reaches the right connection, and one whose seat was taken back is
